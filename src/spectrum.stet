@@ -1,0 +1,128 @@
+// Finds the narrow peaks in the latest stretch of a stream.
+
+import math { pi }
+import ./fft { BinCount, Fft }
+import ./units { Hertz, SampleRate, hop_size, hops_per_window }
+
+// A sine wave at full scale has a level of 0 dB.
+pub data Peak { hz: Hertz, level_db: F64 }
+
+// A pure tone's skirt has died away at this distance, while the spectrum of a drum or a hiss goes
+// on. A peak is narrow if it has a deep valley there, on both sides.
+const valley_from_hz = 45
+const valley_to_hz = 80
+const valley_power_ratio = 16.0  // 12 dB
+
+const highest_audible_hz = 20_000
+const faintest_power = 1e-12  // -120 dB
+
+pub type Analyzer {
+  rate: SampleRate,
+  fft: Fft,
+  // The latest samples, in a ring whose oldest one is at `oldest`.
+  recent: List<F64>,
+  oldest: Size,
+  window: List<F64>,
+  // The rest is room to work in. The windowed samples are followed by zeros.
+  windowed: List<F64>,
+  powers: List<F64>,
+  found: List<Peak>,
+  found_count: Size,
+}
+  where oldest < recent.size
+    and window.size == recent.size
+    and recent.size <= windowed.size
+    and windowed.size == 2 * fft.bins
+    and powers.size == fft.bins
+    and found.size == fft.bins
+    and found_count <= found.size
+
+pub fn Analyzer.new(rate: SampleRate) -> Analyzer {
+  size = hops_per_window * hop_size(rate)
+  var bins: BinCount = 2
+  while 2 * bins < size { bins *= 2 }
+
+  Analyzer {
+    rate,
+    fft: Fft.new(bins),
+    recent: List.filled(size, 0.0),
+    oldest: 0,
+    window: hann_window(size),
+    windowed: List.filled(2 * bins, 0.0),
+    powers: List.filled(bins, 0.0),
+    found: List.filled(bins, Peak { hz: 0, level_db: 0.0 }),
+    found_count: 0,
+  }
+}
+
+// The window is scaled so that a sine wave at full scale has a power of 1.
+fn hann_window(size: Size) -> List<F64> {
+  claim result.size == size
+
+  List.filled_by(size, at => (pi * F64(at) / F64(size)).sin().powi(2) * 4.0 / F64(size))
+}
+
+// A sample that isn't finite is heard as silence, since it would spoil every bin.
+pub fn Analyzer.hear(edit self, samples: [F32]) {
+  for sample in samples {
+    @recent[@oldest] = if sample.is_finite() { F64(sample) } else { 0.0 }
+    @oldest = if @oldest + 1 < @recent.size { @oldest + 1 } else { 0 }
+  }
+}
+
+// Returns what the last call of `analyze` found, from low to high.
+pub fn Analyzer.peaks(self) -> [Peak] { @found[..@found_count] }
+
+// Finds the peaks in the latest window of samples.
+pub fn Analyzer.analyze(edit self) {
+  wrap = @recent.size - @oldest
+  multiply(@recent[@oldest..], @window[..wrap], edit @windowed[..wrap])
+  multiply(@recent[..@oldest], @window[wrap..], edit @windowed[wrap..@window.size])
+  @fft.measure(@windowed, edit @powers)
+
+  bin_hz = F64(@rate) / F64(@windowed.size)
+  near = (valley_from_hz * @windowed.size).ceil_div(@rate)
+  far = valley_to_hz * @windowed.size / @rate
+
+  var count = 0
+  for bin in far..@powers.size - far {
+    if not is_narrow_peak(@powers, bin, near, far) { continue }
+
+    (offset, level_db) = summit(@powers[bin - 1], @powers[bin], @powers[bin + 1])
+    hz = ((F64(bin) + offset) * bin_hz).round().to_int(0, highest_audible_hz) else break
+    @found[count] = Peak { hz, level_db }
+    count += 1
+  }
+
+  @found_count = count
+}
+
+simd fn multiply(samples: [F64], weights: [F64], edit products: [F64]) {
+  require weights.size == samples.size, products.size == samples.size
+
+  for at, sample in samples { products[at] = sample * weights[at] }
+}
+
+fn is_narrow_peak(powers: [F64], bin: Size, near: Size, far: Size) -> Bool {
+  require 1 <= near <= far <= bin, bin + far < powers.size
+
+  power = powers[bin]
+  valley = power / valley_power_ratio
+  power >= faintest_power
+    and power > powers[bin - 1]
+    and power >= powers[bin + 1]
+    and powers[bin - far..=bin - near].any(other => other <= valley)
+    and powers[bin + near..=bin + far].any(other => other <= valley)
+}
+
+// Fits a parabola to the levels of three bins. Returns how many bins its top is past the middle
+// one, and its level there.
+fn summit(below: F64, middle: F64, above: F64) -> (F64, F64) {
+  (left, center, right) = (decibels(below), decibels(middle), decibels(above))
+  bend = 2.0 * center - left - right
+  offset = if bend > 0.0 { (right - left) / (2.0 * bend) } else { 0.0 }
+  (offset, center + (right - left) * offset / 4.0)
+}
+
+// An empty bin is given a very low level, since the parabola can't pass through an infinite one.
+fn decibels(power: F64) -> F64 { 10.0 * (power + 1e-20).log10() }

@@ -1,0 +1,25 @@
+// The units that the other modules share.
+
+pub const min_sample_rate = 8000
+pub const max_sample_rate = 768_000
+
+pub type SampleRate = Int where min_sample_rate <= it <= max_sample_rate
+pub type Hertz = Int where 0 <= it <= max_sample_rate / 2
+
+// Time passes in hops. At the end of each, a spectrum is examined, and the cuts may change.
+pub const hop_ms = 10
+
+// Each spectrum covers this many hops, so it overlaps those before it.
+pub const hops_per_window = 4
+
+// Returns how many samples a hop has. It's rounded up, so that no waiting time is ever cut short.
+pub fn hop_size(rate: SampleRate) -> Int {
+  claim result * 1000 >= rate * hop_ms
+
+  (rate * hop_ms + 999) / 1000
+}
+
+test hop_size {
+  48_000 => 480
+  22_050 => 221
+}
