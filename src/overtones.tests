@@ -1,0 +1,28 @@
+// Takes each peak's pitch and level, and returns the pitches of those that stand alone.
+fn lone_pitches(spectrum: [(Int, Int)]) -> List<Int> {
+  peaks = spectrum.map(((hz, level_db)) => Peak { hz, level_db: F64(level_db) })
+  peaks.filter(peak => not is_harmonic(peak, peaks)).map(peak => Int(peak.hz))
+}
+
+test "unrelated tones stand alone" {
+  expect lone_pitches([(1000, -20)]) == [1000]
+  expect lone_pitches([(630, -20), (1000, -20), (2710, -20)]) == [630, 1000, 2710]
+}
+
+test "no harmonic of a voice stands alone" {
+  expect lone_pitches([(220, -20), (441, -23), (660, -18), (879, -30), (1101, -35)]) == []
+}
+
+test "a voice needn't have its fundamental, or more than an octave" {
+  expect lone_pitches([(600, -30), (800, -20), (1000, -26), (1200, -33)]) == []
+  expect lone_pitches([(700, -10), (1400, -32)]) == []
+}
+
+test "a howl stands alone between a voice's harmonics, even halfway" {
+  hz = each(517, 550)
+  expect lone_pitches([(220, -20), (440, -20), (hz, -20), (660, -20), (880, -20)]) == [hz]
+}
+
+test "a distorted howl stands alone, but its overtones don't" {
+  expect lone_pitches([(900, -3), (1800, -35), (2700, -13), (4500, -17)]) == [900]
+}
