@@ -1,0 +1,122 @@
+// Follows peaks from one spectrum to the next, and decides which of them are howls.
+
+import ./overtones { is_harmonic }
+import ./settings { Settings }
+import ./spectrum { Peak }
+import ./units { Hertz, hop_ms, hops_per_window }
+
+// The room fixes a howl's pitch, while breath makes a voice or a whistle wander further than this.
+pub const max_drift_hz = 6
+
+// A howl climbs in many small steps. A drum or a whistle gets to its full level in a few hops.
+const climb_db = 0.5
+const climbs_of_a_howl = 12
+
+// A peak that has fallen this far is dying away, unless it then holds its level for a while.
+const fall_db = 3.0
+const hops_to_recover = 25
+
+// A howl lines up with a singer's harmonics now and then, so each spectrum has only this much say.
+const harmonic_weight = 0.1
+
+// A peak that has been in every spectrum since it appeared.
+type Track {
+  first_hz: Hertz,
+  peak: Peak,
+  // How many spectra it has been in.
+  age: Int = 1,
+  // The level that it last climbed or fell to.
+  mark_db: F64,
+  // How often it has climbed without a fall. A full count is kept, even after one.
+  climbs: Int = 0,
+  hops_since_fall: Int = Int.max_value(),
+  // From 0 to 1, how much of the time it has lately seemed to be part of a voice.
+  harmonic_share: F64 = 0.0,
+} where age >= 1
+
+fn Track.new(peak: Peak) -> Track { Track { first_hz: peak.hz, peak, mark_db: peak.level_db } }
+
+fn Track.extend(edit self, peak: Peak) {
+  @peak = peak
+  @age = @age.saturating_add(1)
+  @hops_since_fall = @hops_since_fall.saturating_add(1)
+
+  if peak.level_db >= @mark_db + climb_db {
+    @mark_db = peak.level_db
+    if not @has_grown() { @climbs += 1 }
+  } else if peak.level_db <= @mark_db - fall_db {
+    (@mark_db, @hops_since_fall) = (peak.level_db, 0)
+    if not @has_grown() { @climbs = 0 }
+  }
+}
+
+fn Track.weigh_harmonics(edit self, peaks: [Peak]) {
+  vote = if is_harmonic(@peak, peaks) { 1.0 } else { 0.0 }
+  @harmonic_share += (vote - @harmonic_share) * max(harmonic_weight, 1.0 / F64(@age))
+}
+
+fn Track.has_grown(self) -> Bool { @climbs >= climbs_of_a_howl }
+
+// Even an instant of sound is in several overlapping windows. So only the time from the end of the
+// peak's first window to the start of its latest one counts.
+fn Track.has_lasted(self, ms: Int) -> Bool { @age - 1 - hops_per_window >= ms.ceil_div(hop_ms) }
+
+fn Track.is_howl(self, settings: Settings) -> Bool {
+  is_at_ceiling = @peak.level_db >= F64(settings.loud_db)
+    and @has_lasted(settings.longest_whistle_ms)
+    and @hops_since_fall >= settings.longest_whistle_ms / hop_ms
+
+  @has_lasted(settings.persistence_ms)
+    and (@has_grown() or is_at_ceiling)
+    and @hops_since_fall >= hops_to_recover
+    and @harmonic_share < 0.5
+    and @peak.level_db >= F64(settings.threshold_db)
+}
+
+// The lists are made at their full size, so that following a spectrum needs no memory.
+pub type Tracker {
+  pub readonly capacity: Size,
+  tracks: List<Track>,
+  count: Size = 0,
+  // The next tracks are built here, and then the two lists trade places.
+  spare: List<Track>,
+} where tracks.size == capacity and spare.size == capacity and count <= capacity
+
+// `capacity` is the most peaks that a spectrum can have.
+pub fn Tracker.new(capacity: Size) -> Tracker {
+  unused = List.filled(capacity, Track.new(Peak { hz: 0, level_db: 0.0 }))
+  Tracker { capacity, tracks: unused, spare: unused }
+}
+
+// Takes the peaks of the next spectrum, in order of pitch. A track ends if it isn't among them.
+pub fn Tracker.follow(edit self, peaks: [Peak]) {
+  require peaks.size <= @capacity
+
+  for index, peak in peaks { @spare[index] = next_track(@tracks[..@count], peak, peaks) }
+
+  swap(edit @tracks, edit @spare)
+  @count = peaks.size
+}
+
+fn next_track(tracks: [Track], peak: Peak, peaks: [Peak]) -> Track {
+  var track = Track.new(peak)
+  if tracks.first_where(other => (other.first_hz - peak.hz).abs() <= max_drift_hz)
+      is some(earlier) {
+    track = earlier
+    track.extend(peak)
+  }
+
+  track.weigh_harmonics(peaks)
+  track
+}
+
+// Returns how many peaks the latest spectrum had.
+pub fn Tracker.peak_count(self) -> Size { @count }
+
+// Returns the pitch of one of the latest peaks, if it's howling.
+pub fn Tracker.howl(self, index: Size, settings: Settings) -> Hertz? {
+  require index < @peak_count()
+
+  track = @tracks[index]
+  if track.is_howl(settings) { track.peak.hz } else { none }
+}

@@ -1,0 +1,60 @@
+const usual = Settings { sample_rate: 48_000 }
+
+// Follows a spectrum for each hop, and returns the hops at which there was a howl.
+fn howling_hops(
+  hops: Int,
+  spectrum_at: fn(Int) -> List<Peak>,
+  settings: Settings = usual,
+) -> List<Int> {
+  var tracker = Tracker.new(4), found = List<Int>()
+  for hop in 0..hops {
+    tracker.follow(spectrum_at(hop))
+    for index in 0..tracker.peak_count() {
+      if tracker.howl(index, settings) is not none { found.push_unique(hop) }
+    }
+  }
+
+  found
+}
+
+fn growing(hz: Hertz, hop: Int) -> Peak { Peak { hz, level_db: min(F64(hop) - 45.0, -3.0) } }
+
+test "a growing peak howls once its windows are the persistence time apart" {
+  (persistence_ms, first_hop) = each((200, 24), (201, 25), (1000, 104))
+  hops = howling_hops(110, hop => [growing(1000, hop)], Settings { ..usual, persistence_ms })
+  expect hops.first() == first_hop and hops.size == 110 - first_hop
+}
+
+test "a peak that's missing from one spectrum starts again" {
+  expect howling_hops(50, hop => if hop == 20 { [] } else { [growing(1000, hop)] }).first() == 45
+}
+
+test "a peak that creeps up is a howl too" {
+  hops = howling_hops(400, hop => [Peak { hz: 1000, level_db: F64(hop) / 64.0 - 40.0 }])
+  expect hops.first() == 384
+}
+
+test "a growing peak is left alone until it reaches the threshold" {
+  expect howling_hops(80, hop => [Peak { hz: 1000, level_db: F64(hop) - 110.0 }]).first() == 60
+}
+
+test "a growing peak isn't a howl if it has overtones, or wanders" {
+  expect howling_hops(300, hop => [growing(300, hop), growing(600, hop), growing(900, hop)]) == []
+  expect howling_hops(300, hop => [growing(1000 + hop / 2, hop)]) == []
+}
+
+test "a peak that never grew is a howl only if it's loud, and outlasts a whistle" {
+  expect howling_hops(300, _ => [Peak { hz: 1000, level_db: -21.0 }]) == []
+  expect howling_hops(300, _ => [Peak { hz: 1000, level_db: -20.0 }]).first() == 154
+}
+
+test "a bell that's struck again and again isn't a howl" {
+  expect howling_hops(600, hop => [Peak { hz: 1000, level_db: -3.0 - F64(hop % 40) / 4.0 }]) == []
+}
+
+test "a howl ends when it fades, and is back if it stops fading" {
+  hops = howling_hops(100, hop => [
+    Peak { hz: 1000, level_db: F64(if hop < 40 { hop - 60 } else { -30 }) },
+  ])
+  expect hops.has(39) and not hops.has(40) and not hops.has(64) and hops.has(65)
+}
