@@ -32,3 +32,10 @@ pub fn mix(a: [F32], b: [F32]) -> List<F32> {
 
   List.filled_by(a.size, at => a[at] + b[at])
 }
+
+// Returns the level of a sine wave that has the same power as the samples.
+pub fn level_of(samples: [F32]) -> F64 {
+  var energy = 0.0
+  for sample in samples { energy += F64(sample) * F64(sample) }
+  10.0 * (2.0 * energy / F64(samples.size)).log10()
+}

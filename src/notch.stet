@@ -1,0 +1,51 @@
+// The filter that carries out one cut.
+
+import math { pi }
+import ./units { Hertz, SampleRate, hop_size }
+
+// Returns how wide a cut is, which is about a twentieth of an octave. Outside that width, it takes
+// away about 3 dB at most, however deep it is. Low cuts are wider, so as not to miss their howl.
+pub fn width_hz(hz: Hertz) -> Int { max(hz / 30, 20) }
+
+// Far below what an F32 can hold, and far above the subnormal F64s, which are slow to work with.
+const inaudible = 1e-60
+
+// A notch subtracts a share of a band-pass filter's output from its input. Only that share depends
+// on the depth, so the depth can glide without upsetting the filter. A new notch subtracts nothing.
+pub type Notch {
+  // The coefficients and the two integrators of a trapezoidal state-variable filter.
+  tuning: F64 = 0.0,
+  damping: F64 = 0.0,
+  band: F64 = 0.0,
+  low: F64 = 0.0,
+  share: F64 = 0.0,
+  share_per_sample: F64 = 0.0,
+}
+
+pub fn Notch.new() -> Notch { Notch {} }
+
+// Sets the pitch, which has to be below half the rate, and the depth to glide to during the next
+// hop. Call it before every hop, since the glide doesn't stop by itself.
+pub fn Notch.aim(edit self, hz: Hertz, depth_db: Int, rate: SampleRate) {
+  @tuning = (pi * F64(hz) / F64(rate)).tan()
+  @damping = (pi * F64(width_hz(hz)) / F64(rate)).tan() * (@tuning + 1.0 / @tuning)
+
+  target = 1.0 - 10.0.pow(-F64(depth_db) / 20.0)
+  @share_per_sample = (target - @share) / F64(hop_size(rate))
+
+  if @band.abs() < inaudible { @band = 0.0 }
+  if @low.abs() < inaudible { @low = 0.0 }
+}
+
+// A sample that isn't finite is kept out of the filter, which would otherwise never recover.
+pub fn Notch.apply(edit self, edit samples: [F32]) {
+  scale = 1.0 / (1.0 + @tuning * (@tuning + @damping))
+  for edit sample in samples {
+    input = if sample.is_finite() { F64(sample) } else { 0.0 }
+    passed = (@band + @tuning * (input - @low)) * scale
+    @band = 2.0 * passed - @band
+    @low += 2.0 * @tuning * passed
+    @share += @share_per_sample
+    sample = F32(F64(sample) - @share * @damping * passed)
+  }
+}

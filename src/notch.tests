@@ -1,0 +1,51 @@
+import ./sounds { level_of, tone }
+
+fn filtered(
+  rate: SampleRate,
+  hz: Hertz,
+  take samples: List<F32>,
+  depth_at_hop: fn(Int) -> Int,
+) -> List<F32> {
+  var notch = Notch.new()
+  size = hop_size(rate)
+  for hop in 0..samples.size / size {
+    notch.aim(hz, depth_at_hop(hop), rate)
+    notch.apply(edit samples[hop * size..(hop + 1) * size])
+  }
+
+  samples
+}
+
+// Returns how many decibels a tone loses, once the filter has settled.
+fn loss_db(rate: SampleRate, cut_hz: Hertz, depth_db: Int, tone_hz: Int) -> F64 {
+  -level_of(
+    filtered(rate, cut_hz, tone(rate, 700, tone_hz, 0.0), _ => depth_db).last_items(rate / 2)
+  )
+}
+
+test "a cut has its depth at its pitch, about 3 dB at its edges, and little a tone away" {
+  (rate, hz) = each((8000, 100), (8000, 3500), (48_000, 1000), (44_100, 18_000))
+  depth_db = each(1, 6, 18, 40)
+  expect (loss_db(rate, hz, depth_db, hz) - F64(depth_db)).abs() < 0.01
+
+  for side in [-1, 1] {
+    expect 0.0 < loss_db(rate, hz, depth_db, hz + side * width_hz(hz) / 2) < min(F64(depth_db), 3.3)
+    expect 0.0 < loss_db(rate, hz, depth_db, hz + side * width_hz(hz) * 3) < 0.2
+  }
+}
+
+test "a cut comes and goes without a click" {
+  samples =
+    filtered(48_000, 130, tone(48_000, 400, 130, 0.0), hop => if 11 <= hop < 29 { 40 } else { 0 })
+
+  // The tone's own steepest step is 0.017.
+  for at in 1..samples.size { expect (samples[at] - samples[at - 1]).abs() < 0.018 }
+}
+
+test "a cut still works after a sample that isn't finite" {
+  var samples = tone(8000, 500, 1000, 0.0)
+  samples[100] = each(F32.nan(), F32.infinity())
+  output = filtered(8000, 1000, samples, _ => 12)
+  expect output.count(sample => not sample.is_finite()) == 1
+  expect (level_of(output.last_items(800)) + 12.0).abs() < 0.01
+}
