@@ -1,0 +1,105 @@
+// Places, deepens and releases cuts, within the crew's limits.
+
+import ./notch { Notch, width_hz }
+import ./settings { Band, Settings, find_problem }
+import ./units { Hertz, hop_ms }
+
+const first_depth_db = 6
+const deepening_db = 3
+
+// The room needs this long to show whether a cut was deep enough.
+const settling_ms = 200
+
+pub data Cut {
+  // The middle of the cut.
+  hz: Hertz,
+  // This is 0 only for the last 10 ms of a cut, while it fades out.
+  depth_db: Int,
+  // How long ago a howl was last heard here.
+  idle_ms: Int,
+  // How long ago the depth was last set.
+  unchanged_ms: Int,
+}
+
+pub type Bank {
+  pub readonly settings: Settings,
+  pub readonly protected_bands: List<Band>,
+  // The first `count` slots are in use, and each has the notch at the same index.
+  slots: List<Cut>,
+  notches: List<Notch>,
+  count: Size = 0,
+} where slots.size == settings.max_cuts and notches.size == slots.size and count <= slots.size
+
+pub fn Bank.new(settings: Settings, protected_bands: [Band]) -> Bank {
+  require find_problem(settings, protected_bands) is none
+
+  Bank {
+    settings,
+    protected_bands,
+    slots: List.filled(settings.max_cuts, Cut { hz: 0, depth_db: 0, idle_ms: 0, unchanged_ms: 0 }),
+    notches: List.filled(settings.max_cuts, Notch.new()),
+  }
+}
+
+pub fn Bank.cuts(self) -> [Cut] { @slots[..@count] }
+
+// Answers a howl, by deepening the cut that's on it or else placing one.
+pub fn Bank.suppress(edit self, hz: Hertz) {
+  if @protected_bands.any(band => would_touch(hz, band)) { return }
+
+  if @cuts().find_where(cut => are_close(cut.hz, hz)) is some(index) {
+    @deepen(index, hz)
+  } else if @count < @slots.size {
+    @place(hz)
+  }
+}
+
+fn would_touch(hz: Hertz, band: Band) -> Bool {
+  band.low_hz <= hz + width_hz(hz) / 2 and hz - width_hz(hz) / 2 <= band.high_hz
+}
+
+// Returns true if a cut at either pitch would do for the other.
+fn are_close(a: Hertz, b: Hertz) -> Bool { (a - b).abs() * 3 <= width_hz(max(a, b)) }
+
+fn Bank.place(edit self, hz: Hertz) {
+  require @count < @slots.size
+
+  depth_db = min(first_depth_db, @settings.max_depth_db)
+  @slots[@count] = Cut { hz, depth_db, idle_ms: 0, unchanged_ms: 0 }
+  @notches[@count] = Notch.new()
+  @count += 1
+}
+
+fn Bank.deepen(edit self, index: Size, hz: Hertz) {
+  require index < @count
+
+  // A howl shifts as the singer moves. Its cut follows, unless it would land on a later one.
+  can_follow = not @slots[index + 1..@count].any(other => are_close(other.hz, hz))
+
+  edit cut = @slots[index]
+  cut.idle_ms = 0
+  if cut.unchanged_ms < settling_ms { return }
+
+  if can_follow { cut.hz = hz }
+  cut.depth_db += min(deepening_db, @settings.max_depth_db - cut.depth_db)
+  cut.unchanged_ms = 0
+}
+
+// Lets a hop's time pass.
+pub fn Bank.age(edit self) {
+  for edit cut in @slots[..@count] {
+    cut.idle_ms = cut.idle_ms.saturating_add(hop_ms)
+    cut.unchanged_ms = cut.unchanged_ms.saturating_add(hop_ms)
+  }
+}
+
+// Sets the filters for the next hop.
+pub fn Bank.aim(edit self) {
+  for index in 0..@count {
+    @notches[index].aim(@slots[index].hz, @slots[index].depth_db, @settings.sample_rate)
+  }
+}
+
+pub fn Bank.apply(edit self, edit samples: [F32]) {
+  for edit notch in @notches[..@count] { notch.apply(edit samples) }
+}

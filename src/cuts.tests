@@ -1,0 +1,53 @@
+const usual = Settings { sample_rate: 48_000 }
+
+// Lets some time pass, with the same howls in every hop.
+fn Bank.run(edit self, ms: Int, howls: [Hertz] = []) {
+  for _ in 0..ms / 10 {
+    @age()
+    for hz in howls { @suppress(hz) }
+  }
+}
+
+// Returns each cut's pitch and depth.
+fn Bank.summary(self) -> List<(Int, Int)> {
+  @cuts().map(cut => (Int(cut.hz), cut.depth_db)).sorted()
+}
+
+test "a cut deepens in steps while its howl lasts, up to the limit" {
+  var bank = Bank.new(Settings { ..usual, max_depth_db: 11 }, [])
+  bank.run(200, [1000])
+  expect bank.summary() == [(1000, 6)]
+  bank.run(10, [1000])
+  expect bank.summary() == [(1000, 9)]
+  bank.run(5000, [1000])
+  expect bank.summary() == [(1000, 11)]
+}
+
+test "even a first cut keeps to the limits" {
+  var bank = Bank.new(Settings { ..usual, max_cuts: 2, max_depth_db: 4 }, [])
+  bank.run(10, [500, 1000, 2000])
+  expect bank.summary() == [(500, 4), (1000, 4)]
+
+  bank = Bank.new(Settings { ..usual, max_cuts: 0 }, [])
+  bank.run(10, [500])
+  expect bank.summary() == []
+}
+
+test "a cut follows a howl that shifts, but not onto another cut" {
+  var bank = Bank.new(usual, [])
+  bank.run(200, [1000, 1025])
+  bank.run(200, [1008])
+  expect bank.summary() == [(1008, 9), (1025, 6)]
+  bank.run(200, [1016])
+  expect bank.summary() == [(1008, 12), (1025, 6)]
+}
+
+test "no part of a cut's width is in a protected band" {
+  var bank =
+    Bank.new(usual, [Band { low_hz: 2000, high_hz: 3000 }, Band { low_hz: 440, high_hz: 440 }])
+  bank.run(10, [429, 430, 440, 450, 451, 2000, 2500, 3000])
+  expect bank.summary() == [(429, 6), (451, 6)]
+
+  bank.run(1000, [433, 447])
+  expect bank.summary() == [(429, 6), (451, 6)]
+}
