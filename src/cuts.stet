@@ -10,6 +10,9 @@ const deepening_db = 3
 // The room needs this long to show whether a cut was deep enough.
 const settling_ms = 200
 
+// A cut that was needed more lately than this isn't given up for another howl.
+const min_idle_to_yield_ms = 2000
+
 pub data Cut {
   // The middle of the cut.
   hz: Hertz,
@@ -51,6 +54,8 @@ pub fn Bank.suppress(edit self, hz: Hertz) {
     @deepen(index, hz)
   } else if @count < @slots.size {
     @place(hz)
+  } else {
+    @make_room()
   }
 }
 
@@ -85,11 +90,34 @@ fn Bank.deepen(edit self, index: Size, hz: Hertz) {
   cut.unchanged_ms = 0
 }
 
-// Lets a hop's time pass.
+// Fades out the cut that has been idle longest, so that its slot is free a hop from now.
+fn Bank.make_room(edit self) {
+  index = @cuts().find_max_by(cut => cut.idle_ms) else return
+  if @slots[index].idle_ms >= min_idle_to_yield_ms { @slots[index].depth_db = 0 }
+}
+
+// Lets a hop's time pass. Cuts that have faded out are dropped, and idle ones slowly released.
 pub fn Bank.age(edit self) {
-  for edit cut in @slots[..@count] {
-    cut.idle_ms = cut.idle_ms.saturating_add(hop_ms)
-    cut.unchanged_ms = cut.unchanged_ms.saturating_add(hop_ms)
+  while @cuts().find_where(cut => cut.depth_db == 0) is some(index) { @remove(index) }
+
+  for edit cut in @slots[..@count] { cut.age(@settings) }
+}
+
+fn Bank.remove(edit self, index: Size) {
+  require index < @count
+
+  @count -= 1
+  @slots.swap(index, @count)
+  @notches.swap(index, @count)
+}
+
+fn Cut.age(edit self, settings: Settings) {
+  @idle_ms = @idle_ms.saturating_add(hop_ms)
+  @unchanged_ms = @unchanged_ms.saturating_add(hop_ms)
+
+  // A cut whose howl goes on has been idle for one hop by now, so that hop doesn't count.
+  if @idle_ms - hop_ms > settings.hold_ms and @unchanged_ms >= settings.release_ms_per_db {
+    (@depth_db, @unchanged_ms) = (@depth_db - 1, 0)
   }
 }
 

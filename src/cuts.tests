@@ -51,3 +51,42 @@ test "no part of a cut's width is in a protected band" {
   bank.run(1000, [433, 447])
   expect bank.summary() == [(429, 6), (451, 6)]
 }
+
+test "an idle cut is held, and then released a decibel at a time" {
+  var bank = Bank.new(Settings { ..usual, hold_ms: 3000, release_ms_per_db: 500 }, [])
+  bank.run(10, [1000])
+  bank.run(3010)
+  expect bank.summary() == [(1000, 6)]
+  bank.run(10)
+  expect bank.summary() == [(1000, 5)]
+  bank.run(2490)
+  expect bank.summary() == [(1000, 1)]
+  bank.run(10)
+  expect bank.summary() == [(1000, 0)]
+  bank.run(10)
+  expect bank.summary() == []
+}
+
+test "a cut isn't released while its howl goes on, even with no hold" {
+  var bank = Bank.new(Settings { ..usual, hold_ms: 0, release_ms_per_db: 0 }, [])
+  bank.run(10, [500, 1000])
+  bank.run(2000, [1000])
+  expect bank.summary() == [(1000, 18)]
+}
+
+test "when all cuts are in use, a howl gets the one that has long been idle" {
+  var bank = Bank.new(Settings { ..usual, max_cuts: 2 }, [])
+  bank.run(10, [500])
+  bank.run(10, [1000])
+  bank.run(1900, [3000])
+  expect bank.summary() == [(500, 6), (1000, 6)]
+  bank.run(200, [3000])
+  expect bank.summary() == [(1000, 6), (3000, 6)]
+}
+
+test "a protected howl costs no other cut its place" {
+  var bank = Bank.new(Settings { ..usual, max_cuts: 1 }, [Band { low_hz: 440, high_hz: 440 }])
+  bank.run(10, [1000])
+  bank.run(5000, [440])
+  expect bank.summary() == [(1000, 6)]
+}
