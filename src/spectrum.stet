@@ -2,7 +2,7 @@
 
 import math { pi }
 import ./fft { BinCount, Fft }
-import ./units { Hertz, SampleRate, hop_size, hops_per_window }
+import ./units { Hertz, SampleRate, hop_ms, hop_size, hops_per_window }
 
 // A sine wave at full scale has a level of 0 dB.
 pub data Peak { hz: Hertz, level_db: F64 }
@@ -62,6 +62,14 @@ fn hann_window(size: Size) -> List<F64> {
   List.filled_by(size, at => (pi * F64(at) / F64(size)).sin().powi(2) * 4.0 / F64(size))
 }
 
+// The window gives each tone faint ripples on both sides, which persist and grow along with it.
+// Returns true if this peak is no more than twice as high as the ripples of `source` are here.
+pub fn Peak.may_be_side_lobe_of(self, source: Peak) -> Bool {
+  cycles_apart = F64((@hz - source.hz).abs() * hops_per_window * hop_ms) / 1000.0
+  ripple = 1.0 / (pi * cycles_apart * (cycles_apart * cycles_apart - 1.0))
+  cycles_apart >= 2.0 and @level_db <= source.level_db + decibels(4.0 * ripple * ripple)
+}
+
 // A sample that isn't finite is heard as silence, since it would spoil every bin.
 pub fn Analyzer.hear(edit self, samples: [F32]) {
   for sample in samples {
@@ -69,6 +77,8 @@ pub fn Analyzer.hear(edit self, samples: [F32]) {
     @oldest = if @oldest + 1 < @recent.size { @oldest + 1 } else { 0 }
   }
 }
+
+pub fn Analyzer.max_peaks(self) -> Size { @found.size }
 
 // Returns what the last call of `analyze` found, from low to high.
 pub fn Analyzer.peaks(self) -> [Peak] { @found[..@found_count] }

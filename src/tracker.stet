@@ -118,5 +118,7 @@ pub fn Tracker.howl(self, index: Size, settings: Settings) -> Hertz? {
   require index < @peak_count()
 
   track = @tracks[index]
-  if track.is_howl(settings) { track.peak.hz } else { none }
+  if not track.is_howl(settings) { return none }
+  if @tracks[..@count].any(other => track.peak.may_be_side_lobe_of(other.peak)) { return none }
+  track.peak.hz
 }

@@ -1,0 +1,104 @@
+import ./src/sounds { hiss, level_of, mix, partial, tone }
+
+const rate = 8000
+const usual = Settings { sample_rate: rate }
+
+// A tone that grows by 80 dB a second, until it's at -6 dB.
+fn howl(hz: Int, ms: Int) -> List<F32> {
+  partial(rate, ms, _ => F64(hz), time => min(80.0 * time - 45.0, -6.0))
+}
+
+fn silence(ms: Int) -> List<F32> { List.filled(rate * ms / 1000, F32(0)) }
+
+fn Catcher.play(edit self, take samples: List<F32>) -> List<F32> {
+  @process(edit samples)
+  samples
+}
+
+fn cuts_after(samples: [F32], settings: Settings = usual, bands: [Band] = []) -> List<Int> {
+  var catcher = Catcher.new(settings, bands)
+  _ = catcher.play(samples)
+  catcher.cuts().map(cut => Int(cut.hz)).sorted()
+}
+
+fn bits(samples: [F32]) -> List<u32> { samples.map(sample => sample.bits()) }
+
+test "a howl that won't stop is cut as deeply as the crew allows" {
+  var catcher = Catcher.new(usual, [])
+  output = catcher.play(howl(1234, 1500))
+  expect catcher.cuts() is [Cut { hz: 1234, depth_db: 18, .. }]
+  expect (level_of(output.last_items(1000)) + 24.0).abs() < 0.1
+}
+
+test "two howls at once get a cut each, unless one is protected" {
+  both = mix(howl(630, 500), howl(1700, 500))
+  expect cuts_after(both) == [630, 1700]
+  expect cuts_after(both, usual, [Band { low_hz: 600, high_hz: 660 }]) == [1700]
+}
+
+test "a howl's side lobes get no cuts, however low the threshold is" {
+  hz = each(500, 1000, 1125, 2003, 3210)
+  expect cuts_after(howl(hz, 600), Settings { ..usual, threshold_db: -200 }) == [hz]
+}
+
+test "a howl that's just shorter than the persistence time is never cut, wherever it starts" {
+  persistence_ms = each(150, 200, 333)
+  settings = Settings { ..usual, persistence_ms, longest_whistle_ms: 0, loud_db: -120 }
+  start = silence(each(0..10))
+  expect cuts_after(start + howl(1000, persistence_ms - 1) + silence(100), settings) == []
+  expect cuts_after(start + howl(1000, persistence_ms + 80), settings) == [1000]
+}
+
+test "with no cuts, every bit passes through" (patterns: List<u32>) {
+  odd = [F32.nan(), F32.from_bits(0x7f80_0001), F32.infinity(), -0.0, F32.from_bits(1)]
+  input = hiss(rate, 50, -20.0) + odd + patterns.map(pattern => F32.from_bits(pattern))
+  var catcher = Catcher.new(usual, [])
+  expect bits(catcher.play(input)) == bits(input)
+}
+
+test "every bit passes through again once the last cut is released" {
+  var catcher = Catcher.new(Settings { ..usual, hold_ms: 100, release_ms_per_db: 20 }, [])
+  _ = catcher.play(howl(1000, 400))
+  expect catcher.cuts().size == 1
+
+  input = hiss(rate, 400, -20.0)
+  expect bits(catcher.play(input)) != bits(input)
+  expect catcher.cuts().is_empty()
+  expect bits(catcher.play(input)) == bits(input)
+}
+
+test "the size of the blocks makes no difference" (sizes: List<u8>) {
+  input = mix(howl(1000, 600), hiss(rate, 600, -60.0))
+  var whole = Catcher.new(usual, []), divided = Catcher.new(usual, []), output = List<F32>()
+  while output.size < input.size {
+    for size in sizes + [1] {
+      output += divided.play(input[output.size..].first_items(size))
+    }
+  }
+
+  expect bits(output) == bits(whole.play(input))
+  expect divided.cuts() == whole.cuts() and whole.cuts().size == 1
+}
+
+test "the most extreme settings work" {
+  most = Int.max_value()
+  expect cuts_after(howl(1000, 600), Settings { ..usual, persistence_ms: most }) == []
+
+  settings = Settings {
+    ..usual,
+    max_cuts: 1000,
+    max_depth_db: most,
+    persistence_ms: 0,
+    threshold_db: Int.min_value(),
+    longest_whistle_ms: most,
+    hold_ms: most,
+    release_ms_per_db: most,
+  }
+
+  expect cuts_after(howl(1000, 600), settings) == [1000]
+}
+
+test "bad settings are refused, with a reason" {
+  expect Catcher.new(default_settings(0), []) fails :sample_rate
+  expect explain(:max_depth) == "the greatest depth has to be at least 1 dB"
+}
