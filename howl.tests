@@ -36,6 +36,16 @@ test "two howls at once get a cut each, unless one is protected" {
   expect cuts_after(both, usual, [Band { low_hz: 600, high_hz: 660 }]) == [1700]
 }
 
+test "a swelling note is spared, even a bass's" {
+  hz = each(82, 87, 110, 262, 880)
+  var note = silence(700)
+  for number in 1..=4 {
+    note = mix(note, howl(number * hz, 700).map(sample => sample / F32(number * number)))
+  }
+
+  expect cuts_after(note) == []
+}
+
 test "a howl's side lobes get no cuts, however low the threshold is" {
   hz = each(500, 1000, 1125, 2003, 3210)
   expect cuts_after(howl(hz, 600), Settings { ..usual, threshold_db: -200 }) == [hz]
@@ -46,7 +56,7 @@ test "a howl that's just shorter than the persistence time is never cut, whereve
   settings = Settings { ..usual, persistence_ms, longest_whistle_ms: 0, loud_db: -120 }
   start = silence(each(0..10))
   expect cuts_after(start + howl(1000, persistence_ms - 1) + silence(100), settings) == []
-  expect cuts_after(start + howl(1000, persistence_ms + 80), settings) == [1000]
+  expect cuts_after(start + howl(1000, persistence_ms + 120), settings) == [1000]
 }
 
 test "with no cuts, every bit passes through" (patterns: List<u32>) {

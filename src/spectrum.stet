@@ -9,8 +9,7 @@ pub data Peak { hz: Hertz, level_db: F64 }
 
 // A pure tone's skirt has died away at this distance, while the spectrum of a drum or a hiss goes
 // on. A peak is narrow if it has a deep valley there, on both sides.
-const valley_from_hz = 45
-const valley_to_hz = 80
+const valley_hz = 30
 const valley_power_ratio = 16.0  // 12 dB
 
 const highest_audible_hz = 20_000
@@ -91,12 +90,11 @@ pub fn Analyzer.analyze(edit self) {
   @fft.measure(@windowed, edit @powers)
 
   bin_hz = F64(@rate) / F64(@windowed.size)
-  near = (valley_from_hz * @windowed.size).ceil_div(@rate)
-  far = valley_to_hz * @windowed.size / @rate
+  to_valley = (valley_hz * @windowed.size).ceil_div(@rate)
 
   var count = 0
-  for bin in far..@powers.size - far {
-    if not is_narrow_peak(@powers, bin, near, far) { continue }
+  for bin in to_valley + 1..@powers.size - to_valley - 1 {
+    if not is_narrow_peak(@powers, bin, to_valley) { continue }
 
     (offset, level_db) = summit(@powers[bin - 1], @powers[bin], @powers[bin + 1])
     hz = ((F64(bin) + offset) * bin_hz).round().to_int(0, highest_audible_hz) else break
@@ -113,16 +111,16 @@ simd fn multiply(samples: [F64], weights: [F64], edit products: [F64]) {
   for at, sample in samples { products[at] = sample * weights[at] }
 }
 
-fn is_narrow_peak(powers: [F64], bin: Size, near: Size, far: Size) -> Bool {
-  require 1 <= near <= far <= bin, bin + far < powers.size
+fn is_narrow_peak(powers: [F64], bin: Size, to_valley: Size) -> Bool {
+  require to_valley < bin, bin + to_valley + 1 < powers.size
 
   power = powers[bin]
   valley = power / valley_power_ratio
   power >= faintest_power
     and power > powers[bin - 1]
     and power >= powers[bin + 1]
-    and powers[bin - far..=bin - near].any(other => other <= valley)
-    and powers[bin + near..=bin + far].any(other => other <= valley)
+    and min(powers[bin - to_valley], powers[bin - to_valley - 1]) <= valley
+    and min(powers[bin + to_valley], powers[bin + to_valley + 1]) <= valley
 }
 
 // Fits a parabola to the levels of three bins. Returns how many bins its top is past the middle

@@ -8,7 +8,7 @@ fn peaks_of(rate: SampleRate, samples: [F32]) -> List<Peak> {
 }
 
 test "a tone is one peak, with its pitch and its level, at any sample rate" {
-  rate = each(8000, 22_050, 44_100, 48_000, 51_200, 51_201, 768_000)
+  rate = each(8000, 22_050, 44_100, 48_000, 34_100, 34_101, 768_000)
   hz = each(100, 441, 1013, 3900)
   peaks = peaks_of(rate, tone(rate, 73, hz, -20.0)).filter(peak => peak.level_db > -50.0)
   expect peaks.size == 1
@@ -16,28 +16,28 @@ test "a tone is one peak, with its pitch and its level, at any sample rate" {
 }
 
 test "tones are found among others, and under hiss" {
-  tones = mix(tone(16_000, 40, 1000, -20.0), tone(16_000, 40, 1120, -26.0))
-  peaks = peaks_of(16_000, mix(tones, hiss(16_000, 40, -50.0)))
+  tones = mix(tone(16_000, 60, 1000, -20.0), tone(16_000, 60, 1120, -26.0))
+  peaks = peaks_of(16_000, mix(tones, hiss(16_000, 60, -50.0)))
   expect peaks.filter(peak => peak.level_db > -50.0).map(peak => peak.hz) == [1000, 1120]
 }
 
 test "silence, a click and a fast sweep have no narrow peak" {
-  var samples = List.filled(640, F32(0))
+  var samples = List.filled(960, F32(0))
   expect peaks_of(16_000, samples) == []
 
-  samples[320] = 1.0
+  samples[480] = 1.0
   expect peaks_of(16_000, samples) == []
 
-  sweep = partial(16_000, 40, time => 500.0 + 20_000.0 * time, _ => -6.0)
+  sweep = partial(16_000, 60, time => 500.0 + 20_000.0 * time, _ => -6.0)
   expect peaks_of(16_000, sweep).all(peak => peak.level_db < -60.0)
 }
 
 test "a tone that nobody can hear isn't a peak" {
-  expect peaks_of(96_000, tone(96_000, 40, 25_000, -6.0)) == []
+  expect peaks_of(96_000, tone(96_000, 60, 25_000, -6.0)) == []
 }
 
 test "a sample that isn't finite doesn't hide a tone" {
-  var samples = tone(16_000, 40, 1000, -20.0)
+  var samples = tone(16_000, 60, 1000, -20.0)
   samples[300] = each(F32.nan(), F32.infinity())
   expect peaks_of(16_000, samples).any(peak => peak.hz == 1000)
 }

@@ -20,13 +20,13 @@ fn howling_hops(
 fn growing(hz: Hertz, hop: Int) -> Peak { Peak { hz, level_db: min(F64(hop) - 45.0, -3.0) } }
 
 test "a growing peak howls once its windows are the persistence time apart" {
-  (persistence_ms, first_hop) = each((200, 24), (201, 25), (1000, 104))
+  (persistence_ms, first_hop) = each((200, 26), (201, 27), (1000, 106))
   hops = howling_hops(110, hop => [growing(1000, hop)], Settings { ..usual, persistence_ms })
   expect hops.first() == first_hop and hops.size == 110 - first_hop
 }
 
 test "a peak that's missing from one spectrum starts again" {
-  expect howling_hops(50, hop => if hop == 20 { [] } else { [growing(1000, hop)] }).first() == 45
+  expect howling_hops(50, hop => if hop == 20 { [] } else { [growing(1000, hop)] }).first() == 47
 }
 
 test "a peak that creeps up is a howl too" {
@@ -45,7 +45,7 @@ test "a growing peak isn't a howl if it has overtones, or wanders" {
 
 test "a peak that never grew is a howl only if it's loud, and outlasts a whistle" {
   expect howling_hops(300, _ => [Peak { hz: 1000, level_db: -21.0 }]) == []
-  expect howling_hops(300, _ => [Peak { hz: 1000, level_db: -20.0 }]).first() == 154
+  expect howling_hops(300, _ => [Peak { hz: 1000, level_db: -20.0 }]).first() == 156
 }
 
 test "a bell that's struck again and again isn't a howl" {

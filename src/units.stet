@@ -9,8 +9,9 @@ pub type Hertz = Int where 0 <= it <= max_sample_rate / 2
 // Time passes in hops. At the end of each, a spectrum is examined, and the cuts may change.
 pub const hop_ms = 10
 
-// Each spectrum covers this many hops, so it overlaps those before it.
-pub const hops_per_window = 4
+// Each spectrum covers this many hops, so it overlaps those before it. With fewer, a bass voice's
+// harmonics would run together.
+pub const hops_per_window = 6
 
 // Returns how many samples a hop has. It's rounded up, so that no waiting time is ever cut short.
 pub fn hop_size(rate: SampleRate) -> Int {
