@@ -12,11 +12,10 @@ const faintest_harmonic_db = 25.0
 pub fn is_harmonic(peak: Peak, peaks: [Peak]) -> Bool {
   floor_db = peak.level_db - faintest_harmonic_db
 
-  // A soft, high voice may have little but an octave. Odd harmonics alone don't make a voice, since
-  // clipping gives those to a howl.
-  if has_peak(peaks, peak.hz * 2, floor_db) or has_peak(peaks, peak.hz / 2, floor_db) {
-    return true
-  }
+  // A soft, high voice may have little but an octave. Drums or other singers can hide that, so any
+  // sound there counts. Odd harmonics alone don't make a voice, since clipping gives those to a
+  // howl.
+  if peak.octave_db >= floor_db or has_peak(peaks, peak.hz / 2, floor_db) { return true }
 
   for number in 2..=peak.hz / lowest_voice_hz {
     // The overtones of a stronger peak go away with it, even if it's a howl.

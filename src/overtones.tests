@@ -1,6 +1,11 @@
 // Takes each peak's pitch and level, and returns the pitches of those that stand alone.
 fn lone_pitches(spectrum: [(Int, Int)]) -> List<Int> {
-  peaks = spectrum.map(((hz, level_db)) => Peak { hz, level_db: F64(level_db) })
+  peaks = spectrum.map(((hz, level_db)) => {
+    (_, octave_db) =
+      spectrum.first_where(((other, _)) => (other - 2 * hz).abs() <= 5) else (0, -200)
+    Peak { hz, level_db: F64(level_db), octave_db: F64(octave_db) }
+  })
+
   peaks.filter(peak => not is_harmonic(peak, peaks)).map(peak => Int(peak.hz))
 }
 
@@ -21,6 +26,11 @@ test "a voice needn't have its fundamental, or more than an octave" {
 test "a howl stands alone between a voice's harmonics, even halfway" {
   hz = each(517, 550)
   expect lone_pitches([(220, -20), (440, -20), (hz, -20), (660, -20), (880, -20)]) == [hz]
+}
+
+test "a peak doesn't stand alone while its octave could be hidden under other sound" {
+  expect is_harmonic(Peak { hz: 500, level_db: -20.0, octave_db: -45.0 }, [])
+  expect not is_harmonic(Peak { hz: 500, level_db: -20.0, octave_db: -46.0 }, [])
 }
 
 test "a distorted howl stands alone, but its overtones don't" {

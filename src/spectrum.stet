@@ -5,7 +5,14 @@ import ./fft { BinCount, Fft }
 import ./units { Hertz, SampleRate, hop_ms, hop_size, hops_per_window }
 
 // A sine wave at full scale has a level of 0 dB.
-pub data Peak { hz: Hertz, level_db: F64 }
+pub data Peak {
+  hz: Hertz,
+  level_db: F64,
+  // The level at twice the pitch, whether or not there's a peak there.
+  octave_db: F64 = silence_db,
+}
+
+const silence_db = -200.0
 
 // A pure tone's skirt has died away at this distance, while the spectrum of a drum or a hiss goes
 // on. A peak is narrow if it has a deep valley there, on both sides.
@@ -98,7 +105,9 @@ pub fn Analyzer.analyze(edit self) {
 
     (offset, level_db) = summit(@powers[bin - 1], @powers[bin], @powers[bin + 1])
     hz = ((F64(bin) + offset) * bin_hz).round().to_int(0, highest_audible_hz) else break
-    @found[count] = Peak { hz, level_db }
+    octave = 2 * bin + Int(offset > 0.25) - Int(offset < -0.25)
+    octave_db = if octave < @powers.size { decibels(@powers[octave]) } else { silence_db }
+    @found[count] = Peak { hz, level_db, octave_db }
     count += 1
   }
 

@@ -18,6 +18,7 @@ const hops_to_recover = 25
 
 // A howl lines up with a singer's harmonics now and then, so each spectrum has only this much say.
 const harmonic_weight = 0.1
+const harmonic_share_of_a_voice = 0.4
 
 // A peak that has been in every spectrum since it appeared.
 type Track {
@@ -69,7 +70,7 @@ fn Track.is_howl(self, settings: Settings) -> Bool {
   @has_lasted(settings.persistence_ms)
     and (@has_grown() or is_at_ceiling)
     and @hops_since_fall >= hops_to_recover
-    and @harmonic_share < 0.5
+    and @harmonic_share < harmonic_share_of_a_voice
     and @peak.level_db >= F64(settings.threshold_db)
 }
 

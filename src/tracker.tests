@@ -39,7 +39,10 @@ test "a growing peak is left alone until it reaches the threshold" {
 }
 
 test "a growing peak isn't a howl if it has overtones, or wanders" {
-  expect howling_hops(300, hop => [growing(300, hop), growing(600, hop), growing(900, hop)]) == []
+  expect howling_hops(300, hop => [
+    Peak { ..growing(300, hop), octave_db: growing(600, hop).level_db },
+    growing(600, hop),
+  ]) == []
   expect howling_hops(300, hop => [growing(1000 + hop / 2, hop)]) == []
 }
 
