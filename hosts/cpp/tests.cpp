@@ -1,0 +1,141 @@
+// Tests the built library as a mixer uses it, on more sound than the Stet tests can afford.
+#include <bit>
+#include <cstdio>
+#include <cstdlib>
+#include <cstring>
+
+#include "catcher.hpp"
+#include "school.hpp"
+
+#define EXPECT(condition) expect(condition, #condition, __func__, __LINE__)
+
+namespace {
+
+void expect(bool holds, const char* condition, const char* test, int line) {
+  if (holds) return;
+  std::fprintf(stderr, "tests.cpp:%d: %s: expected %s\n", line, test, condition);
+  std::exit(1);
+}
+
+const howl::Settings usual = howl::default_settings(rate);
+
+// Returns for how long the loudspeaker was near full power, which the music alone never is.
+double seconds_of_howl(std::span<const float> played) {
+  const size_t tenth = rate / 10;
+  int tenths = 0;
+  for (size_t at = 0; at + tenth <= played.size(); at += tenth) {
+    tenths += level_db(played.subspan(at, tenth)) > -4;
+  }
+  return tenths / 10.0;
+}
+
+Sound perform(const Hall& hall, const Sound& sound, howl::Catcher& catcher) {
+  return hall.perform(sound, [&](std::span<float> block) { catcher.process(block); });
+}
+
+bool passes_exactly(const Sound& sound, howl::Catcher& catcher) {
+  Sound output = sound;
+  catcher.process(output);
+  return std::memcmp(output.data(), sound.data(), sound.size() * sizeof(float)) == 0;
+}
+
+void a_howl_is_stopped_during_the_music() {
+  for (unsigned seed = 1; seed <= 5; seed++) {
+    const Hall hall(seed, 2);
+    const Sound music = School(seed, 12).sing(165).whistle().drum().sound();
+    howl::Catcher catcher(usual);
+    EXPECT(seconds_of_howl(hall.perform(music, [](auto) {})) > 8);
+    EXPECT(seconds_of_howl(perform(hall, music, catcher)) < 1);
+  }
+}
+
+void a_howl_in_a_quiet_hall_is_stopped_early_and_its_cuts_are_released() {
+  for (unsigned seed = 1; seed <= 5; seed++) {
+    howl::Catcher catcher(usual);
+    EXPECT(level_db(perform(Hall(seed, 2), School(seed, 8).sound(), catcher)) < -30);
+    EXPECT(!catcher.cuts().empty());
+
+    const Sound without_feedback = School(seed, 30).sound();
+    EXPECT(!passes_exactly(without_feedback, catcher));
+    EXPECT(catcher.cuts().empty());
+    EXPECT(passes_exactly(without_feedback, catcher));
+  }
+}
+
+void singers_whistles_and_drums_are_spared() {
+  for (unsigned seed = 1; seed <= 3; seed++) {
+    howl::Catcher catcher(usual);
+    EXPECT(passes_exactly(School(seed, 10).sing(87).sound(), catcher));
+    EXPECT(passes_exactly(School(seed, 20).sing(440).sound(), catcher));
+    EXPECT(passes_exactly(School(seed, 20).whistle().sound(), catcher));
+    EXPECT(passes_exactly(School(seed, 20).drum().sound(), catcher));
+    EXPECT(passes_exactly(School(seed, 20).sing(165).sing(330).whistle().drum().sound(), catcher));
+  }
+}
+
+void the_limits_hold_in_a_hall_that_is_far_too_loud() {
+  howl::Settings settings = usual;
+  settings.max_cuts = 3;
+  settings.max_depth_db = 5;
+  howl::Catcher catcher(settings);
+
+  size_t most_cuts = 0;
+  Hall(1, 6).perform(School(1, 20).sound(), [&](std::span<float> block) {
+    catcher.process(block);
+    most_cuts = std::max(most_cuts, catcher.cuts().size());
+    for (const howl::Cut& cut : catcher.cuts()) EXPECT(cut.depth_db <= 5);
+  });
+  EXPECT(most_cuts == 3);
+}
+
+void a_protected_howl_is_left_alone() {
+  const howl::Band bands[] = {{.low_hz = 750, .high_hz = 850}};  // This hall howls at 804 Hz.
+  howl::Catcher catcher(usual, bands);
+  EXPECT(seconds_of_howl(perform(Hall(1, 6), School(1, 8).sound(), catcher)) > 6);
+  for (const howl::Cut& cut : catcher.cuts()) EXPECT(cut.hz < 750 || cut.hz > 850);
+}
+
+void bad_settings_throw() {
+  std::string reason;
+  try {
+    howl::Catcher catcher(howl::default_settings(100));
+  } catch (const std::invalid_argument& error) {
+    reason = error.what();
+  }
+  EXPECT(reason == "the sample rate has to be from 8,000 to 768,000 Hz");
+}
+
+void any_bits_are_safe_at_the_largest_settings() {
+  const int fastest = 768000;
+  howl::Settings settings = howl::default_settings(fastest);
+  settings.max_cuts = howl_most_cuts;
+  howl::Catcher catcher(settings);
+  catcher.process({});
+
+  Sound tone(3 * fastest);
+  auto play_tone = [&] {
+    for (size_t at = 0; at < tone.size(); at++) tone[at] = std::sin(tau * 1000 * at / fastest);
+    catcher.process(tone);
+    return level_db(std::span(tone).last(fastest / 10));
+  };
+  EXPECT(std::abs(play_tone() + 18) < 0.1);
+
+  Dice dice(1);
+  Sound garbage(fastest);
+  for (float& sample : garbage) sample = std::bit_cast<float>(uint32_t(dice.engine()));
+  catcher.process(garbage);
+  EXPECT(std::abs(play_tone() + 18) < 0.1);
+}
+
+}  // namespace
+
+int main() {
+  a_howl_is_stopped_during_the_music();
+  a_howl_in_a_quiet_hall_is_stopped_early_and_its_cuts_are_released();
+  singers_whistles_and_drums_are_spared();
+  the_limits_hold_in_a_hall_that_is_far_too_loud();
+  a_protected_howl_is_left_alone();
+  bad_settings_throw();
+  any_bits_are_safe_at_the_largest_settings();
+  std::puts("All the C++ tests passed.");
+}
