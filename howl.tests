@@ -46,6 +46,12 @@ test "a swelling note is spared, even a bass's" {
   expect cuts_after(note) == []
 }
 
+test "a distorted howl is cut in the end, but a long note with a full voice isn't" {
+  fundamental = tone(rate, 3300, 700, -6.0)
+  expect cuts_after(mix(fundamental, tone(rate, 3300, 1400, -22.0))) == [700]
+  expect cuts_after(mix(fundamental, tone(rate, 3300, 1400, -15.0))) == []
+}
+
 test "a howl's side lobes get no cuts, however low the threshold is" {
   hz = each(500, 1000, 1125, 2003, 3210)
   expect cuts_after(howl(hz, 600), Settings { ..usual, threshold_db: -200 }) == [hz]

@@ -4,13 +4,10 @@ import ./spectrum { Peak }
 
 const lowest_voice_hz = 80
 
-// A harmonic that's this much weaker than a peak says nothing about it. A howl that's overdriving
-// a loudspeaker has such harmonics too.
-const faintest_harmonic_db = 25.0
-
 // Returns true if `peak` seems to be a harmonic of a note. The peaks have to be in order of pitch.
-pub fn is_harmonic(peak: Peak, peaks: [Peak]) -> Bool {
-  floor_db = peak.level_db - faintest_harmonic_db
+// Sound that's more than `range_db` weaker than it doesn't count.
+pub fn is_harmonic(peak: Peak, peaks: [Peak], range_db: F64) -> Bool {
+  floor_db = peak.level_db - range_db
 
   // A soft, high voice may have little but an octave. Drums or other singers can hide that, so any
   // sound there counts. Odd harmonics alone don't make a voice, since clipping gives those to a

@@ -6,7 +6,7 @@ fn lone_pitches(spectrum: [(Int, Int)]) -> List<Int> {
     Peak { hz, level_db: F64(level_db), octave_db: F64(octave_db) }
   })
 
-  peaks.filter(peak => not is_harmonic(peak, peaks)).map(peak => Int(peak.hz))
+  peaks.filter(peak => not is_harmonic(peak, peaks, 25.0)).map(peak => Int(peak.hz))
 }
 
 test "unrelated tones stand alone" {
@@ -29,8 +29,8 @@ test "a howl stands alone between a voice's harmonics, even halfway" {
 }
 
 test "a peak doesn't stand alone while its octave could be hidden under other sound" {
-  expect is_harmonic(Peak { hz: 500, level_db: -20.0, octave_db: -45.0 }, [])
-  expect not is_harmonic(Peak { hz: 500, level_db: -20.0, octave_db: -46.0 }, [])
+  expect is_harmonic(Peak { hz: 500, level_db: -20.0, octave_db: -45.0 }, [], 25.0)
+  expect not is_harmonic(Peak { hz: 500, level_db: -20.0, octave_db: -46.0 }, [], 25.0)
 }
 
 test "a distorted howl stands alone, but its overtones don't" {

@@ -20,6 +20,14 @@ const hops_to_recover = 25
 const harmonic_weight = 0.1
 const harmonic_share_of_a_voice = 0.4
 
+// A voice has overtones within this range of its strongest harmonic.
+const overtone_range_db = 25.0
+
+// An overdriven loudspeaker can give a howl overtones in that range too. So once a peak has held
+// its pitch for longer than singers tend to, only stronger ones spare it.
+const long_note_ms = 3000
+const long_note_overtone_range_db = 12.0
+
 // A peak that has been in every spectrum since it appeared.
 type Track {
   first_hz: Hertz,
@@ -52,7 +60,8 @@ fn Track.extend(edit self, peak: Peak) {
 }
 
 fn Track.weigh_harmonics(edit self, peaks: [Peak]) {
-  vote = if is_harmonic(@peak, peaks) { 1.0 } else { 0.0 }
+  range_db = if @has_lasted(long_note_ms) { long_note_overtone_range_db } else { overtone_range_db }
+  vote = if is_harmonic(@peak, peaks, range_db) { 1.0 } else { 0.0 }
   @harmonic_share += (vote - @harmonic_share) * max(harmonic_weight, 1.0 / F64(@age))
 }
 
