@@ -15,6 +15,10 @@ pub type Catcher {
   hop_size: Size,
   left_in_hop: Size,
 } where 1 <= left_in_hop <= hop_size
+  // The crew's limits stay as they were given.
+  claim every method {
+    @bank.settings == old @bank.settings and @bank.protected_bands == old @bank.protected_bands
+  }
 
 // Returns settings for the crew to start from.
 export fn default_settings(sample_rate: Int) -> Settings { Settings { sample_rate } }
@@ -24,6 +28,13 @@ export fn explain(problem: BadSettings) -> Str { problem.message }
 
 // Makes a catcher with no cuts. This allocates, so don't call it on the audio thread.
 export fn Catcher.new(settings: Settings, protected_bands: [Band]) -> Catcher fails BadSettings {
+  claim succeeds == (find_problem(settings, protected_bands) is none)
+  claim if succeeds {
+    result.bank.settings == settings and result.bank.protected_bands == protected_bands
+  }
+
+  claim if succeeds { result.cuts().is_empty() }
+
   if find_problem(settings, protected_bands) is some(problem) { fail problem }
 
   analyzer = Analyzer.new(settings.sample_rate)
@@ -39,7 +50,23 @@ export fn Catcher.new(settings: Settings, protected_bands: [Band]) -> Catcher fa
 }
 
 // Returns the active cuts, in no particular order. The list is good until the next `process`.
-export fn Catcher.cuts(self) -> [Cut] { @bank.cuts() }
+export fn Catcher.cuts(self) -> [Cut] {
+  // The number and depth of cuts never exceed the crew's limits, and no cut is a boost.
+  claim result.size <= @bank.settings.max_cuts
+  claim every cut in result { 0 <= cut.depth_db <= @bank.settings.max_depth_db }
+
+  // No cut is on a protected frequency, or within 10 Hz of one.
+  claim every cut in result {
+    every band in @bank.protected_bands { cut.hz < band.low_hz - 10 or cut.hz > band.high_hz + 10 }
+  }
+
+  // No two cuts pile up on one pitch.
+  claim every i in 0..result.size {
+    every j in 0..i { (result[i].hz - result[j].hz).abs() > 6 }
+  }
+
+  @bank.cuts()
+}
 
 // Filters the next samples of the stream in place, with no delay. Full scale is 1.0. A block can
 // have any size, and how the stream is divided into blocks makes no difference.

@@ -32,6 +32,18 @@ pub type Bank {
   notches: List<Notch>,
   count: Size = 0,
 } where slots.size == settings.max_cuts and notches.size == slots.size and count <= slots.size
+  claim @settings.max_depth_db >= 1
+  claim every i in 0..@count { 0 <= @slots[i].depth_db <= @settings.max_depth_db }
+  claim every i in 0..@count {
+    every band in @protected_bands { not would_touch(@slots[i].hz, band) }
+  }
+  // Two cuts on one pitch would get around the limit on depth.
+  claim every i in 0..@count {
+    every j in 0..@count { i == j or not are_close(@slots[i].hz, @slots[j].hz) }
+  }
+  claim every method {
+    @settings == old @settings and @protected_bands == old @protected_bands
+  }
 
 pub fn Bank.new(settings: Settings, protected_bands: [Band]) -> Bank {
   require find_problem(settings, protected_bands) is none
@@ -48,7 +60,7 @@ pub fn Bank.cuts(self) -> [Cut] { @slots[..@count] }
 
 // Answers a howl, by deepening the cut that's on it or else placing one.
 pub fn Bank.suppress(edit self, hz: Hertz) {
-  if @protected_bands.any(band => would_touch(hz, band)) { return }
+  if @is_protected(hz) { return }
 
   if @cuts().find_where(cut => are_close(cut.hz, hz)) is some(index) {
     @deepen(index, hz)
@@ -57,6 +69,10 @@ pub fn Bank.suppress(edit self, hz: Hertz) {
   } else {
     @make_room()
   }
+}
+
+fn Bank.is_protected(self, hz: Hertz) -> Bool {
+  @protected_bands.any(band => would_touch(hz, band))
 }
 
 fn would_touch(hz: Hertz, band: Band) -> Bool {
@@ -68,6 +84,8 @@ fn are_close(a: Hertz, b: Hertz) -> Bool { (a - b).abs() * 3 <= width_hz(max(a, 
 
 fn Bank.place(edit self, hz: Hertz) {
   require @count < @slots.size
+  proved require not @is_protected(hz)
+  proved require every i in 0..@count { not are_close(@slots[i].hz, hz) }
 
   depth_db = min(first_depth_db, @settings.max_depth_db)
   @slots[@count] = Cut { hz, depth_db, idle_ms: 0, unchanged_ms: 0 }
@@ -77,6 +95,8 @@ fn Bank.place(edit self, hz: Hertz) {
 
 fn Bank.deepen(edit self, index: Size, hz: Hertz) {
   require index < @count
+  proved require not @is_protected(hz)
+  proved require every i in 0..index { not are_close(@slots[i].hz, hz) }
 
   // A howl shifts as the singer moves. Its cut follows, unless it would land on a later one.
   can_follow = not @slots[index + 1..@count].any(other => are_close(other.hz, hz))
