@@ -71,6 +71,12 @@ export fn Catcher.cuts(self) -> [Cut] {
 // Filters the next samples of the stream in place, with no delay. Full scale is 1.0. A block can
 // have any size, and how the stream is divided into blocks makes no difference.
 export fn Catcher.process(edit self, edit samples: [F32]) {
+  // With no cuts active, samples pass through exactly. Only a howl that's found during the block
+  // can change any of it.
+  claim if (old self).cuts().is_empty() and Bank.suppress never called {
+    identical(samples, old samples) and @cuts().is_empty()
+  }
+
   var done = 0
   while done < samples.size {
     size = min(@left_in_hop, samples.size - done)
@@ -81,6 +87,8 @@ export fn Catcher.process(edit self, edit samples: [F32]) {
 
 fn Catcher.process_within_hop(edit self, edit samples: [F32]) {
   require samples.size <= @left_in_hop
+
+  claim if (old self).cuts().is_empty() { identical(samples, old samples) }
 
   // The analyzer hears the microphone before the cuts, which would hide a howl that survives them.
   @analyzer.hear(samples)
