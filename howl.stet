@@ -1,11 +1,11 @@
 // Catches loudspeaker howl in a live microphone stream, and places narrow cuts on it. The mixer
 // keeps the sound devices, and pushes each microphone's samples through its own Catcher.
 
-import ./src/cuts { Bank, Cut }
+import ./src/cuts { Bank, Cut, are_close, is_nothing_more }
 import ./src/settings { BadSettings, Band, Settings, find_problem }
 import ./src/spectrum { Analyzer }
-import ./src/tracker { Tracker }
-import ./src/units { hop_size }
+import ./src/tracker { Tracker, has_persisted }
+import ./src/units { Hertz, hop_size }
 
 // Looks after one channel.
 pub type Catcher {
@@ -90,6 +90,9 @@ fn Catcher.process_within_hop(edit self, edit samples: [F32]) {
 
   claim if (old self).cuts().is_empty() { identical(samples, old samples) }
 
+  // The cuts only change at the end of a hop.
+  claim if samples.size < old @left_in_hop { @cuts() == (old self).cuts() }
+
   // The analyzer hears the microphone before the cuts, which would hide a howl that survives them.
   @analyzer.hear(samples)
   @bank.apply(edit samples)
@@ -103,6 +106,15 @@ fn Catcher.process_within_hop(edit self, edit samples: [F32]) {
 }
 
 fn Catcher.end_hop(edit self) {
+  // A cut is only placed, moved or deepened for a peak that has lasted the persistence time.
+  claim every cut in @cuts() {
+    is_nothing_more(cut, (old self).cuts()) or any hz: Hertz {
+      are_close(cut.hz, hz) and has_persisted(@tracker.spectra, hz, @bank.settings.persistence_ms)
+    }
+  }
+
+  claim identical(@tracker.spectra, old @tracker.spectra + [@analyzer.peaks()])
+
   @analyzer.analyze()
   @tracker.follow(@analyzer.peaks())
 

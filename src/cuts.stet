@@ -58,8 +58,22 @@ pub fn Bank.new(settings: Settings, protected_bands: [Band]) -> Bank {
 
 pub fn Bank.cuts(self) -> [Cut] { @slots[..@count] }
 
+// Says that a cut is neither new, nor moved, nor deeper than it was among the `earlier` ones.
+pub spec fn is_nothing_more(cut: Cut, earlier: [Cut]) -> Bool {
+  any was in earlier { was.hz == cut.hz and was.depth_db >= cut.depth_db }
+}
+
 // Answers a howl, by deepening the cut that's on it or else placing one.
 pub fn Bank.suppress(edit self, hz: Hertz) {
+  claim every cut in @cuts() {
+    is_nothing_more(cut, (old self).cuts()) or are_close(cut.hz, hz)
+  }
+
+  // A howl that isn't protected always has a cut afterward, if there's room for one.
+  claim if not @is_protected(hz) and (old self).cuts().size < @settings.max_cuts {
+    any cut in @cuts() { are_close(cut.hz, hz) }
+  }
+
   if @is_protected(hz) { return }
 
   if @cuts().find_where(cut => are_close(cut.hz, hz)) is some(index) {
@@ -80,7 +94,7 @@ fn would_touch(hz: Hertz, band: Band) -> Bool {
 }
 
 // Returns true if a cut at either pitch would do for the other.
-fn are_close(a: Hertz, b: Hertz) -> Bool { (a - b).abs() * 3 <= width_hz(max(a, b)) }
+pub fn are_close(a: Hertz, b: Hertz) -> Bool { (a - b).abs() * 3 <= width_hz(max(a, b)) }
 
 fn Bank.place(edit self, hz: Hertz) {
   require @count < @slots.size
@@ -118,6 +132,8 @@ fn Bank.make_room(edit self) {
 
 // Lets a hop's time pass. Cuts that have faded out are dropped, and idle ones slowly released.
 pub fn Bank.age(edit self) {
+  claim every cut in @cuts() { is_nothing_more(cut, (old self).cuts()) }
+
   while @cuts().find_where(cut => cut.depth_db == 0) is some(index) { @remove(index) }
 
   for edit cut in @slots[..@count] { cut.age(@settings) }

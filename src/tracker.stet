@@ -6,7 +6,7 @@ import ./spectrum { Peak }
 import ./units { Hertz, hop_ms, hops_per_window }
 
 // The room fixes a howl's pitch, while breath makes a voice or a whistle wander further than this.
-pub const max_drift_hz = 6
+const max_drift_hz = 6
 
 // A howl climbs in many small steps. A drum or a whistle gets to its full level in a few hops.
 const climb_db = 0.5
@@ -90,10 +90,33 @@ pub type Tracker {
   count: Size = 0,
   // The next tracks are built here, and then the two lists trade places.
   spare: List<Track>,
+  // The peaks of every spectrum so far. It isn't really stored.
+  pub readonly spectra: ProofOnly<List<List<Peak>>> = proof_only([]),
 } where tracks.size == capacity and spare.size == capacity and count <= capacity
+  claim every i in 0..@count { is_true_to(@tracks[i], @spectra) }
+
+spec fn is_true_to(track: Track, spectra: [[Peak]]) -> Bool {
+  (track.peak.hz - track.first_hz).abs() <= max_drift_hz
+    and is_in_latest(spectra, track.age, track.first_hz, max_drift_hz)
+}
+
+// Says that each of the last `count` spectra has a peak that's within `tolerance` of `hz`.
+spec fn is_in_latest(spectra: [[Peak]], count: Int, hz: Int, tolerance: Int) -> Bool {
+  count <= spectra.size and every k in spectra.size - count..spectra.size {
+    any peak in spectra[k] { (peak.hz - hz).abs() <= tolerance }
+  }
+}
+
+// Says that there has been a peak within 12 Hz of `hz` in every spectrum, from one whose window
+// ended at least `ms` before the latest one's began.
+pub spec fn has_persisted(spectra: [[Peak]], hz: Int, ms: Int) -> Bool {
+  is_in_latest(spectra, ms.ceil_div(hop_ms) + hops_per_window + 1, hz, 12)
+}
 
 // `capacity` is the most peaks that a spectrum can have.
 pub fn Tracker.new(capacity: Size) -> Tracker {
+  claim result.capacity == capacity and result.spectra.is_empty()
+
   unused = List.filled(capacity, Track.new(Peak { hz: 0, level_db: 0.0 }))
   Tracker { capacity, tracks: unused, spare: unused }
 }
@@ -102,10 +125,13 @@ pub fn Tracker.new(capacity: Size) -> Tracker {
 pub fn Tracker.follow(edit self, peaks: [Peak]) {
   require peaks.size <= @capacity
 
+  claim identical(@spectra, old @spectra + [peaks])
+
   for index, peak in peaks { @spare[index] = next_track(@tracks[..@count], peak, peaks) }
 
   swap(edit @tracks, edit @spare)
   @count = peaks.size
+  @spectra = proof_only(@spectra + [peaks])
 }
 
 fn next_track(tracks: [Track], peak: Peak, peaks: [Peak]) -> Track {
@@ -126,6 +152,8 @@ pub fn Tracker.peak_count(self) -> Size { @count }
 // Returns the pitch of one of the latest peaks, if it's howling.
 pub fn Tracker.howl(self, index: Size, settings: Settings) -> Hertz? {
   require index < @peak_count()
+
+  claim if result is some(hz) { has_persisted(@spectra, hz, settings.persistence_ms) }
 
   track = @tracks[index]
   if not track.is_howl(settings) { return none }
