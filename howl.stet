@@ -1,6 +1,9 @@
 // Catches loudspeaker howl in a live microphone stream, and places narrow cuts on it. The mixer
 // keeps the sound devices, and pushes each microphone's samples through its own Catcher.
 
+// A panic would take the whole mixer down.
+must not panic
+
 import ./src/cuts { Bank, Cut, are_close, is_nothing_more }
 import ./src/settings { BadSettings, Band, Settings, find_problem }
 import ./src/spectrum { Analyzer }
@@ -15,6 +18,7 @@ pub type Catcher {
   hop_size: Size,
   left_in_hop: Size,
 } where 1 <= left_in_hop <= hop_size
+  claim @tracker.capacity == @analyzer.max_peaks()
   // The crew's limits stay as they were given.
   claim every method {
     @bank.settings == old @bank.settings and @bank.protected_bands == old @bank.protected_bands
@@ -76,6 +80,11 @@ export fn Catcher.process(edit self, edit samples: [F32]) {
   claim if (old self).cuts().is_empty() and Bank.suppress never called {
     identical(samples, old samples) and @cuts().is_empty()
   }
+
+  // It's safe on an audio thread.
+  claim never allocates
+  claim never frees
+  claim terminates
 
   var done = 0
   while done < samples.size {

@@ -2,7 +2,7 @@
 
 import ./notch { Notch, width_hz }
 import ./settings { Band, Settings, find_problem }
-import ./units { Hertz, hop_ms }
+import ./units { Hertz, SampleRate, hop_ms }
 
 const first_depth_db = 6
 const deepening_db = 3
@@ -32,7 +32,7 @@ pub type Bank {
   notches: List<Notch>,
   count: Size = 0,
 } where slots.size == settings.max_cuts and notches.size == slots.size and count <= slots.size
-  claim @settings.max_depth_db >= 1
+  claim @settings.max_depth_db >= 1 and SampleRate.of(@settings.sample_rate) is not none
   claim every i in 0..@count { 0 <= @slots[i].depth_db <= @settings.max_depth_db }
   claim every i in 0..@count {
     every band in @protected_bands { not would_touch(@slots[i].hz, band) }
@@ -148,6 +148,8 @@ fn Bank.remove(edit self, index: Size) {
 }
 
 fn Cut.age(edit self, settings: Settings) {
+  require @depth_db > 0
+
   @idle_ms = @idle_ms.saturating_add(hop_ms)
   @unchanged_ms = @unchanged_ms.saturating_add(hop_ms)
 
