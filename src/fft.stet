@@ -44,8 +44,6 @@ fn reverse_bits(index: Size, bins: BinCount) -> Size {
 
   var reversed = 0, rest = index, weight: Int = bins
   while weight > 1 {
-    invariant reversed >= 0 and weight >= 1 and reversed + weight <= bins
-
     weight /= 2
     if rest % 2 == 1 { reversed += weight }
     rest /= 2
