@@ -65,6 +65,23 @@ test "a howl that's just shorter than the persistence time is never cut, whereve
   expect cuts_after(start + howl(1000, persistence_ms + 120), settings) == [1000]
 }
 
+test "no burst that's shorter than the persistence time is cut, even among hiss" (
+  pitch: u8,
+  length: u8,
+  start: u8,
+) {
+  // With these settings, nothing but the persistence time spares the burst.
+  settings = Settings {
+    ..usual,
+    persistence_ms: Int(length) + 1,
+    longest_whistle_ms: 0,
+    loud_db: -120,
+  }
+
+  burst = silence(start % 16) + tone(rate, length, 90 + 15 * Int(pitch), 0.0) + silence(100)
+  expect cuts_after(mix(burst, hiss(rate, 400, -60.0, start)[..burst.size]), settings) == []
+}
+
 test "with no cuts, every bit passes through" (patterns: List<u32>) {
   odd = [F32.nan(), F32.from_bits(0x7f80_0001), F32.infinity(), -0.0, F32.from_bits(1)]
   input = hiss(rate, 50, -20.0) + odd + patterns.map(pattern => F32.from_bits(pattern))
@@ -81,6 +98,18 @@ test "every bit passes through again once the last cut is released" {
   expect bits(catcher.play(input)) != bits(input)
   expect catcher.cuts().is_empty()
   expect bits(catcher.play(input)) == bits(input)
+}
+
+test "a cut isn't disturbed when an earlier one is released" {
+  var catcher = Catcher.new(Settings { ..usual, hold_ms: 1500, release_ms_per_db: 10 }, [])
+  _ = catcher.play(howl(630, 400))
+  second = howl(1000, 2000)
+  _ = catcher.play(second[..rate * 14 / 10])
+  expect catcher.cuts().size == 2
+
+  output = catcher.play(second[rate * 14 / 10..])
+  expect catcher.cuts().size == 1
+  for cycle in output.chunks(8) { expect (level_of(cycle) + 24.0).abs() < 0.1 }
 }
 
 test "the size of the blocks makes no difference" (sizes: List<u8>) {

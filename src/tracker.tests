@@ -61,3 +61,15 @@ test "a howl ends when it fades, and is back if it stops fading" {
   ])
   expect hops.has(39) and not hops.has(40) and not hops.has(64) and hops.has(65)
 }
+
+test "a faint peak beside a howl is taken for its side lobe, but a strong one isn't" {
+  (below_db, expected) = each((50.0, none), (30.0, some(1075)))
+  var tracker = Tracker.new(2)
+  for hop in 0..50 {
+    source = growing(1000, hop)
+    tracker.follow([source, Peak { hz: 1075, level_db: source.level_db - below_db }])
+  }
+
+  settings = Settings { ..usual, threshold_db: -100 }
+  expect tracker.howl(0, settings) == 1000 and tracker.howl(1, settings) == expected
+}

@@ -15,8 +15,8 @@ using Cut = howl_Cut;
 
 inline Settings default_settings(int sample_rate) { return howl_default_settings(sample_rate); }
 
-// Looks after one channel. Use it from one thread at a time. It's hidden from the linker because the
-// C types that it holds are.
+// Looks after one channel. Use it from one thread at a time. It's hidden from the linker because
+// the C types that it holds are.
 class [[gnu::visibility("hidden")]] Catcher {
  public:
   // Throws std::invalid_argument if the settings can't be used.

@@ -1,4 +1,4 @@
-// Rehearses in a simulated hall with the microphone too loud, first without a catcher and then with.
+// Rehearses in a simulated hall with the microphone too loud, without a catcher and then with.
 #include <cinttypes>
 #include <cstdio>
 
