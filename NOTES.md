@@ -13,3 +13,15 @@
 5. With no cuts active, samples pass through exactly.
 6. No audio can crash the mixer, or make its audio thread wait for memory.
 7. A howl gets cut, and singing, whistles and drums are spared as far as they can be told from one.
+
+## Other rules
+- Howls are looked for from about 60 Hz up to 20 kHz, or to just below half the sample rate. Pitches are whole hertz, and depths whole decibels.
+- A peak's time starts again if it's missing from one spectrum, or strays more than 6 Hz from where it began. A gap that's shorter than the 60 ms window may go unnoticed.
+- Only time that a peak has surely lasted counts, so the earliest cut comes about 100 ms after the persistence time.
+- A peak has grown once it has climbed 12 times, by at least half a decibel each, without falling 3 dB. After such a fall, it isn't a howl until it has held its level for 250 ms.
+- A peak is spared as a voice if other harmonics, or any sound an octave above it, are within 25 dB of it. After 3 s on one pitch, they have to be within 12 dB, so that a distorted howl is still caught.
+- A cut is a thirtieth of its pitch wide, and at least 20 Hz. It starts at 6 dB, and deepens by 3 dB every 200 ms while its howl lasts. Each change of depth glides over 10 ms.
+- A howl within a third of a cut's width gets no cut of its own. That cut deepens instead, and moves onto the howl unless another cut is in the way.
+- When all the cuts are in use, a new howl takes the one that has been idle longest, even during its hold, if it has been idle for 2 s. Otherwise the howl waits.
+- A cut is listed at 0 dB for its last 10 ms, while it fades out.
+- A sample that's NaN or infinite stays so in the output, but counts as silence in the spectra and the filters.
