@@ -17,12 +17,13 @@ pub type Catcher {
   bank: Bank,
   hop_size: Size,
   left_in_hop: Size,
+  // What `new` was given. These aren't really stored, and nothing else may set them.
+  given_settings: ProofOnly<Settings>,
+  given_bands: ProofOnly<List<Band>>,
 } where 1 <= left_in_hop <= hop_size
   claim @tracker.capacity == @analyzer.max_peaks()
   // The crew's limits stay as they were given.
-  claim every method {
-    @bank.settings == old @bank.settings and @bank.protected_bands == old @bank.protected_bands
-  }
+  claim @bank.settings == @given_settings and @bank.protected_bands == @given_bands
 
 // Returns settings for the crew to start from.
 export fn default_settings(sample_rate: Int) -> Settings { Settings { sample_rate } }
@@ -50,6 +51,8 @@ export fn Catcher.new(settings: Settings, protected_bands: [Band]) -> Catcher fa
     bank: Bank.new(settings, protected_bands),
     hop_size: size,
     left_in_hop: size,
+    given_settings: proof_only(settings),
+    given_bands: proof_only(protected_bands),
   }
 }
 
@@ -80,6 +83,9 @@ export fn Catcher.process(edit self, edit samples: [F32]) {
   claim if (old self).cuts().is_empty() and Bank.suppress never called {
     identical(samples, old samples) and @cuts().is_empty()
   }
+
+  // The crew's limits stay as they were.
+  claim @bank.settings == old @bank.settings and @bank.protected_bands == old @bank.protected_bands
 
   // It's safe on an audio thread.
   claim never allocates
