@@ -6,7 +6,7 @@ must not panic
 
 import ./src/cuts { Bank, Cut, are_close, is_nothing_more }
 import ./src/settings { BadSettings, Band, Settings, find_problem }
-import ./src/spectrum { Analyzer }
+import ./src/spectrum { Analyzer, Peak }
 import ./src/tracker { Tracker, has_persisted }
 import ./src/units { Hertz, hop_size }
 
@@ -20,10 +20,29 @@ pub type Catcher {
   // What `new` was given. These aren't really stored, and nothing else may set them.
   given_settings: ProofOnly<Settings>,
   given_bands: ProofOnly<List<Band>>,
+  // The cuts at the start, and after each spectrum since. It isn't really stored either.
+  history: ProofOnly<List<List<Cut>>>,
 } where 1 <= left_in_hop <= hop_size
   claim @tracker.capacity == @analyzer.max_peaks()
+  // A hop is 10 ms of samples, rounded up.
+  claim @bank.settings.sample_rate <= @hop_size * 100 < @bank.settings.sample_rate + 100
   // The crew's limits stay as they were given.
   claim @bank.settings == @given_settings and @bank.protected_bands == @given_bands
+  claim @history.size == @tracker.spectra.size + 1 and @history.last() == @bank.cuts()
+  // From one list to the next, a cut is only placed, moved or deepened for a peak that had lasted
+  // the persistence time by then.
+  claim @history[0].is_empty() and every k in 1..@history.size {
+    are_earned(@history[k], @history[k - 1], @tracker.spectra[..k], @bank.settings.persistence_ms)
+  }
+
+// Says that each cut that's new, moved or deeper than in `earlier` is on a peak that has persisted.
+spec fn are_earned(cuts: [Cut], earlier: [Cut], spectra: [[Peak]], persistence_ms: Int) -> Bool {
+  every cut in cuts {
+    is_nothing_more(cut, earlier) or any hz: Hertz {
+      are_close(cut.hz, hz) and has_persisted(spectra, hz, persistence_ms)
+    }
+  }
+}
 
 // Returns settings for the crew to start from.
 export fn default_settings(sample_rate: Int) -> Settings { Settings { sample_rate } }
@@ -53,6 +72,7 @@ export fn Catcher.new(settings: Settings, protected_bands: [Band]) -> Catcher fa
     left_in_hop: size,
     given_settings: proof_only(settings),
     given_bands: proof_only(protected_bands),
+    history: proof_only([[]]),
   }
 }
 
@@ -67,6 +87,13 @@ export fn Catcher.cuts(self) -> [Cut] {
     every band in @bank.protected_bands { cut.hz < band.low_hz - 10 or cut.hz > band.high_hz + 10 }
   }
 
+  // Nor is one within half of a cut's width, which is a thirtieth of its pitch.
+  claim every cut in result {
+    every band in @bank.protected_bands {
+      cut.hz + cut.hz / 60 < band.low_hz or cut.hz - cut.hz / 60 > band.high_hz
+    }
+  }
+
   // No two cuts pile up on one pitch.
   claim every i in 0..result.size {
     every j in 0..i { (result[i].hz - result[j].hz).abs() > 6 }
@@ -78,11 +105,17 @@ export fn Catcher.cuts(self) -> [Cut] {
 // Filters the next samples of the stream in place, with no delay. Full scale is 1.0. A block can
 // have any size, and how the stream is divided into blocks makes no difference.
 export fn Catcher.process(edit self, edit samples: [F32]) {
-  // With no cuts active, samples pass through exactly. Only a howl that's found during the block
-  // can change any of it.
-  claim if (old self).cuts().is_empty() and Bank.suppress never called {
-    identical(samples, old samples) and @cuts().is_empty()
+  // If no cut was active at any time during the block, samples pass through exactly.
+  claim if every k in old @history.size - 1..@history.size { @history[k].is_empty() } {
+    identical(samples, old samples)
   }
+
+  // So they always do if the crew allows no cuts.
+  claim if @bank.settings.max_cuts == 0 { identical(samples, old samples) }
+
+  // A spectrum is examined after each hop of samples, and at no other time.
+  claim (@tracker.spectra.size - old @tracker.spectra.size) * @hop_size
+    == samples.size + @left_in_hop - old @left_in_hop
 
   // The crew's limits stay as they were.
   claim @bank.settings == old @bank.settings and @bank.protected_bands == old @bank.protected_bands
@@ -94,6 +127,14 @@ export fn Catcher.process(edit self, edit samples: [F32]) {
 
   var done = 0
   while done < samples.size {
+    invariant @history.size >= old @history.size
+    invariant if every k in old @history.size - 1..@history.size { @history[k].is_empty() } {
+      identical(samples, old samples)
+    }
+
+    invariant (@tracker.spectra.size - old @tracker.spectra.size) * @hop_size
+      == done + @left_in_hop - old @left_in_hop
+
     size = min(@left_in_hop, samples.size - done)
     @process_within_hop(edit samples[done..done + size])
     done += size
@@ -106,7 +147,11 @@ fn Catcher.process_within_hop(edit self, edit samples: [F32]) {
   claim if (old self).cuts().is_empty() { identical(samples, old samples) }
 
   // The cuts only change at the end of a hop.
-  claim if samples.size < old @left_in_hop { @cuts() == (old self).cuts() }
+  claim if samples.size < old @left_in_hop {
+    @cuts() == (old self).cuts() and @history == old @history
+  } else {
+    @history == old @history + [@cuts()]
+  }
 
   // The analyzer hears the microphone before the cuts, which would hide a howl that survives them.
   @analyzer.hear(samples)
@@ -121,14 +166,9 @@ fn Catcher.process_within_hop(edit self, edit samples: [F32]) {
 }
 
 fn Catcher.end_hop(edit self) {
-  // A cut is only placed, moved or deepened for a peak that has lasted the persistence time.
-  claim every cut in @cuts() {
-    is_nothing_more(cut, (old self).cuts()) or any hz: Hertz {
-      are_close(cut.hz, hz) and has_persisted(@tracker.spectra, hz, @bank.settings.persistence_ms)
-    }
-  }
-
+  claim are_earned(@cuts(), (old self).cuts(), @tracker.spectra, @bank.settings.persistence_ms)
   claim identical(@tracker.spectra, old @tracker.spectra + [@analyzer.peaks()])
+  claim @history == old @history + [@cuts()]
 
   @analyzer.analyze()
   @tracker.follow(@analyzer.peaks())
@@ -139,4 +179,13 @@ fn Catcher.end_hop(edit self) {
   }
 
   @bank.aim()
+
+  // These steps keep the proof quick.
+  prove every k in 1..@history.size {
+    identical(@tracker.spectra[..k], (old @tracker.spectra)[..k])
+  }
+
+  prove identical(@tracker.spectra[..@history.size], @tracker.spectra)
+  prove are_earned(@bank.cuts(), (old self).cuts(), @tracker.spectra, @bank.settings.persistence_ms)
+  @history = proof_only(@history + [@bank.cuts()])
 }

@@ -89,6 +89,25 @@ test "with no cuts, every bit passes through" (patterns: List<u32>) {
   expect bits(catcher.play(input)) == bits(input)
 }
 
+test "a howl that gets no cut passes through exactly" {
+  (max_cuts, protected_hz) = each((0, 3000), (12, 1000))
+  bands = [Band { low_hz: protected_hz, high_hz: protected_hz }]
+  input = howl(1000, 600) + [F32.from_bits(0x7f80_0001), -0.0]
+  var catcher = Catcher.new(Settings { ..usual, max_cuts }, bands)
+  expect bits(catcher.play(input)) == bits(input)
+}
+
+test "every bit passes through until the first cut is listed" {
+  input = howl(1000, 600)
+  var catcher = Catcher.new(usual, []), at = 0
+  while catcher.cuts().is_empty() {
+    expect bits(catcher.play(input[at..at + 1])) == bits(input[at..at + 1])
+    at += 1
+  }
+
+  expect bits(catcher.play(input[at..at + 80])) != bits(input[at..at + 80])
+}
+
 test "every bit passes through again once the last cut is released" {
   var catcher = Catcher.new(Settings { ..usual, hold_ms: 100, release_ms_per_db: 20 }, [])
   _ = catcher.play(howl(1000, 400))

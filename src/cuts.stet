@@ -86,6 +86,13 @@ pub fn Bank.suppress(edit self, hz: Hertz) {
 }
 
 fn Bank.is_protected(self, hz: Hertz) -> Bool {
+  // A howl isn't left alone for a band that its cut wouldn't reach.
+  claim if result {
+    any band in @protected_bands {
+      band.low_hz - max(hz / 60, 10) <= hz <= band.high_hz + max(hz / 60, 10)
+    }
+  }
+
   @protected_bands.any(band => would_touch(hz, band))
 }
 
@@ -94,7 +101,12 @@ fn would_touch(hz: Hertz, band: Band) -> Bool {
 }
 
 // Returns true if a cut at either pitch would do for the other.
-pub fn are_close(a: Hertz, b: Hertz) -> Bool { (a - b).abs() * 3 <= width_hz(max(a, b)) }
+pub fn are_close(a: Hertz, b: Hertz) -> Bool {
+  // The claims about persistence use this too, so it mustn't be too generous.
+  claim result == ((a - b).abs() <= max(max(a, b) / 90, 6))
+
+  (a - b).abs() * 3 <= width_hz(max(a, b))
+}
 
 fn Bank.place(edit self, hz: Hertz) {
   require @count < @slots.size
