@@ -24,6 +24,8 @@ pub type Catcher {
   history: ProofOnly<List<List<Cut>>>,
 } where 1 <= left_in_hop <= hop_size
   claim @tracker.capacity == @analyzer.max_peaks()
+  // What's heard is what's listed.
+  claim @bank.is_aimed()
   // A hop is 10 ms of samples, rounded up.
   claim @bank.settings.sample_rate <= @hop_size * 100 < @bank.settings.sample_rate + 100
   // The crew's limits stay as they were given.
@@ -145,6 +147,7 @@ fn Catcher.process_within_hop(edit self, edit samples: [F32]) {
   require samples.size <= @left_in_hop
 
   claim if (old self).cuts().is_empty() { identical(samples, old samples) }
+  claim identical(samples, (old @bank).output_for(old samples))
 
   // The cuts only change at the end of a hop.
   claim if samples.size < old @left_in_hop {

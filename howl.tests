@@ -23,11 +23,47 @@ fn cuts_after(samples: [F32], settings: Settings = usual, bands: [Band] = []) ->
 
 fn bits(samples: [F32]) -> List<u32> { samples.map(sample => sample.bits()) }
 
+// Returns how much quieter a stretch of the output is than the same stretch of the input.
+fn loss_db(input: [F32], output: [F32], start: Int, size: Int) -> F64 {
+  level_of(input[start..start + size]) - level_of(output[start..start + size])
+}
+
 test "a howl that won't stop is cut as deeply as the crew allows" {
   var catcher = Catcher.new(usual, [])
   output = catcher.play(howl(1234, 1500))
   expect catcher.cuts() is [Cut { hz: 1234, depth_db: 18, .. }]
   expect (level_of(output.last_items(1000)) + 24.0).abs() < 0.1
+}
+
+test "the sound never loses more than the crew's limit, even a shallow one" {
+  max_depth_db = each(1, 2, 3, 4, 5, 7)
+  var catcher = Catcher.new(Settings { ..usual, max_depth_db }, [])
+  input = howl(1000, 900)
+  output = catcher.play(input)
+  losses = List.filled_by(input.size / 8, cycle => loss_db(input, output, 8 * cycle, 8))
+  expect losses.all(loss => -0.01 < loss < F64(max_depth_db) + 0.01)
+  expect losses[losses.size - 1] > F64(max_depth_db) - 0.01
+}
+
+test "a release is heard a decibel at a time, as the list says" {
+  var catcher = Catcher.new(Settings { ..usual, hold_ms: 200, release_ms_per_db: 100 }, [])
+  _ = catcher.play(howl(2000, 600))
+
+  // This is too faint to count as a howl. It takes a while for the filter to forget the real one.
+  probe = tone(rate, 10, 2000, -70.0)
+  for _ in 0..15 { _ = catcher.play(probe) }
+
+  var heard = List<Int>()
+  while catcher.cuts() is [cut] {
+    (depth_db, is_gliding) = (cut.depth_db, cut.unchanged_ms == 0)
+    loss = loss_db(probe, catcher.play(probe), 0, probe.size)
+    if not is_gliding {
+      expect (loss - F64(depth_db)).abs() < 0.01
+      heard.push_unique(depth_db)
+    }
+  }
+
+  expect heard == [9, 8, 7, 6, 5, 4, 3, 2, 1]
 }
 
 test "two howls at once get a cut each, unless one is protected" {

@@ -1,3 +1,5 @@
+import ./sounds { level_of, tone }
+
 const usual = Settings { sample_rate: 48_000 }
 
 // Lets some time pass, with the same howls in every hop.
@@ -89,4 +91,25 @@ test "a protected howl costs no other cut its place" {
   bank.run(10, [1000])
   bank.run(5000, [440])
   expect bank.summary() == [(1000, 6)]
+}
+
+// Passes whole hops of samples through the cuts as they stand, with no time passing for them.
+fn Bank.play(edit self, take samples: List<F32>) -> List<F32> {
+  size = @settings.sample_rate / 100
+  for start in 0..samples.size by size {
+    @aim()
+    @apply(edit samples[start..start + size])
+  }
+
+  samples
+}
+
+test "every cut in a long list is heard" {
+  var bank = Bank.new(Settings { sample_rate: 16_000, max_cuts: 20 }, [])
+  pitches: List<Hertz> = List.filled_by(20, index => 300 + 350 * index)
+  bank.run(10, pitches)
+  hz = pitches[each(0..20)]
+
+  // The filter hasn't quite settled, and its neighbors take a little too.
+  expect 5.99 < -level_of(bank.play(tone(16_000, 200, hz, 0.0)).last_items(1600)) < 7.0
 }

@@ -20,6 +20,8 @@ pub type Notch {
   low: F64 = 0.0,
   share: F64 = 0.0,
   share_per_sample: F64 = 0.0,
+  // The pitch, depth and rate that `aim` was last given. They aren't really stored.
+  pub readonly aimed_at: ProofOnly<(Int, Int, Int)?> = proof_only(none),
 }
 
 pub fn Notch.new() -> Notch { Notch {} }
@@ -27,6 +29,7 @@ pub fn Notch.new() -> Notch { Notch {} }
 // Sets the pitch, which has to be below half the rate, and the depth to glide to during the next
 // hop. Call it before every hop, since the glide doesn't stop by itself.
 pub fn Notch.aim(edit self, hz: Hertz, depth_db: Int, rate: SampleRate) {
+  @aimed_at = proof_only((hz, depth_db, rate))
   @tuning = (pi * F64(hz) / F64(rate)).tan()
   @damping = (pi * F64(width_hz(hz)) / F64(rate)).tan() * (@tuning + 1.0 / @tuning)
 
@@ -48,4 +51,11 @@ pub fn Notch.apply(edit self, edit samples: [F32]) {
     @share += @share_per_sample
     sample = F32(F64(sample) - @share * @damping * passed)
   }
+}
+
+// Returns what `apply` would make of the samples, for claims to use.
+pub fn Notch.output_for(self, input: [F32]) -> List<F32> {
+  var notch = copy self, samples = copy input
+  notch.apply(edit samples)
+  samples
 }

@@ -34,6 +34,18 @@ test "a cut has its depth at its pitch, about 3 dB at its edges, and little a to
   }
 }
 
+test "each depth is reached in one hop, and never passed" {
+  (from_db, to_db) = (each(0, 5, 60), each(0..=24))
+  output =
+    filtered(8000, 2000, tone(8000, 220, 2000, 0.0), hop => if hop < 20 { from_db } else { to_db })
+
+  // The glide is from sample 1600 to 1680, and a cycle has 4 samples.
+  expect (level_of(output[1680..]) + F64(to_db)).abs() < 0.01
+  for cycle in output[1600..].chunks(4) {
+    expect F64(min(from_db, to_db)) - 0.01 < -level_of(cycle) < F64(max(from_db, to_db)) + 0.01
+  }
+}
+
 test "a cut comes and goes without a click" {
   samples =
     filtered(48_000, 130, tone(48_000, 400, 130, 0.0), hop => if 11 <= hop < 29 { 40 } else { 0 })
