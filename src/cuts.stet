@@ -74,6 +74,28 @@ pub fn Bank.suppress(edit self, hz: Hertz) {
     any cut in @cuts() { are_close(cut.hz, hz) }
   }
 
+  // A new cut's filter holds nothing of the cut that had its slot before. The others are left
+  // alone.
+  claim @count == old @count or @count == old @count + 1
+  claim every i in 0..@count {
+    identical(@notches[i], if i < old @count { old @notches[i] } else { Notch.new() })
+  }
+
+  // A cut is only given up for a howl that has nowhere else to go, and only if it's been idle for
+  // 2 s, and no other has been idle longer.
+  claim every i, was in (old self).cuts() {
+    if @slots[i].depth_db < was.depth_db {
+      (old self).lacks_room_for(hz)
+        and was.idle_ms >= 2000
+        and every other in (old self).cuts() { other.idle_ms <= was.idle_ms }
+    }
+  }
+
+  // If there is such a cut, the howl isn't kept waiting.
+  claim if (old self).lacks_room_for(hz) and any was in (old self).cuts() { was.idle_ms >= 2000 } {
+    any cut in @cuts() { cut.depth_db == 0 }
+  }
+
   if @is_protected(hz) { return }
 
   if @cuts().find_where(cut => are_close(cut.hz, hz)) is some(index) {
@@ -83,6 +105,12 @@ pub fn Bank.suppress(edit self, hz: Hertz) {
   } else {
     @make_room()
   }
+}
+
+spec fn Bank.lacks_room_for(self, hz: Hertz) -> Bool {
+  @count == @settings.max_cuts
+    and not @is_protected(hz)
+    and every cut in @cuts() { not are_close(cut.hz, hz) }
 }
 
 fn Bank.is_protected(self, hz: Hertz) -> Bool {
@@ -146,9 +174,30 @@ fn Bank.make_room(edit self) {
 pub fn Bank.age(edit self) {
   claim every cut in @cuts() { is_nothing_more(cut, (old self).cuts()) }
 
-  while @cuts().find_where(cut => cut.depth_db == 0) is some(index) { @remove(index) }
+  // A cut stays, with its own filter, until it has faded out. It's only released slowly.
+  claim every i, was in (old self).cuts() {
+    was.depth_db == 0 or any j, cut in @cuts() {
+      is_a_hop_older(cut, was, @settings) and identical(@notches[j], old @notches[i])
+    }
+  }
+
+  while @cuts().find_where(cut => cut.depth_db == 0) is some(index) {
+    invariant every i, was in (old self).cuts() {
+      was.depth_db == 0
+        or any j, cut in @cuts() { cut == was and identical(@notches[j], old @notches[i]) }
+    }
+
+    @remove(index)
+  }
 
   for edit cut in @slots[..@count] { cut.age(@settings) }
+}
+
+// Says that a cut has kept its depth, or given back one decibel once both its hold and the time for
+// that decibel were over.
+spec fn is_a_hop_older(cut: Cut, was: Cut, settings: Settings) -> Bool {
+  is_due = was.idle_ms > settings.hold_ms and was.unchanged_ms + 10 >= settings.release_ms_per_db
+  cut.hz == was.hz and (cut.depth_db == was.depth_db or is_due and cut.depth_db == was.depth_db - 1)
 }
 
 fn Bank.remove(edit self, index: Size) {

@@ -113,3 +113,27 @@ test "every cut in a long list is heard" {
   // The filter hasn't quite settled, and its neighbors take a little too.
   expect 5.99 < -level_of(bank.play(tone(16_000, 200, hz, 0.0)).last_items(1600)) < 7.0
 }
+
+test "the cut that's given up is the longest idle, and not the longest unchanged" {
+  var bank = Bank.new(Settings { ..usual, max_cuts: 2, hold_ms: 2500 }, [])
+  bank.run(10, [500])
+  bank.run(100)
+  bank.run(10, [1000])
+  bank.run(2420)
+  expect bank.summary() == [(500, 5), (1000, 6)]
+  bank.run(20, [3000])
+  expect bank.summary() == [(1000, 6), (3000, 6)]
+}
+
+test "a cut sounds the same in a slot that another has used" {
+  settings = Settings { ..usual, max_cuts: 1 }
+  var used = Bank.new(settings, []), fresh = Bank.new(settings, [])
+  used.run(10, [500])
+  _ = used.play(tone(48_000, 50, 500, 0.0))
+  used.run(2010, [1000])
+  fresh.run(10, [1000])
+  expect used.cuts() == fresh.cuts()
+
+  input = tone(48_000, 20, 1000, -20.0)
+  expect used.play(input) == fresh.play(input)
+}
