@@ -1,12 +1,13 @@
+import math { tau }
 import ./src/sounds { hiss, level_of, mix, partial, tone }
 
 const rate = 8000
 const usual = Settings { sample_rate: rate }
 
-// A tone that grows by 80 dB a second, until it's at -6 dB.
-fn howl(hz: Int, ms: Int) -> List<F32> {
-  partial(rate, ms, _ => F64(hz), time => min(80.0 * time - 45.0, -6.0))
-}
+// A howl grows by 80 dB a second, until it's at -6 dB.
+fn howl_level_db(time: F64) -> F64 { min(80.0 * time - 45.0, -6.0) }
+
+fn howl(hz: Int, ms: Int) -> List<F32> { partial(rate, ms, _ => F64(hz), howl_level_db) }
 
 fn silence(ms: Int) -> List<F32> { List.filled(rate * ms / 1000, F32(0)) }
 
@@ -64,6 +65,32 @@ test "a release is heard a decibel at a time, as the list says" {
   }
 
   expect heard == [9, 8, 7, 6, 5, 4, 3, 2, 1]
+}
+
+test "a howl is cut anywhere from 60 Hz to 20 kHz, or to just below half the rate" {
+  (sample_rate, hz) = each(
+    (8000, 60),
+    (8000, 3930),
+    (22_050, 10_950),
+    (44_100, 60),
+    (44_100, 20_000),
+    (48_000, 60),
+    (48_000, 8500),
+    (48_000, 14_000),
+    (96_000, 20_000),
+  )
+
+  var catcher = Catcher.new(Settings { sample_rate, max_depth_db: 6 }, [])
+  output = catcher.play(partial(sample_rate, 650, _ => F64(hz), howl_level_db))
+  expect catcher.cuts() is [cut] and (cut.hz - hz).abs() <= 1
+  expect (level_of(output.last_items(sample_rate / 10)) + 12.0).abs() < 0.1
+}
+
+test "a howl that wavers as the singer moves is cut as soon as a steady one" {
+  wavers_per_second = each(1.5, 4.0)
+  sound =
+    partial(rate, 350, time => 1000.0 + 4.0 * (tau * wavers_per_second * time).sin(), howl_level_db)
+  expect cuts_after(sound) is [hz] and (hz - 1000).abs() <= 4
 }
 
 test "two howls at once get a cut each, unless one is protected" {

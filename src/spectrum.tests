@@ -33,6 +33,8 @@ test "silence, a click and a fast sweep have no narrow peak" {
 }
 
 test "a tone that nobody can hear isn't a peak" {
+  expect peaks_of(48_000, tone(48_000, 60, 20_000, -6.0)).any(peak => peak.hz == 20_000)
+  expect peaks_of(48_000, tone(48_000, 60, 20_002, -6.0)).all(peak => peak.level_db < -30.0)
   expect peaks_of(96_000, tone(96_000, 60, 25_000, -6.0)) == []
 }
 

@@ -29,6 +29,12 @@ test "a peak that's missing from one spectrum starts again" {
   expect howling_hops(50, hop => if hop == 20 { [] } else { [growing(1000, hop)] }).first() == 47
 }
 
+test "a peak may stray 6 Hz from where it began, and starts again if it strays further" {
+  (stray_hz, first_hop) = each((6, 26), (-6, 26), (7, 36), (-7, 36))
+  hops = howling_hops(50, hop => [growing(if hop < 10 { 1000 } else { 1000 + stray_hz }, hop)])
+  expect hops.first() == first_hop
+}
+
 test "a peak that creeps up is a howl too" {
   hops = howling_hops(400, hop => [Peak { hz: 1000, level_db: F64(hop) / 64.0 - 40.0 }])
   expect hops.first() == 384
