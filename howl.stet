@@ -4,6 +4,7 @@
 // A panic would take the whole mixer down.
 must not panic
 
+import ./src/beats { BeatTracker }
 import ./src/cuts { Bank, Cut, are_close, is_nothing_more }
 import ./src/settings { BadSettings, Band, Settings, find_problem }
 import ./src/spectrum { Analyzer, Peak }
@@ -14,6 +15,7 @@ import ./src/units { Hertz, hop_size }
 pub type Catcher {
   analyzer: Analyzer,
   tracker: Tracker,
+  beats: BeatTracker,
   bank: Bank,
   hop_size: Size,
   left_in_hop: Size,
@@ -23,7 +25,7 @@ pub type Catcher {
   // The cuts at the start, and after each spectrum since. It isn't really stored either.
   history: ProofOnly<List<List<Cut>>>,
 } where 1 <= left_in_hop <= hop_size
-  claim @tracker.capacity == @analyzer.max_peaks()
+  claim @tracker.capacity == @analyzer.max_peaks() and @beats.capacity == @tracker.capacity
   // What's heard is what's listed.
   claim @bank.is_aimed()
   // A hop is 10 ms of samples, rounded up.
@@ -63,12 +65,13 @@ export fn Catcher.new(settings: Settings, protected_bands: [Band]) -> Catcher fa
 
   if find_problem(settings, protected_bands) is some(problem) { fail problem }
 
-  analyzer = Analyzer.new(settings.sample_rate)
+  analyzer = Analyzer.new(settings.sample_rate, settings.threshold_db)
   tracker = Tracker.new(analyzer.max_peaks())
   size = hop_size(settings.sample_rate)
   Catcher {
     analyzer,
     tracker,
+    beats: BeatTracker.new(analyzer.max_peaks()),
     bank: Bank.new(settings, protected_bands),
     hop_size: size,
     left_in_hop: size,
@@ -175,10 +178,17 @@ fn Catcher.end_hop(edit self) {
 
   @analyzer.analyze()
   @tracker.follow(@analyzer.peaks())
+  @beats.follow(@analyzer.clusters(), @analyzer.peaks())
 
   @bank.age()
   for index in 0..@tracker.peak_count() {
     if @tracker.howl(index, @bank.settings) is some(hz) { @bank.suppress(hz) }
+  }
+
+  for index in 0..@beats.cluster_count() {
+    for howl in @beats.howls(index, @bank.settings) {
+      if howl is some(hz) { @bank.suppress(hz) }
+    }
   }
 
   @bank.aim()

@@ -99,6 +99,63 @@ test "two howls at once get a cut each, unless one is protected" {
   expect cuts_after(both, usual, [Band { low_hz: 600, high_hz: 660 }]) == [1700]
 }
 
+// Two howls that grow by 80 dB a second, up to -10 dB and -12 dB.
+fn howl_pair(sample_rate: Int, ms: Int, strong_hz: Int, weak_hz: Int) -> List<F32> {
+  mix(
+    partial(sample_rate, ms, _ => F64(strong_hz), time => min(howl_level_db(time), -10.0)),
+    partial(sample_rate, ms, _ => F64(weak_hz), time => min(howl_level_db(time), -12.0)),
+  )
+}
+
+test "two howls that beat are cut as promptly as one" {
+  settings = Settings { sample_rate: 48_000 }
+  expect cuts_after(howl_pair(48_000, 350, 1500, 1507), settings) is [hz] and 1500 <= hz <= 1507
+  expect cuts_after(howl_pair(48_000, 350, 1500, 1530), settings) is [low, high]
+    and (low - 1500).abs() <= 3
+    and (high - 1530).abs() <= 3
+}
+
+test "two howls are both made quieter, however close they are" {
+  apart = each(1, 2, 3, 5, 7, 10, 14, 18, 22, 26, 30, 40, 50, 60, -7, -30, -45)
+  var catcher = Catcher.new(usual, [])
+  input = howl_pair(rate, 2500, 1500, 1500 + apart)
+  output = catcher.play(input)
+  expect catcher.cuts().size == if apart.abs() < 20 { 1 } else { 2 }
+  expect loss_db(input, output, input.size - rate, rate) > 9.0
+}
+
+test "two howls that are loud from the start are cut once they outlast a whistle" {
+  pair = mix(tone(rate, 1800, 1500, -10.0), tone(rate, 1800, each(1507, 1530), -12.0))
+  expect cuts_after(pair[..rate * 3 / 2]) == []
+  expect cuts_after(pair) != []
+}
+
+test "two howls that beat are left alone if they're protected, or shorter than the persistence" {
+  pair = howl_pair(rate, 600, 1500, each(1507, 1530))
+  expect cuts_after(pair, usual, [Band { low_hz: 1515, high_hz: 1515 }]) == []
+  expect cuts_after(pair + silence(100), Settings { ..usual, persistence_ms: 601 }) == []
+}
+
+test "a short tone beside a howl earns no cut of its own" {
+  burst = silence(1100) + tone(rate, 190, 300 + each(25, 40, 55), each(-6.0, -12.0, -18.0))
+  expect cuts_after(mix(howl(300, 1400), burst + silence(110))) is [hz] and (hz - 300).abs() <= 6
+}
+
+test "two voices that swell in unison are spared, and so is a long whistle that wanders" {
+  var voices = silence(700)
+  for number in 1..=4 {
+    harmonic = howl_pair(rate, 700, number * 440, number * 447)
+    voices = mix(voices, harmonic.map(sample => sample / F32(number * number)))
+  }
+
+  expect cuts_after(voices) == []
+
+  wander_hz = each(7.0, 12.0, 25.0)
+  whistle =
+    partial(rate, 2000, time => 2000.0 + wander_hz * (tau * 3.0 * time).sin(), howl_level_db)
+  expect cuts_after(whistle) == []
+}
+
 test "a swelling note is spared, even a bass's" {
   hz = each(82, 87, 110, 262, 880)
   var note = silence(700)

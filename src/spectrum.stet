@@ -1,6 +1,7 @@
-// Finds the narrow peaks in the latest stretch of a stream.
+// Finds the narrow peaks, and the clusters, in the latest stretch of a stream.
 
 import math { pi }
+import ./clusters { Cluster, find_clusters }
 import ./fft { BinCount, Fft }
 import ./units { Hertz, SampleRate, hop_ms, hop_size, hops_per_window }
 
@@ -12,18 +13,19 @@ pub data Peak {
   octave_db: F64 = silence_db,
 }
 
-const silence_db = -200.0
+pub const silence_db = -200.0
 
 // A pure tone's skirt has died away at this distance, while the spectrum of a drum or a hiss goes
 // on. A peak is narrow if it has a deep valley there, on both sides.
 const valley_hz = 30
 const valley_power_ratio = 16.0  // 12 dB
 
-const highest_audible_hz = 20_000
+pub const highest_audible_hz = 20_000
 const faintest_power = 1e-12  // -120 dB
 
 pub type Analyzer {
   rate: SampleRate,
+  threshold_db: Int,
   fft: Fft,
   // The latest samples, in a ring whose oldest one is at `oldest`.
   recent: List<F64>,
@@ -34,6 +36,8 @@ pub type Analyzer {
   powers: List<F64>,
   found: List<Peak>,
   found_count: Size,
+  found_clusters: List<Cluster>,
+  cluster_count: Size,
 }
   where oldest < recent.size
     and window.size == recent.size
@@ -42,14 +46,17 @@ pub type Analyzer {
     and powers.size == fft.bins
     and found.size == fft.bins
     and found_count <= found.size
+    and found_clusters.size == found.size
+    and cluster_count <= found_clusters.size
 
-pub fn Analyzer.new(rate: SampleRate) -> Analyzer {
+pub fn Analyzer.new(rate: SampleRate, threshold_db: Int) -> Analyzer {
   size = hops_per_window * hop_size(rate)
   var bins: BinCount = 2
   while 2 * bins < size { bins *= 2 }
 
   Analyzer {
     rate,
+    threshold_db,
     fft: Fft.new(bins),
     recent: List.filled(size, 0.0),
     oldest: 0,
@@ -58,6 +65,8 @@ pub fn Analyzer.new(rate: SampleRate) -> Analyzer {
     powers: List.filled(bins, 0.0),
     found: List.filled(bins, Peak { hz: 0, level_db: 0.0 }),
     found_count: 0,
+    found_clusters: List.filled(bins, Cluster.lone(Peak { hz: 0, level_db: 0.0 })),
+    cluster_count: 0,
   }
 }
 
@@ -86,10 +95,11 @@ pub fn Analyzer.hear(edit self, samples: [F32]) {
 
 pub fn Analyzer.max_peaks(self) -> Size { @found.size }
 
-// Returns what the last call of `analyze` found, from low to high.
+// These return what the last call of `analyze` found, from low to high.
 pub fn Analyzer.peaks(self) -> [Peak] { @found[..@found_count] }
+pub fn Analyzer.clusters(self) -> [Cluster] { @found_clusters[..@cluster_count] }
 
-// Finds the peaks in the latest window of samples.
+// Finds the peaks and the clusters in the latest window of samples.
 pub fn Analyzer.analyze(edit self) {
   wrap = @recent.size - @oldest
   multiply(@recent[@oldest..], @window[..wrap], edit @windowed[..wrap])
@@ -112,6 +122,7 @@ pub fn Analyzer.analyze(edit self) {
   }
 
   @found_count = count
+  @cluster_count = find_clusters(@powers, bin_hz, @threshold_db, edit @found_clusters)
 }
 
 simd fn multiply(samples: [F64], weights: [F64], edit products: [F64]) {
@@ -125,11 +136,13 @@ fn is_narrow_peak(powers: [F64], bin: Size, to_valley: Size) -> Bool {
 
   power = powers[bin]
   valley = power / valley_power_ratio
+
+  // The valleys come first for speed, since they rule out most bins of a noise.
   power >= faintest_power
-    and power > powers[bin - 1]
-    and power >= powers[bin + 1]
     and min(powers[bin - to_valley], powers[bin - to_valley - 1]) <= valley
     and min(powers[bin + to_valley], powers[bin + to_valley + 1]) <= valley
+    and power > powers[bin - 1]
+    and power >= powers[bin + 1]
 }
 
 // Fits a parabola to the levels of three bins. Returns how many bins its top is past the middle
@@ -142,4 +155,4 @@ fn summit(below: F64, middle: F64, above: F64) -> (F64, F64) {
 }
 
 // An empty bin is given a very low level, since the parabola can't pass through an infinite one.
-fn decibels(power: F64) -> F64 { 10.0 * (power + 1e-20).log10() }
+pub fn decibels(power: F64) -> F64 { 10.0 * (power + 1e-20).log10() }

@@ -9,16 +9,16 @@ import ./units { Hertz, hop_ms, hops_per_window }
 const max_drift_hz = 6
 
 // A howl climbs in many small steps. A drum or a whistle gets to its full level in a few hops.
-const climb_db = 0.5
-const climbs_of_a_howl = 12
+pub const climb_db = 0.5
+pub const climbs_of_a_howl = 12
 
 // A peak that has fallen this far is dying away, unless it then holds its level for a while.
 const fall_db = 3.0
 const hops_to_recover = 25
 
 // A howl lines up with a singer's harmonics now and then, so each spectrum has only this much say.
-const harmonic_weight = 0.1
-const harmonic_share_of_a_voice = 0.4
+pub const harmonic_weight = 0.1
+pub const harmonic_share_of_a_voice = 0.4
 
 // A voice has overtones within this range of its strongest harmonic.
 const overtone_range_db = 25.0
@@ -28,12 +28,14 @@ const overtone_range_db = 25.0
 const long_note_ms = 3000
 const long_note_overtone_range_db = 12.0
 
+// How many spectra in a row something has been in.
+pub type Age = Int where it >= 1
+
 // A peak that has been in every spectrum since it appeared.
 type Track {
   first_hz: Hertz,
   peak: Peak,
-  // How many spectra it has been in.
-  age: Int = 1,
+  age: Age = 1,
   // The level that it last climbed or fell to.
   mark_db: F64,
   // How often it has climbed without a fall. A full count is kept, even after one.
@@ -41,7 +43,7 @@ type Track {
   hops_since_fall: Int = Int.max_value(),
   // From 0 to 1, how much of the time it has lately seemed to be part of a voice.
   harmonic_share: F64 = 0.0,
-} where age >= 1
+}
 
 fn Track.new(peak: Peak) -> Track { Track { first_hz: peak.hz, peak, mark_db: peak.level_db } }
 
@@ -60,23 +62,28 @@ fn Track.extend(edit self, peak: Peak) {
 }
 
 fn Track.weigh_harmonics(edit self, peaks: [Peak]) {
-  range_db = if @has_lasted(long_note_ms) { long_note_overtone_range_db } else { overtone_range_db }
-  vote = if is_harmonic(@peak, peaks, range_db) { 1.0 } else { 0.0 }
+  vote = if seems_sung(@peak, @age, peaks) { 1.0 } else { 0.0 }
   @harmonic_share += (vote - @harmonic_share) * max(harmonic_weight, 1.0 / F64(@age))
+}
+
+// Returns true if a peak that has been in `age` spectra seems part of a voice in the latest one.
+pub fn seems_sung(peak: Peak, age: Age, peaks: [Peak]) -> Bool {
+  is_long = has_lasted(age, long_note_ms)
+  is_harmonic(peak, peaks, if is_long { long_note_overtone_range_db } else { overtone_range_db })
 }
 
 fn Track.has_grown(self) -> Bool { @climbs >= climbs_of_a_howl }
 
 // Even an instant of sound is in several overlapping windows. So only the time from the end of the
 // peak's first window to the start of its latest one counts.
-fn Track.has_lasted(self, ms: Int) -> Bool { @age - 1 - hops_per_window >= ms.ceil_div(hop_ms) }
+pub fn has_lasted(age: Age, ms: Int) -> Bool { age - 1 - hops_per_window >= ms.ceil_div(hop_ms) }
 
 fn Track.is_howl(self, settings: Settings) -> Bool {
   is_at_ceiling = @peak.level_db >= F64(settings.loud_db)
-    and @has_lasted(settings.longest_whistle_ms)
+    and has_lasted(@age, settings.longest_whistle_ms)
     and @hops_since_fall >= settings.longest_whistle_ms / hop_ms
 
-  @has_lasted(settings.persistence_ms)
+  has_lasted(@age, settings.persistence_ms)
     and (@has_grown() or is_at_ceiling)
     and @hops_since_fall >= hops_to_recover
     and @harmonic_share < harmonic_share_of_a_voice

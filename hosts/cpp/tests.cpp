@@ -62,6 +62,23 @@ void a_howl_in_a_quiet_hall_is_stopped_early_and_its_cuts_are_released() {
   }
 }
 
+void two_howls_close_in_pitch_are_cut_during_the_music() {
+  for (double apart_hz : {3, 7, 15, 30, 45}) {
+    Sound input = School(1, 5).sing(165).whistle().drum().sound();
+    for (size_t at = 0; at < input.size(); at++) {
+      const double time = double(at) / rate, db = 80 * time - 45;
+      input[at] += amplitude(std::min(db, -4.0)) * std::sin(tau * 1500 * time);
+      input[at] += amplitude(std::min(db, -6.0)) * std::sin(tau * (1500 + apart_hz) * time);
+    }
+
+    Sound output = input;
+    howl::Catcher catcher(usual);
+    catcher.process(output);
+    EXPECT(level_db(std::span(output).last(rate)) < level_db(std::span(input).last(rate)) - 6);
+    for (const howl::Cut& cut : catcher.cuts()) EXPECT(1495 <= cut.hz && cut.hz <= 1505 + apart_hz);
+  }
+}
+
 void singers_whistles_and_drums_are_spared() {
   for (unsigned seed = 1; seed <= 3; seed++) {
     howl::Catcher catcher(usual);
@@ -132,6 +149,7 @@ void any_bits_are_safe_at_the_largest_settings() {
 int main() {
   a_howl_is_stopped_during_the_music();
   a_howl_in_a_quiet_hall_is_stopped_early_and_its_cuts_are_released();
+  two_howls_close_in_pitch_are_cut_during_the_music();
   singers_whistles_and_drums_are_spared();
   the_limits_hold_in_a_hall_that_is_far_too_loud();
   a_protected_howl_is_left_alone();

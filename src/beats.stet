@@ -1,0 +1,217 @@
+// Follows clusters from one spectrum to the next, and decides which of them are howls that beat.
+// The tracker loses those, since each beat looks to it like a fall or a change of pitch.
+
+import ./clusters { Cluster }
+import ./settings { Settings }
+import ./spectrum { Peak }
+import ./tracker {
+  Age, climb_db, climbs_of_a_howl, harmonic_share_of_a_voice, harmonic_weight, has_lasted,
+  seems_sung,
+}
+import ./units { Hertz, hops_per_window }
+
+// A cluster's pitch has to keep within this span, apart from dips.
+const span_hz = 11
+const dip_db = 3.0
+
+// In a dip it swings more widely, but never further than this from the pitch that's cut.
+const max_miss_hz = 12
+
+// Beats come back to the same crest, while a gong that beats as it dies away falls short of it.
+const near_crest_db = 1.0
+const crest_leak_db_per_hop = 0.02
+
+// Beats rise for as long as they sink. A bell that's struck again and again is mostly sinking.
+const sinking_db = 0.05
+const sinking_weight = 0.02
+const sinking_share_of_a_bell = 0.58
+
+// The overtones of voices in unison, or of clipped howls, beat too, and are too blurred to be
+// matched with their note. So a cluster that's this much weaker than another is spared.
+const outshone_db = 8.0
+
+// Tones that are this far apart, through a whole beat, get a cut each. Closer ones share one.
+const apart_hz = 14
+const hops_to_be_apart = 10
+
+// Three tones or more look like a pair that never settles, so in the end their middle is cut.
+const steady_tone_ms = 250
+const wait_for_steady_tone_ms = 1000
+
+// The pitches that something has had in each of the last `age` spectra.
+type Course { lowest_hz: Hertz, highest_hz: Hertz, age: Age = 1 }
+
+fn Course.new(hz: Hertz) -> Course { Course { lowest_hz: hz, highest_hz: hz } }
+
+fn Course.span_with(self, hz: Hertz) -> Int { max(@highest_hz, hz) - min(@lowest_hz, hz) }
+
+fn Course.extended(self, hz: Hertz) -> Course {
+  Course {
+    lowest_hz: min(@lowest_hz, hz),
+    highest_hz: max(@highest_hz, hz),
+    age: @age.saturating_add(1),
+  }
+}
+
+fn Course.extended_or_new(self, hz: Hertz) -> Course {
+  if @span_with(hz) <= span_hz { @extended(hz) } else { Course.new(hz) }
+}
+
+// Returns the pitch that's nearest to `hz`, of those that are within `reach_hz` of the whole
+// course.
+fn Course.nearest_within(self, reach_hz: Hertz, hz: Hertz) -> Hertz {
+  min(max(hz, @highest_hz - reach_hz), @lowest_hz + reach_hz)
+}
+
+// Returns where to cut the tone that has taken this course, if it's loud enough and has lasted.
+fn Course.pitch_to_cut(self, tone: Peak, settings: Settings) -> Hertz? {
+  if not has_lasted(@age, settings.persistence_ms) { return none }
+  if tone.level_db < F64(settings.threshold_db) { return none }
+  @nearest_within(max_miss_hz, tone.hz)
+}
+
+// A cluster that has been in every spectrum since it appeared.
+type Track {
+  cluster: Cluster,
+  middle: Course,
+  middle_outside_dips: Course,
+  low: Course,
+  high: Course,
+  hops_apart: Int = 0,
+  // The level that it last climbed to, and how often it has climbed. Dips make no difference.
+  record_db: F64,
+  climbs: Int = 0,
+  // Its highest level, which is slowly forgotten.
+  crest_db: F64,
+  // From 0 to 1, how much of the time it has lately been sinking, and seemed part of a voice.
+  sinking_share: F64 = 0.0,
+  harmonic_share: F64 = 0.0,
+}
+
+fn Track.new(cluster: Cluster) -> Track {
+  Track {
+    cluster,
+    middle: Course.new(cluster.middle.hz),
+    middle_outside_dips: Course.new(cluster.middle.hz),
+    low: Course.new(cluster.low.hz),
+    high: Course.new(cluster.high.hz),
+    record_db: cluster.middle.level_db,
+    crest_db: cluster.middle.level_db,
+  }
+}
+
+fn Track.is_dip(self, middle: Peak) -> Bool { middle.level_db < @crest_db - dip_db }
+
+fn Track.is_at_crest(self) -> Bool { @cluster.middle.level_db >= @crest_db - near_crest_db }
+
+fn Track.leads_to(self, middle: Peak) -> Bool {
+  @middle.span_with(middle.hz) <= 2 * max_miss_hz
+    and (@is_dip(middle) or @middle_outside_dips.span_with(middle.hz) <= span_hz)
+}
+
+fn Track.extend(edit self, cluster: Cluster) {
+  Cluster { middle, low, high } = cluster
+  @middle = @middle.extended(middle.hz)
+  if not @is_dip(middle) {
+    @middle_outside_dips = @middle_outside_dips.extended(middle.hz)
+  }
+
+  @low = @low.extended_or_new(low.hz)
+  @high = @high.extended_or_new(high.hz)
+  @hops_apart = if high.hz - low.hz >= apart_hz { @hops_apart.saturating_add(1) } else { 0 }
+
+  @crest_db = max(@crest_db - crest_leak_db_per_hop, middle.level_db)
+  if middle.level_db >= @record_db + climb_db {
+    @record_db = middle.level_db
+
+    // Any sound climbs while it fills its first window.
+    if @middle.age > hops_per_window { @climbs = @climbs.saturating_add(1) }
+  }
+
+  vote = if middle.level_db < @cluster.middle.level_db - sinking_db { 1.0 } else { 0.0 }
+  @sinking_share += (vote - @sinking_share) * max(sinking_weight, 1.0 / F64(@middle.age))
+  @cluster = cluster
+}
+
+// Only a crest has a say. In a dip, any other sound would seem strong enough to be an overtone.
+fn Track.weigh_harmonics(edit self, peaks: [Peak], loudest_db: F64) {
+  middle = @cluster.middle
+  if not @is_at_crest() { return }
+
+  is_spared = middle.level_db < loudest_db - outshone_db or seems_sung(middle, @middle.age, peaks)
+  vote = if is_spared { 1.0 } else { 0.0 }
+  weight = max(harmonic_weight, 1.0 / F64(@middle_outside_dips.age))
+  @harmonic_share += (vote - @harmonic_share) * weight
+}
+
+fn Track.is_howl(self, settings: Settings) -> Bool {
+  level_db = @cluster.middle.level_db
+  is_at_ceiling =
+    level_db >= F64(settings.loud_db) and has_lasted(@middle.age, settings.longest_whistle_ms)
+
+  (@climbs >= climbs_of_a_howl or is_at_ceiling)
+    and @is_at_crest()
+    and @sinking_share < sinking_share_of_a_bell
+    and @harmonic_share < harmonic_share_of_a_voice
+}
+
+fn Track.is_pair(self) -> Bool {
+  has_steady_tone = has_lasted(max(@low.age, @high.age), steady_tone_ms)
+  @hops_apart >= hops_to_be_apart
+    and (has_steady_tone or not has_lasted(@middle.age, wait_for_steady_tone_ms))
+}
+
+// The lists are made at their full size, so that following a spectrum needs no memory.
+pub type BeatTracker {
+  pub readonly capacity: Size,
+  tracks: List<Track>,
+  count: Size = 0,
+  // The next tracks are built here, and then the two lists trade places.
+  spare: List<Track>,
+} where tracks.size == capacity and spare.size == capacity and count <= capacity
+
+// `capacity` is the most clusters that a spectrum can have.
+pub fn BeatTracker.new(capacity: Size) -> BeatTracker {
+  unused = List.filled(capacity, Track.new(Cluster.lone(Peak { hz: 0, level_db: 0.0 })))
+  BeatTracker { capacity, tracks: unused, spare: unused }
+}
+
+// Takes the clusters of the next spectrum, and its peaks. A track ends if it isn't among them.
+pub fn BeatTracker.follow(edit self, clusters: [Cluster], peaks: [Peak]) {
+  require clusters.size <= @capacity
+
+  loudest_db = clusters.max_by(cluster => cluster.middle.level_db)?.middle.level_db else 0.0
+  for index, cluster in clusters {
+    @spare[index] = next_track(@tracks[..@count], cluster)
+    @spare[index].weigh_harmonics(peaks, loudest_db)
+  }
+
+  swap(edit @tracks, edit @spare)
+  @count = clusters.size
+}
+
+fn next_track(tracks: [Track], cluster: Cluster) -> Track {
+  var track =
+    tracks.first_where(other => other.leads_to(cluster.middle)) else return Track.new(cluster)
+  track.extend(cluster)
+  track
+}
+
+// Returns how many clusters the latest spectrum had.
+pub fn BeatTracker.cluster_count(self) -> Size { @count }
+
+// Returns the pitches to cut in one of the latest clusters, which are none unless it's howling.
+pub fn BeatTracker.howls(self, index: Size, settings: Settings) -> [Hertz?; 2] {
+  require index < @cluster_count()
+
+  track = @tracks[index]
+  Cluster { middle, low, high } = track.cluster
+  if not track.is_howl(settings) { return [none, none] }
+  if track.is_pair() {
+    return [track.low.pitch_to_cut(low, settings), track.high.pitch_to_cut(high, settings)]
+  }
+
+  // A short tone beside a howl draws the middle toward it, and mustn't get a cut that way.
+  hz = track.middle_outside_dips.nearest_within(span_hz.ceil_div(2), middle.hz)
+  [track.middle.pitch_to_cut(Peak { ..middle, hz }, settings), none]
+}
