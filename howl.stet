@@ -4,7 +4,8 @@
 // A panic would take the whole mixer down.
 must not panic
 
-import ./src/beats { BeatTracker }
+import ./src/beats { BeatTracker, has_persisted_in_cluster }
+import ./src/clusters { Cluster }
 import ./src/cuts { Bank, Cut, are_close, is_nothing_more }
 import ./src/settings { BadSettings, Band, Settings, find_problem }
 import ./src/spectrum { Analyzer, Peak }
@@ -32,18 +33,34 @@ pub type Catcher {
   claim @bank.settings.sample_rate <= @hop_size * 100 < @bank.settings.sample_rate + 100
   // The crew's limits stay as they were given.
   claim @bank.settings == @given_settings and @bank.protected_bands == @given_bands
+  claim @beats.spectra.size == @tracker.spectra.size
   claim @history.size == @tracker.spectra.size + 1 and @history.last() == @bank.cuts()
   // From one list to the next, a cut is only placed, moved or deepened for a peak that had lasted
   // the persistence time by then.
   claim @history[0].is_empty() and every k in 1..@history.size {
-    are_earned(@history[k], @history[k - 1], @tracker.spectra[..k], @bank.settings.persistence_ms)
+    are_earned(
+      @history[k],
+      @history[k - 1],
+      @tracker.spectra[..k],
+      @beats.spectra[..k],
+      @bank.settings.persistence_ms,
+    )
   }
 
-// Says that each cut that's new, moved or deeper than in `earlier` is on a peak that has persisted.
-spec fn are_earned(cuts: [Cut], earlier: [Cut], spectra: [[Peak]], persistence_ms: Int) -> Bool {
+// Says that each cut that's new, moved or deeper than in `earlier` is on a peak that has persisted,
+// either by itself or in a cluster.
+spec fn are_earned(
+  cuts: [Cut],
+  earlier: [Cut],
+  peaks: [[Peak]],
+  clusters: [[Cluster]],
+  persistence_ms: Int,
+) -> Bool {
   every cut in cuts {
     is_nothing_more(cut, earlier) or any hz: Hertz {
-      are_close(cut.hz, hz) and has_persisted(spectra, hz, persistence_ms)
+      are_close(cut.hz, hz)
+        and (has_persisted(peaks, hz, persistence_ms)
+          or has_persisted_in_cluster(clusters, hz, persistence_ms))
     }
   }
 }
@@ -172,8 +189,15 @@ fn Catcher.process_within_hop(edit self, edit samples: [F32]) {
 }
 
 fn Catcher.end_hop(edit self) {
-  claim are_earned(@cuts(), (old self).cuts(), @tracker.spectra, @bank.settings.persistence_ms)
+  claim are_earned(
+    @cuts(),
+    (old self).cuts(),
+    @tracker.spectra,
+    @beats.spectra,
+    @bank.settings.persistence_ms,
+  )
   claim identical(@tracker.spectra, old @tracker.spectra + [@analyzer.peaks()])
+  claim identical(@beats.spectra, old @beats.spectra + [@analyzer.clusters()])
   claim @history == old @history + [@cuts()]
 
   @analyzer.analyze()
@@ -196,9 +220,17 @@ fn Catcher.end_hop(edit self) {
   // These steps keep the proof quick.
   prove every k in 1..@history.size {
     identical(@tracker.spectra[..k], (old @tracker.spectra)[..k])
+      and identical(@beats.spectra[..k], (old @beats.spectra)[..k])
   }
 
   prove identical(@tracker.spectra[..@history.size], @tracker.spectra)
-  prove are_earned(@bank.cuts(), (old self).cuts(), @tracker.spectra, @bank.settings.persistence_ms)
+  prove identical(@beats.spectra[..@history.size], @beats.spectra)
+  prove are_earned(
+    @bank.cuts(),
+    (old self).cuts(),
+    @tracker.spectra,
+    @beats.spectra,
+    @bank.settings.persistence_ms,
+  )
   @history = proof_only(@history + [@bank.cuts()])
 }

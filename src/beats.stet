@@ -8,7 +8,7 @@ import ./tracker {
   Age, climb_db, climbs_of_a_howl, harmonic_share_of_a_voice, harmonic_weight, has_lasted,
   seems_sung,
 }
-import ./units { Hertz, hops_per_window }
+import ./units { Hertz, hop_ms, hops_per_window }
 
 // A cluster's pitch has to keep within this span, apart from dips.
 const span_hz = 11
@@ -168,10 +168,41 @@ pub type BeatTracker {
   count: Size = 0,
   // The next tracks are built here, and then the two lists trade places.
   spare: List<Track>,
+  // The clusters of every spectrum so far. It isn't really stored.
+  pub readonly spectra: ProofOnly<List<List<Cluster>>> = proof_only([]),
 } where tracks.size == capacity and spare.size == capacity and count <= capacity
+  claim every i in 0..@count { @tracks[i].is_true_to(@spectra) }
+
+spec fn Track.is_true_to(self, spectra: [[Cluster]]) -> Bool {
+  @middle.is_true_to(spectra) and @low.is_true_to(spectra) and @high.is_true_to(spectra)
+}
+
+spec fn Course.is_true_to(self, spectra: [[Cluster]]) -> Bool {
+  @highest_hz - @lowest_hz <= 2 * max_miss_hz
+    and is_in_latest(spectra, @age, @lowest_hz, @highest_hz)
+}
+
+// Says that each of the last `count` spectra has a cluster whose middle, or one of whose two tones,
+// is in this range.
+spec fn is_in_latest(spectra: [[Cluster]], count: Int, low_hz: Int, high_hz: Int) -> Bool {
+  count <= spectra.size and every k in spectra.size - count..spectra.size {
+    any cluster in spectra[k] {
+      low_hz <= cluster.middle.hz <= high_hz
+        or low_hz <= cluster.low.hz <= high_hz
+        or low_hz <= cluster.high.hz <= high_hz
+    }
+  }
+}
+
+// Says of clusters what the tracker's `has_persisted` says of peaks.
+pub spec fn has_persisted_in_cluster(spectra: [[Cluster]], hz: Int, ms: Int) -> Bool {
+  is_in_latest(spectra, ms.ceil_div(hop_ms) + hops_per_window + 1, hz - 12, hz + 12)
+}
 
 // `capacity` is the most clusters that a spectrum can have.
 pub fn BeatTracker.new(capacity: Size) -> BeatTracker {
+  claim result.capacity == capacity and result.spectra.is_empty()
+
   unused = List.filled(capacity, Track.new(Cluster.lone(Peak { hz: 0, level_db: 0.0 })))
   BeatTracker { capacity, tracks: unused, spare: unused }
 }
@@ -179,6 +210,8 @@ pub fn BeatTracker.new(capacity: Size) -> BeatTracker {
 // Takes the clusters of the next spectrum, and its peaks. A track ends if it isn't among them.
 pub fn BeatTracker.follow(edit self, clusters: [Cluster], peaks: [Peak]) {
   require clusters.size <= @capacity
+
+  claim identical(@spectra, old @spectra + [clusters])
 
   loudest_db = clusters.max_by(cluster => cluster.middle.level_db)?.middle.level_db else 0.0
   for index, cluster in clusters {
@@ -188,6 +221,7 @@ pub fn BeatTracker.follow(edit self, clusters: [Cluster], peaks: [Peak]) {
 
   swap(edit @tracks, edit @spare)
   @count = clusters.size
+  @spectra = proof_only(@spectra + [clusters])
 }
 
 fn next_track(tracks: [Track], cluster: Cluster) -> Track {
@@ -203,6 +237,12 @@ pub fn BeatTracker.cluster_count(self) -> Size { @count }
 // Returns the pitches to cut in one of the latest clusters, which are none unless it's howling.
 pub fn BeatTracker.howls(self, index: Size, settings: Settings) -> [Hertz?; 2] {
   require index < @cluster_count()
+
+  claim every howl in result {
+    if howl is some(hz) {
+      has_persisted_in_cluster(@spectra, hz, settings.persistence_ms)
+    }
+  }
 
   track = @tracks[index]
   Cluster { middle, low, high } = track.cluster
