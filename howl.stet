@@ -201,8 +201,8 @@ fn Catcher.end_hop(edit self) {
   claim @history == old @history + [@cuts()]
 
   @analyzer.analyze()
-  @tracker.follow(@analyzer.peaks())
-  @beats.follow(@analyzer.clusters(), @analyzer.peaks())
+  @tracker.follow(@analyzer.peaks(), @bank.settings)
+  @beats.follow(@analyzer.clusters(), @analyzer.peaks(), @bank.settings)
 
   @bank.age()
   for index in 0..@tracker.peak_count() {

@@ -202,6 +202,23 @@ test "no burst that's shorter than the persistence time is cut, even among hiss"
   expect cuts_after(mix(burst, hiss(rate, 400, -60.0, start)[..burst.size]), settings) == []
 }
 
+// A tone at -10 dB that takes 40 ms to come and to go, as a whistle does.
+fn blast(hz: Int, ms: Int) -> List<F32> {
+  end = F64(ms) / 1000.0
+  partial(
+    rate,
+    ms,
+    _ => F64(hz),
+    time => 20.0 * min(min(time, end - time) / 0.04, 1.0).log10() - 10.0,
+  )
+}
+
+test "a short blast isn't cut for being on the pitch of a faint, steady tone" {
+  (hum_db, hz, ms) = (each(-22.0, -30.0), each(1000, 1004, 1010), each(50, 150))
+  sound = mix(tone(rate, 2000, 1000, hum_db), silence(1700) + blast(hz, ms) + silence(300 - ms))
+  expect cuts_after(sound) == []
+}
+
 test "with no cuts, every bit passes through" (patterns: List<u32>) {
   odd = [F32.nan(), F32.from_bits(0x7f80_0001), F32.infinity(), -0.0, F32.from_bits(1)]
   input = hiss(rate, 50, -20.0) + odd + patterns.map(pattern => F32.from_bits(pattern))

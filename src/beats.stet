@@ -21,6 +21,9 @@ const max_miss_hz = 12
 const near_crest_db = 1.0
 const crest_leak_db_per_hop = 0.02
 
+// A cluster stays loud through a dip of up to this long.
+const hops_of_a_loud_dip = 50
+
 // Beats rise for as long as they sink. A bell that's struck again and again is mostly sinking.
 const sinking_db = 0.05
 const sinking_weight = 0.02
@@ -83,6 +86,9 @@ type Track {
   climbs: Int = 0,
   // Its highest level, which is slowly forgotten.
   crest_db: F64,
+  // For how many spectra it has been loud, including its dips, and how long the latest dip is.
+  hops_loud: Int = 0,
+  hops_quiet: Int = 0,
   // From 0 to 1, how much of the time it has lately been sinking, and seemed part of a voice.
   sinking_share: F64 = 0.0,
   harmonic_share: F64 = 0.0,
@@ -133,6 +139,13 @@ fn Track.extend(edit self, cluster: Cluster) {
   @cluster = cluster
 }
 
+fn Track.time_loudness(edit self, settings: Settings) {
+  is_loud = @cluster.middle.level_db >= F64(settings.loud_db)
+  @hops_quiet = if is_loud { 0 } else { @hops_quiet.saturating_add(1) }
+  stays_loud = is_loud or @hops_loud > 0 and @hops_quiet <= hops_of_a_loud_dip
+  @hops_loud = if stays_loud { @hops_loud.saturating_add(1) } else { 0 }
+}
+
 // Only a crest has a say. In a dip, any other sound would seem strong enough to be an overtone.
 fn Track.weigh_harmonics(edit self, peaks: [Peak], loudest_db: F64) {
   middle = @cluster.middle
@@ -145,9 +158,8 @@ fn Track.weigh_harmonics(edit self, peaks: [Peak], loudest_db: F64) {
 }
 
 fn Track.is_howl(self, settings: Settings) -> Bool {
-  level_db = @cluster.middle.level_db
   is_at_ceiling =
-    level_db >= F64(settings.loud_db) and has_lasted(@middle.age, settings.longest_whistle_ms)
+    @hops_quiet == 0 and @hops_loud > 0 and has_lasted(@hops_loud, settings.longest_whistle_ms)
 
   (@climbs >= climbs_of_a_howl or is_at_ceiling)
     and @is_at_crest()
@@ -208,7 +220,7 @@ pub fn BeatTracker.new(capacity: Size) -> BeatTracker {
 }
 
 // Takes the clusters of the next spectrum, and its peaks. A track ends if it isn't among them.
-pub fn BeatTracker.follow(edit self, clusters: [Cluster], peaks: [Peak]) {
+pub fn BeatTracker.follow(edit self, clusters: [Cluster], peaks: [Peak], settings: Settings) {
   require clusters.size <= @capacity
 
   claim identical(@spectra, old @spectra + [clusters])
@@ -216,6 +228,7 @@ pub fn BeatTracker.follow(edit self, clusters: [Cluster], peaks: [Peak]) {
   loudest_db = clusters.max_by(cluster => cluster.middle.level_db)?.middle.level_db else 0.0
   for index, cluster in clusters {
     @spare[index] = next_track(@tracks[..@count], cluster)
+    @spare[index].time_loudness(settings)
     @spare[index].weigh_harmonics(peaks, loudest_db)
   }
 

@@ -8,7 +8,7 @@ fn first_howls(
 ) -> List<(Int, Int)> {
   var beats = BeatTracker.new(2), found = Map<Int, Int>()
   for hop in 0..hops {
-    beats.follow(spectrum_at(hop), [])
+    beats.follow(spectrum_at(hop), [], settings)
     for index in 0..beats.cluster_count() {
       for howl in beats.howls(index, settings) {
         if howl is some(hz) and not found.has(hz) { found[hz] = hop }
@@ -48,6 +48,13 @@ test "a cluster that's missing from one spectrum starts again" {
 test "beats that never grew howl only if they're loud, and outlast a whistle" {
   expect first_howls(400, hop => [lone(1000, beat_db(hop) - 21.0)]) == []
   expect first_howls(400, hop => [lone(1000, beat_db(hop) - 20.0)]) == [(1000, 160)]
+}
+
+test "a cluster's time as a loud one starts again after it has been quiet for half a second" {
+  (hops_quiet, first_hop) = each((50, 156), (51, 217))
+  howls =
+    first_howls(400, hop => [lone(1000, if 10 <= hop < 10 + hops_quiet { -20.04 } else { -20.0 })])
+  expect howls == [(1000, first_hop)]
 }
 
 test "a cluster has grown after 12 climbs, apart from those in its first window" {

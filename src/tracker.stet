@@ -41,6 +41,8 @@ type Track {
   // How often it has climbed without a fall. A full count is kept, even after one.
   climbs: Int = 0,
   hops_since_fall: Int = Int.max_value(),
+  // How many spectra in a row it has been loud in.
+  hops_loud: Int = 0,
   // From 0 to 1, how much of the time it has lately seemed to be part of a voice.
   harmonic_share: F64 = 0.0,
 }
@@ -79,8 +81,8 @@ fn Track.has_grown(self) -> Bool { @climbs >= climbs_of_a_howl }
 pub fn has_lasted(age: Age, ms: Int) -> Bool { age - 1 - hops_per_window >= ms.ceil_div(hop_ms) }
 
 fn Track.is_howl(self, settings: Settings) -> Bool {
-  is_at_ceiling = @peak.level_db >= F64(settings.loud_db)
-    and has_lasted(@age, settings.longest_whistle_ms)
+  is_at_ceiling = @hops_loud > 0
+    and has_lasted(@hops_loud, settings.longest_whistle_ms)
     and @hops_since_fall >= settings.longest_whistle_ms / hop_ms
 
   has_lasted(@age, settings.persistence_ms)
@@ -129,19 +131,21 @@ pub fn Tracker.new(capacity: Size) -> Tracker {
 }
 
 // Takes the peaks of the next spectrum, in order of pitch. A track ends if it isn't among them.
-pub fn Tracker.follow(edit self, peaks: [Peak]) {
+pub fn Tracker.follow(edit self, peaks: [Peak], settings: Settings) {
   require peaks.size <= @capacity
 
   claim identical(@spectra, old @spectra + [peaks])
 
-  for index, peak in peaks { @spare[index] = next_track(@tracks[..@count], peak, peaks) }
+  for index, peak in peaks {
+    @spare[index] = next_track(@tracks[..@count], peak, peaks, settings)
+  }
 
   swap(edit @tracks, edit @spare)
   @count = peaks.size
   @spectra = proof_only(@spectra + [peaks])
 }
 
-fn next_track(tracks: [Track], peak: Peak, peaks: [Peak]) -> Track {
+fn next_track(tracks: [Track], peak: Peak, peaks: [Peak], settings: Settings) -> Track {
   var track = Track.new(peak)
   if tracks.first_where(other => (other.first_hz - peak.hz).abs() <= max_drift_hz)
       is some(earlier) {
@@ -149,6 +153,8 @@ fn next_track(tracks: [Track], peak: Peak, peaks: [Peak]) -> Track {
     track.extend(peak)
   }
 
+  is_loud = peak.level_db >= F64(settings.loud_db)
+  track.hops_loud = if is_loud { track.hops_loud.saturating_add(1) } else { 0 }
   track.weigh_harmonics(peaks)
   track
 }

@@ -8,7 +8,7 @@ fn howling_hops(
 ) -> List<Int> {
   var tracker = Tracker.new(4), found = List<Int>()
   for hop in 0..hops {
-    tracker.follow(spectrum_at(hop))
+    tracker.follow(spectrum_at(hop), settings)
     for index in 0..tracker.peak_count() {
       if tracker.howl(index, settings) is not none { found.push_unique(hop) }
     }
@@ -57,6 +57,12 @@ test "a peak that never grew is a howl only if it's loud, and outlasts a whistle
   expect howling_hops(300, _ => [Peak { hz: 1000, level_db: -20.0 }]).first() == 156
 }
 
+test "only the time for which a steady peak has been loud counts" {
+  hops =
+    howling_hops(400, hop => [Peak { hz: 1000, level_db: if hop == 200 { -21.0 } else { -20.0 } }])
+  expect hops.has(199) and not hops.has(200) and not hops.has(356) and hops.has(357)
+}
+
 test "a bell that's struck again and again isn't a howl" {
   expect howling_hops(600, hop => [Peak { hz: 1000, level_db: -3.0 - F64(hop % 40) / 4.0 }]) == []
 }
@@ -73,7 +79,7 @@ test "a faint peak beside a howl is taken for its side lobe, but a strong one is
   var tracker = Tracker.new(2)
   for hop in 0..50 {
     source = growing(1000, hop)
-    tracker.follow([source, Peak { hz: 1075, level_db: source.level_db - below_db }])
+    tracker.follow([source, Peak { hz: 1075, level_db: source.level_db - below_db }], usual)
   }
 
   settings = Settings { ..usual, threshold_db: -100 }
