@@ -8,7 +8,7 @@ import ./src/beats { BeatTracker, has_persisted_in_cluster }
 import ./src/clusters { Cluster }
 import ./src/cuts { Bank, Cut, are_close, is_nothing_more }
 import ./src/settings { BadSettings, Band, Settings, find_problem }
-import ./src/spectrum { Analyzer, Peak }
+import ./src/spectrum { Analyzer, Peak, is_in_range }
 import ./src/tracker { Tracker, has_persisted }
 import ./src/units { Hertz, hop_size }
 
@@ -27,6 +27,7 @@ pub type Catcher {
   history: ProofOnly<List<List<Cut>>>,
 } where 1 <= left_in_hop <= hop_size
   claim @tracker.capacity == @analyzer.max_peaks() and @beats.capacity == @tracker.capacity
+  claim @analyzer.rate == @bank.settings.sample_rate
   // What's heard is what's listed.
   claim @bank.is_aimed()
   // A hop is 10 ms of samples, rounded up.
@@ -116,6 +117,9 @@ export fn Catcher.cuts(self) -> [Cut] {
     }
   }
 
+  // Every cut is at a pitch that a filter can be tuned to.
+  claim every cut in result { 0 < 2 * cut.hz < @bank.settings.sample_rate }
+
   // No two cuts pile up on one pitch.
   claim every i in 0..result.size {
     every j in 0..i { (result[i].hz - result[j].hz).abs() > 6 }
@@ -189,13 +193,6 @@ fn Catcher.process_within_hop(edit self, edit samples: [F32]) {
 }
 
 fn Catcher.end_hop(edit self) {
-  claim are_earned(
-    @cuts(),
-    (old self).cuts(),
-    @tracker.spectra,
-    @beats.spectra,
-    @bank.settings.persistence_ms,
-  )
   claim identical(@tracker.spectra, old @tracker.spectra + [@analyzer.peaks()])
   claim identical(@beats.spectra, old @beats.spectra + [@analyzer.clusters()])
   claim @history == old @history + [@cuts()]
@@ -203,19 +200,7 @@ fn Catcher.end_hop(edit self) {
   @analyzer.analyze()
   @tracker.follow(@analyzer.peaks(), @bank.settings)
   @beats.follow(@analyzer.clusters(), @analyzer.peaks(), @bank.settings)
-
-  @bank.age()
-  for index in 0..@tracker.peak_count() {
-    if @tracker.howl(index, @bank.settings) is some(hz) { @bank.suppress(hz) }
-  }
-
-  for index in 0..@beats.cluster_count() {
-    for howl in @beats.howls(index, @bank.settings) {
-      if howl is some(hz) { @bank.suppress(hz) }
-    }
-  }
-
-  @bank.aim()
+  update_cuts(edit @bank, @tracker, @beats)
 
   // These steps keep the proof quick.
   prove every k in 1..@history.size {
@@ -225,12 +210,34 @@ fn Catcher.end_hop(edit self) {
 
   prove identical(@tracker.spectra[..@history.size], @tracker.spectra)
   prove identical(@beats.spectra[..@history.size], @beats.spectra)
-  prove are_earned(
-    @bank.cuts(),
-    (old self).cuts(),
-    @tracker.spectra,
-    @beats.spectra,
-    @bank.settings.persistence_ms,
-  )
   @history = proof_only(@history + [@bank.cuts()])
+}
+
+// Lets a hop's time pass for the cuts, and answers the howls in the latest spectrum.
+fn update_cuts(edit bank: Bank, tracker: Tracker, beats: BeatTracker) {
+  proved require tracker.spectra.last() is some(peaks)
+    and every peak in peaks { is_in_range(peak.hz, bank.settings.sample_rate) }
+  proved require beats.spectra.last() is some(clusters)
+    and every cluster in clusters { cluster.is_in_range(bank.settings.sample_rate) }
+
+  claim are_earned(
+    bank.cuts(),
+    (old bank).cuts(),
+    tracker.spectra,
+    beats.spectra,
+    bank.settings.persistence_ms,
+  )
+
+  bank.age()
+  for index in 0..tracker.peak_count() {
+    if tracker.howl(index, bank.settings) is some(hz) { bank.suppress(hz) }
+  }
+
+  for index in 0..beats.cluster_count() {
+    for howl in beats.howls(index, bank.settings) {
+      if howl is some(hz) { bank.suppress(hz) }
+    }
+  }
+
+  bank.aim()
 }

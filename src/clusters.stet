@@ -3,8 +3,8 @@
 // Two such tones beat, and their peak swells, splits and shifts. But the middle of their power
 // hardly moves, and the way that it's spread about that middle shows where each of them is.
 
-import ./spectrum { Peak, decibels, highest_audible_hz, silence_db }
-import ./units { hop_ms, hops_per_window }
+import ./spectrum { Peak, decibels, is_in_range, silence_db, to_pitch }
+import ./units { SampleRate, hop_ms, hops_per_window }
 
 // A hump in the spectrum that has a deep valley on each side. It may be one tone, or several.
 pub data Cluster {
@@ -16,6 +16,10 @@ pub data Cluster {
 }
 
 pub fn Cluster.lone(peak: Peak) -> Cluster { Cluster { middle: peak, low: peak, high: peak } }
+
+pub spec fn Cluster.is_in_range(self, rate: Int) -> Bool {
+  is_in_range(@middle.hz, rate) and is_in_range(@low.hz, rate) and is_in_range(@high.hz, rate)
+}
 
 // Both valleys have to be this near to the top. Tones that are further apart make a peak each.
 const reach_hz = 90.0
@@ -35,10 +39,15 @@ const tone_width_hz = 1.5 * window_hz
 const tone_variance = window_hz * window_hz / 3.0
 
 // Writes a spectrum's clusters from low to high, and returns how many there are.
-pub fn find_clusters(powers: [F64], bin_hz: F64, threshold_db: Int, edit found: [Cluster]) -> Size {
+pub fn find_clusters(
+  powers: [F64],
+  rate: SampleRate,
+  threshold_db: Int,
+  edit found: [Cluster],
+) -> Size {
   require found.size >= powers.size
 
-  claim result <= found.size
+  claim result <= found.size and every i in 0..result { found[i].is_in_range(rate) }
 
   floor = max(
     10.0.pow((F64(threshold_db) - below_threshold_db) / 10.0),
@@ -49,7 +58,7 @@ pub fn find_clusters(powers: [F64], bin_hz: F64, threshold_db: Int, edit found: 
     power = powers[bin]
     if power < floor or power <= powers[bin - 1] or power < powers[bin + 1] { continue }
 
-    if cluster_at(powers, bin, bin_hz) is some(cluster) {
+    if cluster_at(powers, bin, rate) is some(cluster) {
       found[count] = cluster
       count += 1
     }
@@ -68,9 +77,10 @@ fn greatest(powers: [F64]) -> F64 {
 }
 
 // Returns the cluster whose strongest bin is `top`, if there is one.
-fn cluster_at(powers: [F64], top: Size, bin_hz: F64) -> Cluster? {
+fn cluster_at(powers: [F64], top: Size, rate: SampleRate) -> Cluster? {
   require top < powers.size
 
+  bin_hz = F64(rate) / 2.0 / F64(powers.size)
   reach = (reach_hz / bin_hz).to_int_clamped(0, powers.size)
   first = try edge(powers, top, -1, reach)
   last = try edge(powers, top, 1, reach)
@@ -79,7 +89,7 @@ fn cluster_at(powers: [F64], top: Size, bin_hz: F64) -> Cluster? {
   total = moment(hump, 0.0, 0)
   center = moment(hump, 0.0, 1) / total
   middle = Peak {
-    hz: try ((F64(first) + center) * bin_hz).round().to_int(0, highest_audible_hz),
+    hz: try to_pitch((F64(first) + center) * bin_hz, rate),
     level_db: decibels(total * bin_hz / tone_width_hz),
     octave_db: if 2 * last < powers.size {
       decibels(greatest(powers[2 * first..=2 * last]))
@@ -90,7 +100,7 @@ fn cluster_at(powers: [F64], top: Size, bin_hz: F64) -> Cluster? {
 
   variance = moment(hump, center, 2) / total * bin_hz.powi(2) - tone_variance
   skew = moment(hump, center, 3) / total * bin_hz.powi(3)
-  as_pair(middle, variance, skew) else Cluster.lone(middle)
+  as_pair(middle, variance, skew, rate) else Cluster.lone(middle)
 }
 
 // Walks away from the top, and returns the last bin before the valley. A valley is two bins wide,
@@ -118,7 +128,7 @@ fn moment(powers: [F64], center: F64, order: i32) -> F64 {
 }
 
 // Returns the one pair of tones whose power has this middle, variance and skew.
-fn as_pair(middle: Peak, variance: F64, skew: F64) -> Cluster? {
+fn as_pair(middle: Peak, variance: F64, skew: F64, rate: SampleRate) -> Cluster? {
   if variance <= 0.0 { return none }
 
   lean = skew / variance
@@ -129,12 +139,12 @@ fn as_pair(middle: Peak, variance: F64, skew: F64) -> Cluster? {
   // The stronger tone is the nearer to the middle.
   Cluster {
     middle,
-    low: try part_of(middle, -below, above / apart),
-    high: try part_of(middle, above, below / apart),
+    low: try part_of(middle, -below, above / apart, rate),
+    high: try part_of(middle, above, below / apart, rate),
   }
 }
 
-fn part_of(whole: Peak, offset_hz: F64, share: F64) -> Peak? {
-  hz = try (F64(whole.hz) + offset_hz).round().to_int(0, highest_audible_hz)
+fn part_of(whole: Peak, offset_hz: F64, share: F64, rate: SampleRate) -> Peak? {
+  hz = try to_pitch(F64(whole.hz) + offset_hz, rate)
   Peak { ..whole, hz, level_db: whole.level_db + decibels(share) }
 }

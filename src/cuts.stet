@@ -1,6 +1,6 @@
 // Places, deepens and releases cuts, within the crew's limits.
 
-import ./notch { Notch, width_hz }
+import ./notch { Notch, can_tune_to, width_hz }
 import ./settings { Band, Settings, find_problem }
 import ./units { Hertz, SampleRate, hop_ms }
 
@@ -37,6 +37,7 @@ pub type Bank {
   claim every i in 0..@count {
     every band in @protected_bands { not would_touch(@slots[i].hz, band) }
   }
+  claim every i in 0..@count { can_tune_to(@slots[i].hz, @settings.sample_rate) }
   // Two cuts on one pitch would get around the limit on depth.
   claim every i in 0..@count {
     every j in 0..@count { i == j or not are_close(@slots[i].hz, @slots[j].hz) }
@@ -65,6 +66,8 @@ pub spec fn is_nothing_more(cut: Cut, earlier: [Cut]) -> Bool {
 
 // Answers a howl, by deepening the cut that's on it or else placing one.
 pub fn Bank.suppress(edit self, hz: Hertz) {
+  proved require can_tune_to(hz, @settings.sample_rate)
+
   claim every cut in @cuts() {
     is_nothing_more(cut, (old self).cuts()) or are_close(cut.hz, hz)
   }
@@ -138,6 +141,7 @@ pub fn are_close(a: Hertz, b: Hertz) -> Bool {
 
 fn Bank.place(edit self, hz: Hertz) {
   require @count < @slots.size
+  proved require can_tune_to(hz, @settings.sample_rate)
   proved require not @is_protected(hz)
   proved require every i in 0..@count { not are_close(@slots[i].hz, hz) }
 
@@ -149,6 +153,7 @@ fn Bank.place(edit self, hz: Hertz) {
 
 fn Bank.deepen(edit self, index: Size, hz: Hertz) {
   require index < @count
+  proved require can_tune_to(hz, @settings.sample_rate)
   proved require not @is_protected(hz)
   proved require every i in 0..index { not are_close(@slots[i].hz, hz) }
 

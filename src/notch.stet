@@ -26,9 +26,14 @@ pub type Notch {
 
 pub fn Notch.new() -> Notch { Notch {} }
 
-// Sets the pitch, which has to be below half the rate, and the depth to glide to during the next
-// hop. Call it before every hop, since the glide doesn't stop by itself.
+// At any other pitch, the filter would blow up, and fill the output with noise or NaNs.
+pub spec fn can_tune_to(hz: Int, rate: Int) -> Bool { 0 < 2 * hz < rate }
+
+// Sets the pitch, and the depth to glide to during the next hop. Call it before every hop, since
+// the glide doesn't stop by itself.
 pub fn Notch.aim(edit self, hz: Hertz, depth_db: Int, rate: SampleRate) {
+  proved require can_tune_to(hz, rate)
+
   @aimed_at = proof_only((hz, depth_db, rate))
   @tuning = (pi * F64(hz) / F64(rate)).tan()
   @damping = (pi * F64(width_hz(hz)) / F64(rate)).tan() * (@tuning + 1.0 / @tuning)

@@ -20,11 +20,15 @@ pub const silence_db = -200.0
 const valley_hz = 30
 const valley_power_ratio = 16.0  // 12 dB
 
-pub const highest_audible_hz = 20_000
+const highest_audible_hz = 20_000
+
+// Pitches keep this far from both ends of the spectrum, so that a cut near one can be tuned.
+const margin_hz = 20
+
 const faintest_power = 1e-12  // -120 dB
 
 pub type Analyzer {
-  rate: SampleRate,
+  pub readonly rate: SampleRate,
   threshold_db: Int,
   fft: Fft,
   // The latest samples, in a ring whose oldest one is at `oldest`.
@@ -48,6 +52,17 @@ pub type Analyzer {
     and found_count <= found.size
     and found_clusters.size == found.size
     and cluster_count <= found_clusters.size
+  claim every i in 0..@found_count { is_in_range(@found[i].hz, @rate) }
+  claim every i in 0..@cluster_count { @found_clusters[i].is_in_range(@rate) }
+
+pub spec fn is_in_range(hz: Int, rate: Int) -> Bool { margin_hz <= hz <= rate / 2 - margin_hz }
+
+// Returns the nearest whole pitch, unless howls aren't looked for there.
+pub fn to_pitch(hz: F64, rate: SampleRate) -> Hertz? {
+  claim if result is some(pitch) { is_in_range(pitch, rate) }
+
+  try hz.round().to_int(margin_hz, min(highest_audible_hz, rate / 2 - margin_hz))
+}
 
 pub fn Analyzer.new(rate: SampleRate, threshold_db: Int) -> Analyzer {
   size = hops_per_window * hop_size(rate)
@@ -114,7 +129,7 @@ pub fn Analyzer.analyze(edit self) {
     if not is_narrow_peak(@powers, bin, to_valley) { continue }
 
     (offset, level_db) = summit(@powers[bin - 1], @powers[bin], @powers[bin + 1])
-    hz = ((F64(bin) + offset) * bin_hz).round().to_int(0, highest_audible_hz) else break
+    hz = to_pitch((F64(bin) + offset) * bin_hz, @rate) else continue
     octave = 2 * bin + Int(offset > 0.25) - Int(offset < -0.25)
     octave_db = if octave < @powers.size { decibels(@powers[octave]) } else { silence_db }
     @found[count] = Peak { hz, level_db, octave_db }
@@ -122,7 +137,7 @@ pub fn Analyzer.analyze(edit self) {
   }
 
   @found_count = count
-  @cluster_count = find_clusters(@powers, bin_hz, @threshold_db, edit @found_clusters)
+  @cluster_count = find_clusters(@powers, @rate, @threshold_db, edit @found_clusters)
 }
 
 simd fn multiply(samples: [F64], weights: [F64], edit products: [F64]) {
