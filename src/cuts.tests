@@ -69,6 +69,15 @@ test "an idle cut is held, and then released a decibel at a time" {
   expect bank.summary() == []
 }
 
+test "a cut that's fading out is kept if its howl comes back" {
+  var bank = Bank.new(Settings { ..usual, max_cuts: 1 }, [])
+  bank.run(10, [1000])
+  bank.run(2000)
+  bank.run(10, [500, 1000])
+  bank.run(10)
+  expect bank.summary() == [(1000, 3)]
+}
+
 test "a cut isn't released while its howl goes on, even with no hold" {
   var bank = Bank.new(Settings { ..usual, hold_ms: 0, release_ms_per_db: 0 }, [])
   bank.run(10, [500, 1000])

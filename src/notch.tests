@@ -46,6 +46,27 @@ test "each depth is reached in one hop, and never passed" {
   }
 }
 
+test "a glide ends on its depth at any rate, however deep the cut and faint the tone" {
+  rate = each(22_050, 44_100, 96_000)
+  (depth_db, level_db) = each((3, 0.0), (60, 0.0), (18, -140.0))
+  size = hop_size(rate)
+  input = tone(rate, 80, 5000, level_db)[..7 * size]
+  output = filtered(rate, 5000, input, hop => if hop < 5 { 0 } else { depth_db })
+  loss = level_of(input[6 * size..]) - level_of(output[6 * size..])
+  expect (loss - F64(depth_db)).abs() < 0.01
+}
+
+test "silence empties a filter, before its numbers get so small that they're slow" {
+  var notch = Notch.new()
+  for hop in 0..200 {
+    notch.aim(1000, 18, 8000)
+    var samples = List.filled(80, F32(Int(hop == 0)))
+    notch.apply(edit samples)
+  }
+
+  expect notch.band == 0.0 and notch.low == 0.0
+}
+
 test "a cut comes and goes without a click" {
   samples =
     filtered(48_000, 130, tone(48_000, 400, 130, 0.0), hop => if 11 <= hop < 29 { 40 } else { 0 })

@@ -39,6 +39,11 @@ pub table BadSettings | message: Str {
 
 // Returns the first thing that's wrong, or none if the settings can be used.
 pub fn find_problem(settings: Settings, protected_bands: [Band]) -> BadSettings? {
+  // A band that's back to front would protect nothing, and the crew wouldn't know.
+  claim if result is none {
+    every band in protected_bands { band.low_hz <= band.high_hz }
+  }
+
   if not min_sample_rate <= settings.sample_rate <= max_sample_rate { return :sample_rate }
   if not 0 <= settings.max_cuts <= most_cuts { return :max_cuts }
   if settings.max_depth_db < 1 { return :max_depth }
