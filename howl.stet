@@ -228,6 +228,17 @@ fn update_cuts(edit bank: Bank, tracker: Tracker, beats: BeatTracker) {
     bank.settings.persistence_ms,
   )
 
+  // No howl goes unanswered.
+  claim every index in 0..tracker.peak_count() {
+    if tracker.howl(index, bank.settings) is some(hz) { Bank.suppress(_, hz) called }
+  }
+
+  claim every index in 0..beats.cluster_count() {
+    every howl in beats.howls(index, bank.settings) {
+      if howl is some(hz) { Bank.suppress(_, hz) called }
+    }
+  }
+
   bank.age()
   for index in 0..tracker.peak_count() {
     if tracker.howl(index, bank.settings) is some(hz) { bank.suppress(hz) }

@@ -124,6 +124,28 @@ test "two howls are both made quieter, however close they are" {
   expect loss_db(input, output, input.size - rate, rate) > 9.0
 }
 
+test "two pairs of howls at once are both cut" {
+  pairs = mix(howl_pair(rate, 500, 700, 707), howl_pair(rate, 500, 1900, 1907))
+  expect cuts_after(pairs) is [low, high] and 700 <= low <= 707 and 1900 <= high <= 1907
+}
+
+test "faint howls that beat are cut if the crew lowers the threshold" {
+  pair = howl_pair(rate, 500, 1500, 1507).map(sample => sample / 10_000.0)
+  expect cuts_after(pair) == []
+  expect cuts_after(pair, Settings { ..usual, threshold_db: -110 }).size == 1
+}
+
+test "a high howl is cut among hiss, even while a louder one is protected" {
+  quieter = howl(3500, 700).map(sample => sample / 10.0)
+  sound = mix(mix(howl(630, 700), quieter), hiss(rate, 700, -70.0))
+  expect cuts_after(sound, usual, [Band { low_hz: 600, high_hz: 660 }]) == [3500]
+}
+
+test "a swelling note is spared even if its highest harmonic is its loudest" {
+  weak = mix(howl(1000, 700), howl(2000, 700)).map(sample => sample / 3.0)
+  expect cuts_after(mix(weak, howl(3000, 700))) == []
+}
+
 test "two howls that are loud from the start are cut once they outlast a whistle" {
   pair = mix(tone(rate, 1800, 1500, -10.0), tone(rate, 1800, each(1507, 1530), -12.0))
   expect cuts_after(pair[..rate * 3 / 2]) == []

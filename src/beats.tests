@@ -63,7 +63,8 @@ test "a cluster has grown after 12 climbs, apart from those in its first window"
 }
 
 test "a pitch may swing further in a dip than outside one" {
-  (hop_in_beat, stray_hz, cut_hz) = each((1, 11, 1005), (1, 12, 0), (5, 24, 1012), (5, 25, 0))
+  (hop_in_beat, stray_hz, cut_hz) =
+    each((1, 11, 1005), (1, 12, 0), (2, 24, 1012), (5, 24, 1012), (5, 25, 0))
   howls = first_howls(400, hop => [
     lone(if hop % 10 == hop_in_beat { 1000 + stray_hz } else { 1000 }, beat_db(hop) - 10.0),
   ])
@@ -94,6 +95,24 @@ test "a bell that's struck again and again isn't a howl, nor are beats that die 
   hops_apart = each(20, 40, 90)
   expect first_howls(600, hop => [lone(1000, -3.0 - F64(hop % hops_apart) / 8.0)]) == []
   expect first_howls(600, hop => [lone(1000, beat_db(hop) - F64(hop) / 30.0)]) == []
+}
+
+test "beats may sink for half of the time, but not for two thirds of it" {
+  (hops_rising, is_howl) = each((6, true), (4, false))
+  howls = first_howls(300, hop => {
+    (since_crest, to_crest) = (F64(hop % 12), F64(12 - hop % 12))
+    depth = min(since_crest / F64(12 - hops_rising), to_crest / F64(hops_rising))
+    [lone(1000, -10.0 - 6.0 * depth)]
+  })
+
+  expect howls.is_empty() != is_howl
+}
+
+test "a dip isn't taken for a voice, just because other sound is then as loud" {
+  howls = first_howls(200, hop => [
+    Cluster.lone(Peak { hz: 1000, level_db: beat_db(hop) - 10.0, octave_db: -36.0 }),
+  ])
+  expect howls == [(1000, 160)]
 }
 
 test "beats that fall and then hold their level howl again" {

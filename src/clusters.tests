@@ -32,6 +32,12 @@ test "both tones of a pair are found, at any point in their beat" {
   expect is_near(weak, 1500 + apart, 4, -16.0, 1.5)
 }
 
+test "a second tone counts if it's 12 dB weaker, but not if it's 18 dB weaker" {
+  (level_db, is_pair) = each((-22.0, true), (-28.0, false))
+  cluster = clusters_of(8000, mix(tone(8000, 60, 1500, -10.0), tone(8000, 60, 1542, level_db)))[0]
+  expect (cluster.low != cluster.high) == is_pair
+}
+
 test "the middle of a pair hardly moves during a beat" {
   (apart, weaker_db) = (each(3, 7, 15, 30), each(-10.0, -12.0, -16.0))
   pair = mix(tone(8000, 400, 1500, -10.0), tone(8000, 400, 1500 + apart, weaker_db))

@@ -23,6 +23,20 @@ test "a voice needn't have its fundamental, or more than an octave" {
   expect lone_pitches([(700, -10), (1400, -32)]) == []
 }
 
+test "a high harmonic needn't be exactly in tune" {
+  expect not lone_pitches([(2000, -20), (3009, -20), (4012, -20)]).has(2000)
+  expect lone_pitches([(2000, -20), (3020, -20), (4030, -20)]).has(2000)
+}
+
+test "a peak is a harmonic if there's a weaker one an octave below" {
+  expect not lone_pitches([(500, -40), (1000, -20)]).has(1000)
+  expect lone_pitches([(500, -46), (1000, -20)]).has(1000)
+}
+
+test "evenly spaced tones aren't a voice if they're closer than a bass's harmonics" {
+  expect lone_pitches([(1500, -20), (1560, -20), (1620, -20)]) == [1500, 1560, 1620]
+}
+
 test "a howl stands alone between a voice's harmonics, even halfway" {
   hz = each(517, 550)
   expect lone_pitches([(220, -20), (440, -20), (hz, -20), (660, -20), (880, -20)]) == [hz]

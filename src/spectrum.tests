@@ -21,6 +21,26 @@ test "tones are found among others, and under hiss" {
   expect peaks.filter(peak => peak.level_db > -50.0).map(peak => peak.hz) == [1000, 1120]
 }
 
+test "a tone is found down to -120 dB" {
+  expect peaks_of(8000, tone(8000, 60, 1000, -119.0)).size == 1
+  expect peaks_of(8000, tone(8000, 60, 1000, -121.0)).size == 0
+}
+
+test "a tone is a peak if it's well over 12 dB above a broad sound, but not if it's under that" {
+  (level_db, is_peak) = each((-14.0, true), (-32.0, false))
+
+  // This click's spectrum is level, at -30 dB.
+  var samples = tone(8000, 60, 1000, level_db)
+  samples[240] += 3.8
+  expect peaks_of(8000, samples).any(peak => peak.hz == 1000) == is_peak
+}
+
+test "a peak knows the level an octave above it, wherever it falls between bins" {
+  hz = each(200, 1000, 1800) + each(0..16)
+  peaks = peaks_of(8000, mix(tone(8000, 60, hz, -10.0), tone(8000, 60, 2 * hz, -30.0)))
+  expect peaks.max_by(peak => peak.level_db) is some(peak) and (peak.octave_db + 30.0).abs() < 1.5
+}
+
 test "silence, a click and a fast sweep have no narrow peak" {
   var samples = List.filled(960, F32(0))
   expect peaks_of(16_000, samples) == []

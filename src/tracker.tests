@@ -74,8 +74,38 @@ test "a howl ends when it fades, and is back if it stops fading" {
   expect hops.has(39) and not hops.has(40) and not hops.has(64) and hops.has(65)
 }
 
+test "a fall of 3 dB undoes a peak's climbs, and a smaller one doesn't" {
+  (drop_db, is_howl) = each((2.9, true), (3.0, false))
+  hops = howling_hops(80, hop => [
+    Peak { hz: 1000, level_db: F64(min(hop, 19)) - if hop > 8 { 41.0 + drop_db } else { 40.0 } },
+  ])
+  expect hops.is_empty() != is_howl
+}
+
+test "a loud peak that falls has to outlast a whistle again" {
+  hops =
+    howling_hops(300, hop => [Peak { hz: 1000, level_db: if hop < 100 { -6.0 } else { -9.0 } }])
+  expect hops.first() == 250
+}
+
+test "an octave spares a peak if it's within 25 dB, or after 3 s, within 12 dB" {
+  (below_db, first_hop) = each((25.5, 26), (25.0, 314), (12.5, 314), (12.0, 400))
+  hops = howling_hops(400, hop => [
+    Peak { ..growing(1000, hop), octave_db: growing(1000, hop).level_db - below_db },
+  ])
+  expect hops == List.filled_by(400 - first_hop, later => first_hop + later)
+}
+
+test "a voice whose octave drops out for a moment is still spared, but a howl under a drum isn't" {
+  (hops_with_octave, howl_count) = each((14, 0), (3, 74))
+  hops = howling_hops(100, hop => [
+    Peak { ..growing(1000, hop), octave_db: if hop % 18 < hops_with_octave { 0.0 } else { -99.0 } },
+  ])
+  expect hops.size == howl_count
+}
+
 test "a faint peak beside a howl is taken for its side lobe, but a strong one isn't" {
-  (below_db, expected) = each((50.0, none), (30.0, some(1075)))
+  (below_db, expected) = each((43.0, none), (42.0, some(1075)))
   var tracker = Tracker.new(2)
   for hop in 0..50 {
     source = growing(1000, hop)
