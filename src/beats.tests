@@ -108,6 +108,10 @@ test "beats may sink for half of the time, but not for two thirds of it" {
   expect howls.is_empty() != is_howl
 }
 
+test "a cluster that sinks very slowly isn't taken for a bell" {
+  expect first_howls(200, hop => [lone(1000, -10.0 - F64(hop) / 100.0)]) == [(1000, 156)]
+}
+
 test "a dip isn't taken for a voice, just because other sound is then as loud" {
   howls = first_howls(200, hop => [
     Cluster.lone(Peak { hz: 1000, level_db: beat_db(hop) - 10.0, octave_db: -36.0 }),

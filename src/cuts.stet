@@ -195,14 +195,17 @@ pub fn Bank.age(edit self) {
     @remove(index)
   }
 
+  spec kept = @slots
   for edit cut in @slots[..@count] { cut.age(@settings) }
+  prove every j in 0..@count { is_a_hop_older(@slots[j], kept[j], @settings) }
 }
 
-// Says that a cut has kept its depth, or given back one decibel once both its hold and the time for
-// that decibel were over.
+// Says that a cut has been idle 10 ms longer, and has given back one decibel if both its hold and
+// the time for that decibel are over. Otherwise it has kept its depth.
 spec fn is_a_hop_older(cut: Cut, was: Cut, settings: Settings) -> Bool {
-  is_due = was.idle_ms > settings.hold_ms and was.unchanged_ms + 10 >= settings.release_ms_per_db
-  cut.hz == was.hz and (cut.depth_db == was.depth_db or is_due and cut.depth_db == was.depth_db - 1)
+  idle_ms = min(was.idle_ms + 10, Int.max_value())
+  is_due = idle_ms - 10 > settings.hold_ms and was.unchanged_ms + 10 >= settings.release_ms_per_db
+  cut.hz == was.hz and cut.idle_ms == idle_ms and cut.depth_db == was.depth_db - Int(is_due)
 }
 
 fn Bank.remove(edit self, index: Size) {
@@ -215,6 +218,8 @@ fn Bank.remove(edit self, index: Size) {
 
 fn Cut.age(edit self, settings: Settings) {
   require @depth_db > 0
+
+  claim is_a_hop_older(self, old self, settings)
 
   @idle_ms = @idle_ms.saturating_add(hop_ms)
   @unchanged_ms = @unchanged_ms.saturating_add(hop_ms)

@@ -25,6 +25,12 @@ test "a cut deepens in steps while its howl lasts, up to the limit" {
   expect bank.summary() == [(1000, 11)]
 }
 
+test "a cut gets deeper than the default if the crew allows" {
+  var bank = Bank.new(Settings { ..usual, max_depth_db: 40 }, [])
+  bank.run(3000, [1000])
+  expect bank.summary() == [(1000, 40)]
+}
+
 test "even a first cut keeps to the limits" {
   var bank = Bank.new(Settings { ..usual, max_cuts: 2, max_depth_db: 4 }, [])
   bank.run(10, [500, 1000, 2000])
@@ -65,6 +71,16 @@ test "an idle cut is held, and then released a decibel at a time" {
   expect bank.summary() == [(1000, 1)]
   bank.run(10)
   expect bank.summary() == [(1000, 0)]
+  bank.run(10)
+  expect bank.summary() == []
+}
+
+test "every cut in a long list is released" {
+  var bank = Bank.new(Settings { ..usual, max_cuts: 50, hold_ms: 0, release_ms_per_db: 100 }, [])
+  pitches: List<Hertz> = List.filled_by(50, index => 300 + 350 * index)
+  bank.run(10, pitches)
+  bank.run(600)
+  expect bank.summary() == pitches.map(hz => (Int(hz), 0))
   bank.run(10)
   expect bank.summary() == []
 }
