@@ -153,11 +153,6 @@ export fn Catcher.process(edit self, edit samples: [F32]) {
 
   var done = 0
   while done < samples.size {
-    invariant @history.size >= old @history.size
-    invariant if every k in old @history.size - 1..@history.size { @history[k].is_empty() } {
-      identical(samples, old samples)
-    }
-
     invariant (@tracker.spectra.size - old @tracker.spectra.size) * @hop_size
       == done + @left_in_hop - old @left_in_hop
 

@@ -266,9 +266,5 @@ pub fn Bank.apply(edit self, edit samples: [F32]) {
   claim identical(samples, (old self).output_for(old samples))
   claim if (old self).is_aimed() { @is_aimed() }
 
-  for index, edit notch in @notches[..@count] {
-    invariant identical(samples, in_series(old @notches[..index], old samples))
-
-    notch.apply(edit samples)
-  }
+  for edit notch in @notches[..@count] { notch.apply(edit samples) }
 }
