@@ -129,7 +129,9 @@ pub fn Analyzer.analyze(edit self) {
     if not is_narrow_peak(@powers, bin, to_valley) { continue }
 
     (offset, level_db) = summit(@powers[bin - 1], @powers[bin], @powers[bin + 1])
-    hz = to_pitch((F64(bin) + offset) * bin_hz, @rate) else continue
+
+    // A peak can only be too high, since it has a valley below it. `continue` here is much slower.
+    hz = to_pitch((F64(bin) + offset) * bin_hz, @rate) else break
     octave = 2 * bin + Int(offset > 0.25) - Int(offset < -0.25)
     octave_db = if octave < @powers.size { decibels(@powers[octave]) } else { silence_db }
     @found[count] = Peak { hz, level_db, octave_db }
