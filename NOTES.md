@@ -4,6 +4,8 @@
 - **Should a loud, steady tone be cut if nobody saw it grow?** A howl that hits the amplifier's ceiling at once sounds just like a whistle that never wavers. For now it's cut once it has outlasted the longest whistle, which the crew sets.
 - **Is the depth limit for each cut, or for all of them together?** For now it's for each. Two cuts never share a pitch, but where neighbors overlap, their losses add up.
 - **How near to a protected frequency may a cut be?** For now its whole width has to stay clear, so a howl just outside a protected band is left alone too.
+- **Is it worth a few more wrong cuts to catch howls that beat?** They sound much like steady voices in unison, or a long whistle that wavers by 5 Hz or less. For now they're caught. In 130 minutes of simulated music, that raised the wrong cuts from 24 to 32, all of the new ones among several singers.
+- **May a cut be widened to cover two howls?** For now it isn't. Two howls that are under 20 Hz apart share a cut, and below 600 Hz they may lose as little as 3 or 4 dB to it.
 
 ## Rules that must always hold
 1. There are never more cuts than the crew allows.
@@ -27,5 +29,5 @@
 - A cut is a thirtieth of its pitch wide, and at least 20 Hz. It starts at 6 dB, and deepens by 3 dB every 200 ms while its howl lasts. Each change of depth glides over 10 ms.
 - A howl within a third of a cut's width gets no cut of its own. That cut deepens instead, and moves onto the howl unless another cut is in the way.
 - When all the cuts are in use, a new howl takes the one that has been idle longest, even during its hold, if it has been idle for 2 s. Otherwise the howl waits.
-- A cut is listed at 0 dB for its last 10 ms, while it fades out.
+- A cut is listed at 0 dB for its last 10 ms, while it fades out. If its howl is back by then, it stays, at 3 dB.
 - A sample that's NaN or infinite stays so in the output, but counts as silence in the spectra and the filters.

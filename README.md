@@ -2,7 +2,7 @@
 
 A library for a C++ mixer that detects loudspeaker howl in a live microphone stream and places narrow cuts on it, while trying to spare sung notes, whistles and drums.
 
-Every 10 ms it examines the spectrum of the last 60 ms, looking for narrow peaks that hold their pitch and grow, without the overtones of a voice. Each gets a cut, which deepens while the howl lasts, and is slowly released once it's idle. The audio isn't delayed.
+Every 10 ms, which is a hop, it examines the spectrum of the last 60 ms, looking for narrow peaks that hold their pitch and grow, without the overtones of a voice. Howls that are close in pitch beat, so it also follows each hump of the spectrum as a whole, which it calls a cluster. Each howl gets a cut, which deepens while the howl lasts, and is slowly released once it's idle. The audio isn't delayed.
 
 ## Using it
 
@@ -44,24 +44,30 @@ Use a catcher from one thread at a time, and copy its list of cuts if another th
 | `persistence_ms` | 200 | A shorter peak never earns a cut |
 | `threshold_db` | -50 | A quieter peak is left alone. A full-scale sine wave is 0 dB |
 | `loud_db` | -20 | A steady peak this loud needn't be seen to grow… |
-| `longest_whistle_ms` | 1,500 | …if it lasts longer than this |
+| `longest_whistle_ms` | 1,500 | …if it stays that loud for longer than this |
 | `hold_ms` | 10,000 | How long an idle cut keeps its depth |
 | `release_ms_per_db` | 1,000 | How long it then takes to give back each decibel |
 
 ## What's proved
 
-- The list of cuts is never longer than the crew allows, and no cut in it is deeper than they allow.
-- No cut is in a protected band, or within 10 Hz of one. No two cuts are within 6 Hz of each other.
-- A cut is only placed, moved or deepened for a peak that has been in every spectrum for the persistence time, plus the length of a window.
-- While there are no cuts, samples pass through unchanged.
+- The list of cuts is never longer than the crew allows, and no cut in it is deeper than they allow. Their limits and bands stay as they were given.
+- No cut is in a protected band, or within 10 Hz or a sixtieth of its pitch of one. No two cuts are within 6 Hz of each other, and every cut is above 0 Hz and below half the sample rate.
+- Each hop's output is its input, passed through one filter for each listed cut. That filter was given the cut's pitch and depth, and a new cut's filter starts empty. The filter's own arithmetic is only tested.
+- A cut is only placed, moved or deepened near a peak that has been in every spectrum for the persistence time, plus the length of a window. That peak may be the middle of a cluster, or one of its two tones. The spectra are counted once for each 10 ms of samples. That they match the audio is only tested.
+- If no cut is active at any time during a block, its samples pass through unchanged. That includes a block with a howl that gets no cut.
+- Every howl that's recognized is acted on, and it gets a cut unless it's protected or there's no room. Recognizing howls is only tested.
+- A cut is only given up for a howl that has no room, and only if it has been idle for 2 s, and no other has been idle longer.
+- Each time that the cuts are aged, each gives back one decibel if its hold and its release time are over, and otherwise keeps its depth. That they're aged once a hop is only tested.
 - No audio or settings can cause a panic. Processing always finishes, and never allocates or frees memory.
+
+The proofs are about the Stet source. They rely on the C++ caller to keep the rules at the top of howl.h. None of these rules is left to a check at run time, though `Catcher`'s constructor does check the settings.
 
 ## What's only tested
 
-- That the spectra are taken on time and their peaks match the audio, and so that a short *sound* earns no cut.
-- That the filters have the pitch, width and depth that the list says, and make no clicks.
+- That the peaks and clusters match the audio, and so that a short *sound* earns no cut.
+- That a filter has the pitch, width and depth that it was given, doesn't overshoot as it glides, and makes no clicks. So the limit on depth is proved of the list, and measured in the sound.
 - That even a NaN's bits pass through, and that the size of the blocks makes no difference.
-- That howls are caught, that cuts are deepened and released on time, and that music is spared.
+- That howls are caught from 60 Hz to 20 kHz, even if they waver or beat with each other, that cuts are deepened on time, and that music is spared.
 - The C++ class.
 
-All the test sounds are synthetic, so try the defaults at a sound check. Telling howl from music is a judgment, and a very steady, swelling note under loud drums can earn a cut. The simulated halls needed up to 4 cuts at 2 dB above the gain where they began to howl, up to 12 at 4 dB, and up to 30 at 6 dB, where settling could take several seconds.
+All the test sounds are synthetic, so try the defaults at a sound check. Telling howl from music is a judgment. A very steady, swelling note can earn a cut, under loud drums or among other voices. Howls that beat can be missed if they're below about 350 Hz and little louder than the music, or if three or more are within 60 Hz. The simulated halls needed up to 4 cuts at 2 dB above the gain where they began to howl, up to 12 at 4 dB, and up to 30 at 6 dB, where settling could take several seconds.

@@ -18,7 +18,7 @@ pub data Settings {
   threshold_db: Int = -50,
   // A steady peak that's at least this loud needn't be seen to grow, since it may have no room to.
   loud_db: Int = -20,
-  // But it has to last longer than this, or it's taken for a whistle.
+  // But it has to stay that loud for longer than this, or it's taken for a whistle.
   longest_whistle_ms: Int = 1500,
   // A cut keeps its depth for this long after its howl has stopped.
   hold_ms: Int = 10_000,
