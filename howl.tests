@@ -241,6 +241,24 @@ test "a short blast isn't cut for being on the pitch of a faint, steady tone" {
   expect cuts_after(sound) == []
 }
 
+// Repeats a sound every `period_ms`, until `ms` have passed.
+fn repeated(sound: [F32], period_ms: Int, ms: Int) -> List<F32> {
+  bar = (sound + silence(period_ms))[..rate * period_ms / 1000]
+  List.filled_by(rate * ms / 1000, at => bar[at % bar.size])
+}
+
+// Adds an echo that comes back every 20 ms, and dies away by 60 dB in 1.3 s.
+fn in_a_hall(sound: [F32]) -> List<F32> {
+  delay = rate / 50
+  var echo = List.filled(sound.size, F32(0))
+  for at in delay..sound.size { echo[at] = 0.03 * sound[at - delay] + 0.9 * echo[at - delay] }
+  mix(sound, echo)
+}
+
+test "a whistle that marks the beat in a hall isn't cut" {
+  expect cuts_after(in_a_hall(repeated(blast(2000, 180), 300, 3000))) == []
+}
+
 test "with no cuts, every bit passes through" (patterns: List<u32>) {
   odd = [F32.nan(), F32.from_bits(0x7f80_0001), F32.infinity(), -0.0, F32.from_bits(1)]
   input = hiss(rate, 50, -20.0) + odd + patterns.map(pattern => F32.from_bits(pattern))
