@@ -152,6 +152,19 @@ test "two howls that are loud from the start are cut once they outlast a whistle
   expect cuts_after(pair) != []
 }
 
+test "no beats are taken for a rhythm, however slow, fast or deep they are" (
+  spacing: u8,
+  imbalance: u8,
+) {
+  // They're from 0.5 to 42 Hz apart.
+  apart = 0.5 * 2.0.pow(F64(spacing) / 40.0)
+
+  // The cut comes at the first crest after the longest whistle's time.
+  ms = 1700 + ((1000.0 / apart).to_int() else panic("a beat takes 2 s at most"))
+  other = partial(rate, ms, _ => 1500.0 + apart, _ => -12.0 - F64(imbalance) / 32.0)
+  expect cuts_after(mix(tone(rate, ms, 1500, -12.0), other)) != []
+}
+
 test "two howls that beat are left alone if they're protected, or shorter than the persistence" {
   pair = howl_pair(rate, 600, 1500, each(1507, 1530))
   expect cuts_after(pair, usual, [Band { low_hz: 1515, high_hz: 1515 }]) == []
@@ -257,6 +270,18 @@ fn in_a_hall(sound: [F32]) -> List<F32> {
 
 test "a whistle that marks the beat in a hall isn't cut" {
   expect cuts_after(in_a_hall(repeated(blast(2000, 180), 300, 3000))) == []
+}
+
+test "no rhythm of short blasts is cut, whether an echo or a faint tone fills its gaps" (
+  pitch: u8,
+  length: u8,
+  gap: u8,
+  faintness: u8,
+) {
+  (hz, ms) = (700 + 10 * Int(pitch), 199 - Int(length) / 2)
+  blasts = repeated(blast(hz, ms), ms + 80 + 2 * Int(gap), 2400)
+  expect cuts_after(in_a_hall(blasts)) == []
+  expect cuts_after(mix(blasts, tone(rate, 2400, hz, -30.0 - F64(faintness) / 10.0))) == []
 }
 
 test "with no cuts, every bit passes through" (patterns: List<u32>) {
