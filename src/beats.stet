@@ -24,6 +24,11 @@ const crest_leak_db_per_hop = 0.02
 // A cluster stays loud through a dip of up to this long.
 const hops_of_a_loud_dip = 50
 
+// Two tones are in a beat's trough for less time than they took to sink into it. A whistle drops
+// quickly, and then rests at the level of its echo. The slack allows for counting in whole hops.
+const trough_db = 10.0
+const trough_slack_hops = 2
+
 // Beats rise for as long as they sink. A bell that's struck again and again is mostly sinking.
 const sinking_db = 0.05
 const sinking_weight = 0.02
@@ -86,6 +91,10 @@ type Track {
   climbs: Int = 0,
   // Its highest level, which is slowly forgotten.
   crest_db: F64,
+  // How many spectra it took to get from its last crest or trough to this trough, and how many it
+  // has been here for.
+  hops_to_trough: Int = 0,
+  hops_in_trough: Int = 0,
   // For how many spectra it has been loud, including its dips, and how long the latest dip is.
   hops_loud: Int = 0,
   hops_quiet: Int = 0,
@@ -110,8 +119,14 @@ fn Track.is_dip(self, middle: Peak) -> Bool { middle.level_db < @crest_db - dip_
 
 fn Track.is_at_crest(self) -> Bool { @cluster.middle.level_db >= @crest_db - near_crest_db }
 
+// Returns true if the sound has stopped, and what's left is its echo, or a fainter tone.
+fn Track.has_stopped(self) -> Bool {
+  @hops_in_trough > @hops_to_trough.saturating_add(trough_slack_hops)
+}
+
 fn Track.leads_to(self, middle: Peak) -> Bool {
-  @middle.span_with(middle.hz) <= 2 * max_miss_hz
+  not @has_stopped()
+    and @middle.span_with(middle.hz) <= 2 * max_miss_hz
     and (@is_dip(middle) or @middle_outside_dips.span_with(middle.hz) <= span_hz)
 }
 
@@ -127,6 +142,7 @@ fn Track.extend(edit self, cluster: Cluster) {
   @hops_apart = if high.hz - low.hz >= apart_hz { @hops_apart.saturating_add(1) } else { 0 }
 
   @crest_db = max(@crest_db - crest_leak_db_per_hop, middle.level_db)
+  @time_trough(middle.level_db)
   if middle.level_db >= @record_db + climb_db {
     @record_db = middle.level_db
 
@@ -137,6 +153,16 @@ fn Track.extend(edit self, cluster: Cluster) {
   vote = if middle.level_db < @cluster.middle.level_db - sinking_db { 1.0 } else { 0.0 }
   @sinking_share += (vote - @sinking_share) * max(sinking_weight, 1.0 / F64(@middle.age))
   @cluster = cluster
+}
+
+fn Track.time_trough(edit self, level_db: F64) {
+  if level_db < @crest_db - trough_db {
+    @hops_in_trough = @hops_in_trough.saturating_add(1)
+  } else if level_db >= @crest_db - near_crest_db or @hops_in_trough > 0 {
+    (@hops_to_trough, @hops_in_trough) = (0, 0)
+  } else {
+    @hops_to_trough = @hops_to_trough.saturating_add(1)
+  }
 }
 
 fn Track.time_loudness(edit self, settings: Settings) {
