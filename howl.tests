@@ -237,20 +237,25 @@ test "no burst that's shorter than the persistence time is cut, even among hiss"
   expect cuts_after(mix(burst, hiss(rate, 400, -60.0, start)[..burst.size]), settings) == []
 }
 
-// A tone at -10 dB that takes 40 ms to come and to go, as a whistle does.
-fn blast(hz: Int, ms: Int) -> List<F32> {
-  end = F64(ms) / 1000.0
+// A tone at -10 dB that takes a while to come, and 40 ms to go, as a whistle does.
+fn blast(hz: Int, ms: Int, attack_ms: Int = 40) -> List<F32> {
+  (attack, end) = (F64(attack_ms) / 1000.0, F64(ms) / 1000.0)
   partial(
     rate,
     ms,
     _ => F64(hz),
-    time => 20.0 * min(min(time, end - time) / 0.04, 1.0).log10() - 10.0,
+    time => 20.0 * min(min(time / attack, (end - time) / 0.04), 1.0).log10() - 10.0,
   )
 }
 
 test "a short blast isn't cut for being on the pitch of a faint, steady tone" {
   (hum_db, hz, ms) = (each(-22.0, -30.0), each(1000, 1004, 1010), each(50, 150))
   sound = mix(tone(rate, 2000, 1000, hum_db), silence(1700) + blast(hz, ms) + silence(300 - ms))
+  expect cuts_after(sound) == []
+}
+
+test "a short blast that swells isn't cut for being on the pitch of a faint, steady tone" {
+  sound = mix(tone(rate, 1500, 2000, -40.0), silence(1000) + blast(2000, 150, 80) + silence(350))
   expect cuts_after(sound) == []
 }
 
