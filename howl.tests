@@ -259,6 +259,21 @@ test "a short blast that swells isn't cut for being on the pitch of a faint, ste
   expect cuts_after(sound) == []
 }
 
+test "no swell that's shorter than the persistence time is cut, however old the tone beneath it" (
+  length: u8,
+  attack: u8,
+  offset: u8,
+  faintness: u8,
+) {
+  ms = 150 + 2 * Int(length)
+  swell = blast(2000 + Int(offset) % 16, ms, ms - ms * Int(attack) / 256)
+
+  // The tone goes on for long enough that a cluster would forget the swell's crest.
+  sound = silence(1000) + swell + silence(5000)
+  steady = tone(rate, 6000 + ms, 2000, -21.0 - F64(faintness) / 4.0)
+  expect cuts_after(mix(sound, steady), Settings { ..usual, persistence_ms: ms + 1 }) == []
+}
+
 // Repeats a sound every `period_ms`, until `ms` have passed.
 fn repeated(sound: [F32], period_ms: Int, ms: Int) -> List<F32> {
   bar = (sound + silence(period_ms))[..rate * period_ms / 1000]
