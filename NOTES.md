@@ -21,6 +21,7 @@
 - A peak's time starts again if it's missing from one spectrum, or strays more than 6 Hz from where it began. A gap that's shorter than the 60 ms window may go unnoticed.
 - Only time that a peak has surely lasted counts, so the earliest cut comes about 100 ms after the persistence time.
 - A peak has grown once it has climbed 12 times, by at least half a decibel each, without falling 3 dB. After such a fall, it isn't a howl until it has held its level for 250 ms.
+- Growth has to last the persistence time too. That time starts again at any of the 12 climbs that follows a pause of over 250 ms.
 - A peak that hasn't grown has to be loud for the whole of the longest whistle's time. For a cluster, dips of up to 500 ms count as loud.
 - A peak is spared as a voice if other harmonics, or any sound an octave above it, are within 25 dB of it. After 3 s on one pitch, they have to be within 12 dB, so that a distorted howl is still caught.
 - Howls that are within about 60 Hz of each other beat, so they're judged together, as a cluster, at the crests of their beats. A lone peak is judged that way too, and either verdict earns it a cut.

@@ -2,12 +2,10 @@
 // The tracker loses those, since each beat looks to it like a fall or a change of pitch.
 
 import ./clusters { Cluster }
+import ./growth { Growth, climb_db }
 import ./settings { Settings }
 import ./spectrum { Peak }
-import ./tracker {
-  Age, climb_db, climbs_of_a_howl, harmonic_share_of_a_voice, harmonic_weight, has_lasted,
-  seems_sung,
-}
+import ./tracker { Age, harmonic_share_of_a_voice, harmonic_weight, has_lasted, seems_sung }
 import ./units { Hertz, hop_ms, hops_per_window }
 
 // A cluster's pitch has to keep within this span, apart from dips.
@@ -86,9 +84,9 @@ type Track {
   low: Course,
   high: Course,
   hops_apart: Int = 0,
-  // The level that it last climbed to, and how often it has climbed. Dips make no difference.
+  // The level that it last climbed to. Dips make no difference.
   record_db: F64,
-  climbs: Int = 0,
+  growth: Growth = Growth.new(),
   // Its highest level, which is slowly forgotten.
   crest_db: F64,
   // How many spectra it took to get from its last crest or trough to this trough, and how many it
@@ -130,7 +128,7 @@ fn Track.leads_to(self, middle: Peak) -> Bool {
     and (@is_dip(middle) or @middle_outside_dips.span_with(middle.hz) <= span_hz)
 }
 
-fn Track.extend(edit self, cluster: Cluster) {
+fn Track.extend(edit self, cluster: Cluster, settings: Settings) {
   Cluster { middle, low, high } = cluster
   @middle = @middle.extended(middle.hz)
   if not @is_dip(middle) {
@@ -143,12 +141,7 @@ fn Track.extend(edit self, cluster: Cluster) {
 
   @crest_db = max(@crest_db - crest_leak_db_per_hop, middle.level_db)
   @time_trough(middle.level_db)
-  if middle.level_db >= @record_db + climb_db {
-    @record_db = middle.level_db
-
-    // Any sound climbs while it fills its first window.
-    if @middle.age > hops_per_window { @climbs = @climbs.saturating_add(1) }
-  }
+  @follow_growth(middle.level_db, settings)
 
   vote = if middle.level_db < @cluster.middle.level_db - sinking_db { 1.0 } else { 0.0 }
   @sinking_share += (vote - @sinking_share) * max(sinking_weight, 1.0 / F64(@middle.age))
@@ -163,6 +156,18 @@ fn Track.time_trough(edit self, level_db: F64) {
   } else {
     @hops_to_trough = @hops_to_trough.saturating_add(1)
   }
+}
+
+fn Track.follow_growth(edit self, level_db: F64, settings: Settings) {
+  @growth.pass_hop()
+  if level_db >= @record_db + climb_db {
+    @record_db = level_db
+
+    // Any sound climbs while it fills its first window.
+    if @middle.age > hops_per_window { @growth.climb() }
+  }
+
+  if level_db >= @record_db - dip_db { @growth.confirm(settings.persistence_ms) }
 }
 
 fn Track.time_loudness(edit self, settings: Settings) {
@@ -187,7 +192,7 @@ fn Track.is_howl(self, settings: Settings) -> Bool {
   is_at_ceiling =
     @hops_quiet == 0 and @hops_loud > 0 and has_lasted(@hops_loud, settings.longest_whistle_ms)
 
-  (@climbs >= climbs_of_a_howl or is_at_ceiling)
+  (@growth.has_grown or is_at_ceiling)
     and @is_at_crest()
     and @sinking_share < sinking_share_of_a_bell
     and @harmonic_share < harmonic_share_of_a_voice
@@ -253,7 +258,7 @@ pub fn BeatTracker.follow(edit self, clusters: [Cluster], peaks: [Peak], setting
 
   loudest_db = clusters.max_by(cluster => cluster.middle.level_db)?.middle.level_db else 0.0
   for index, cluster in clusters {
-    @spare[index] = next_track(@tracks[..@count], cluster)
+    @spare[index] = next_track(@tracks[..@count], cluster, settings)
     @spare[index].time_loudness(settings)
     @spare[index].weigh_harmonics(peaks, loudest_db)
   }
@@ -263,10 +268,10 @@ pub fn BeatTracker.follow(edit self, clusters: [Cluster], peaks: [Peak], setting
   @spectra = proof_only(@spectra + [clusters])
 }
 
-fn next_track(tracks: [Track], cluster: Cluster) -> Track {
+fn next_track(tracks: [Track], cluster: Cluster, settings: Settings) -> Track {
   var track =
     tracks.first_where(other => other.leads_to(cluster.middle)) else return Track.new(cluster)
-  track.extend(cluster)
+  track.extend(cluster, settings)
   track
 }
 

@@ -1,5 +1,6 @@
 // Follows peaks from one spectrum to the next, and decides which of them are howls.
 
+import ./growth { Growth, climb_db }
 import ./overtones { is_harmonic }
 import ./settings { Settings }
 import ./spectrum { Peak }
@@ -7,10 +8,6 @@ import ./units { Hertz, hop_ms, hops_per_window }
 
 // The room fixes a howl's pitch, while breath makes a voice or a whistle wander further than this.
 const max_drift_hz = 6
-
-// A howl climbs in many small steps. A drum or a whistle gets to its full level in a few hops.
-pub const climb_db = 0.5
-pub const climbs_of_a_howl = 12
 
 // A peak that has fallen this far is dying away, unless it then holds its level for a while.
 const fall_db = 3.0
@@ -38,8 +35,7 @@ type Track {
   age: Age = 1,
   // The level that it last climbed or fell to.
   mark_db: F64,
-  // How often it has climbed without a fall. A full count is kept, even after one.
-  climbs: Int = 0,
+  growth: Growth = Growth.new(),
   hops_since_fall: Int = Int.max_value(),
   // How many spectra in a row it has been loud in.
   hops_loud: Int = 0,
@@ -49,18 +45,21 @@ type Track {
 
 fn Track.new(peak: Peak) -> Track { Track { first_hz: peak.hz, peak, mark_db: peak.level_db } }
 
-fn Track.extend(edit self, peak: Peak) {
+fn Track.extend(edit self, peak: Peak, settings: Settings) {
   @peak = peak
   @age = @age.saturating_add(1)
   @hops_since_fall = @hops_since_fall.saturating_add(1)
+  @growth.pass_hop()
 
   if peak.level_db >= @mark_db + climb_db {
     @mark_db = peak.level_db
-    if not @has_grown() { @climbs += 1 }
+    @growth.climb()
   } else if peak.level_db <= @mark_db - fall_db {
     (@mark_db, @hops_since_fall) = (peak.level_db, 0)
-    if not @has_grown() { @climbs = 0 }
+    @growth.undo_climbs()
   }
+
+  @growth.confirm(settings.persistence_ms)
 }
 
 fn Track.weigh_harmonics(edit self, peaks: [Peak]) {
@@ -74,8 +73,6 @@ pub fn seems_sung(peak: Peak, age: Age, peaks: [Peak]) -> Bool {
   is_harmonic(peak, peaks, if is_long { long_note_overtone_range_db } else { overtone_range_db })
 }
 
-fn Track.has_grown(self) -> Bool { @climbs >= climbs_of_a_howl }
-
 // Even an instant of sound is in several overlapping windows. So only the time from the end of the
 // peak's first window to the start of its latest one counts.
 pub fn has_lasted(age: Age, ms: Int) -> Bool { age - 1 - hops_per_window >= ms.ceil_div(hop_ms) }
@@ -86,7 +83,7 @@ fn Track.is_howl(self, settings: Settings) -> Bool {
     and @hops_since_fall >= settings.longest_whistle_ms / hop_ms
 
   has_lasted(@age, settings.persistence_ms)
-    and (@has_grown() or is_at_ceiling)
+    and (@growth.has_grown or is_at_ceiling)
     and @hops_since_fall >= hops_to_recover
     and @harmonic_share < harmonic_share_of_a_voice
     and @peak.level_db >= F64(settings.threshold_db)
@@ -150,7 +147,7 @@ fn next_track(tracks: [Track], peak: Peak, peaks: [Peak], settings: Settings) ->
   if tracks.first_where(other => (other.first_hz - peak.hz).abs() <= max_drift_hz)
       is some(earlier) {
     track = earlier
-    track.extend(peak)
+    track.extend(peak, settings)
   }
 
   is_loud = peak.level_db >= F64(settings.loud_db)

@@ -36,8 +36,10 @@ test "a peak may stray 6 Hz from where it began, and starts again if it strays f
 }
 
 test "a peak that creeps up is a howl too" {
-  hops = howling_hops(400, hop => [Peak { hz: 1000, level_db: F64(hop) / 64.0 - 40.0 }])
-  expect hops.first() == 384
+  hops = howling_hops(420, hop => [Peak { hz: 1000, level_db: F64(hop) / 64.0 - 40.0 }])
+
+  // Its twelfth climb is at hop 384, and has to last the persistence time.
+  expect hops.first() == 410
 }
 
 test "a growing peak is left alone until it reaches the threshold" {
