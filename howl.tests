@@ -99,6 +99,14 @@ test "two howls at once get a cut each, unless one is protected" {
   expect cuts_after(both, usual, [Band { low_hz: 600, high_hz: 660 }]) == [1700]
 }
 
+test "a howl that comes back between two cuts deepens the nearer one" {
+  var catcher = Catcher.new(usual, [])
+  input = howl(3000, 400) + silence(100) + howl(3036, 400) + silence(100) + howl(3033, 1500)
+  output = catcher.play(input)
+  expect loss_db(input, output, input.size - 1000, 1000) > 17.0
+  expect catcher.cuts() is [Cut { hz: 3000, depth_db: 6, .. }, Cut { hz: 3036, depth_db: 18, .. }]
+}
+
 // Two howls that grow by 80 dB a second, up to -10 dB and -12 dB.
 fn howl_pair(sample_rate: Int, ms: Int, strong_hz: Int, weak_hz: Int) -> List<F32> {
   mix(
