@@ -77,6 +77,17 @@ pub fn Bank.suppress(edit self, hz: Hertz) {
     any cut in @cuts() { are_close(cut.hz, hz) }
   }
 
+  // If it has a cut already, the nearest stops being idle, and is 3 dB deeper if it has had 200 ms
+  // to work.
+  claim if not @is_protected(hz) and any was in (old self).cuts() { are_close(was.hz, hz) } {
+    any i, was in (old self).cuts() {
+      (old self).is_nearest(was, hz)
+        and @slots[i].idle_ms == 0
+        and @slots[i].depth_db
+          == min(was.depth_db + 3 * Int(was.unchanged_ms >= 200), @settings.max_depth_db)
+    }
+  }
+
   // A new cut's filter holds nothing of the cut that had its slot before. The others are left
   // alone.
   claim @count == old @count or @count == old @count + 1
@@ -107,6 +118,13 @@ pub fn Bank.suppress(edit self, hz: Hertz) {
     @place(hz)
   } else {
     @make_room()
+  }
+}
+
+// Says that a cut would do for a howl, and that no nearer one would.
+spec fn Bank.is_nearest(self, cut: Cut, hz: Hertz) -> Bool {
+  are_close(cut.hz, hz) and every other in @cuts() {
+    if are_close(other.hz, hz) { (cut.hz - hz).abs() <= (other.hz - hz).abs() }
   }
 }
 
