@@ -112,13 +112,19 @@ pub fn Bank.suppress(edit self, hz: Hertz) {
 
   if @is_protected(hz) { return }
 
-  if @cuts().find_where(cut => are_close(cut.hz, hz)) is some(index) {
+  if @find_cut_for(hz) is some(index) {
     @deepen(index, hz)
   } else if @count < @slots.size {
     @place(hz)
   } else {
     @make_room()
   }
+}
+
+// Returns the index of the nearest cut that would do for a howl.
+fn Bank.find_cut_for(self, hz: Hertz) -> Size? {
+  index = try @cuts().find_min_by(cut => (not are_close(cut.hz, hz), (cut.hz - hz).abs()))
+  if are_close(@slots[index].hz, hz) { index } else { none }
 }
 
 // Says that a cut would do for a howl, and that no nearer one would.
@@ -173,10 +179,9 @@ fn Bank.deepen(edit self, index: Size, hz: Hertz) {
   require index < @count
   proved require can_tune_to(hz, @settings.sample_rate)
   proved require not @is_protected(hz)
-  proved require every i in 0..index { not are_close(@slots[i].hz, hz) }
 
-  // A howl shifts as the singer moves. Its cut follows, unless it would land on a later one.
-  can_follow = not @slots[index + 1..@count].any(other => are_close(other.hz, hz))
+  // A howl shifts as the singer moves. Its cut follows, unless it would land on another.
+  can_follow = not @cuts().any(other => other.hz != @slots[index].hz and are_close(other.hz, hz))
 
   edit cut = @slots[index]
   cut.idle_ms = 0
