@@ -107,6 +107,17 @@ test "a howl that comes back between two cuts deepens the nearer one" {
   expect catcher.cuts() is [Cut { hz: 3000, depth_db: 6, .. }, Cut { hz: 3036, depth_db: 18, .. }]
 }
 
+// Returns the cuts that two high howls get. The stronger is at -6 dB.
+fn cuts_for_high_pair(strong_hz: Int, weak_hz: Int, weaker_db: F64) -> List<Int> {
+  strong = partial(24_000, 1200, _ => F64(strong_hz), howl_level_db)
+  weak = partial(24_000, 1200, _ => F64(weak_hz), time => howl_level_db(time) - weaker_db)
+  cuts_after(mix(strong, weak), Settings { sample_rate: 24_000 })
+}
+
+test "a faint howl doesn't draw a cut away from a loud one" {
+  expect cuts_for_high_pair(9100, 9000, 27.0) == [9100]
+}
+
 // Two howls that grow by 80 dB a second, up to -10 dB and -12 dB.
 fn howl_pair(sample_rate: Int, ms: Int, strong_hz: Int, weak_hz: Int) -> List<F32> {
   mix(
