@@ -118,6 +118,20 @@ test "a faint howl doesn't draw a cut away from a loud one" {
   expect cuts_for_high_pair(9100, 9000, 27.0) == [9100]
 }
 
+test "the louder of two howls has a cut right on it, whichever side the other is on" (
+  pitch: u8,
+  spacing: u8,
+  faintness: u8,
+) {
+  (hz, apart) = (11_000 - 30 * Int(pitch), 25 + Int(spacing) / 2)
+  for weak_hz in [hz - apart, hz + apart] {
+    cuts = cuts_for_high_pair(hz, weak_hz, 6.0 + F64(faintness) / 8.0)
+
+    // That's a twentieth of a cut's width.
+    expect cuts.any(cut_hz => (cut_hz - hz).abs() <= hz / 600)
+  }
+}
+
 // Two howls that grow by 80 dB a second, up to -10 dB and -12 dB.
 fn howl_pair(sample_rate: Int, ms: Int, strong_hz: Int, weak_hz: Int) -> List<F32> {
   mix(
