@@ -27,9 +27,9 @@
 - Howls that are within about 60 Hz of each other beat, so they're judged together, as a cluster, at the crests of their beats. A lone peak is judged that way too, and either verdict earns it a cut.
 - A cluster's pitch may range over 11 Hz, or 24 Hz counting its dips, and a dip doesn't undo its climbs. It's spared if it sinks for longer than it rises, as a bell does, if it seems part of a voice, or if another cluster is over 8 dB louder.
 - A cluster starts again if it stays 10 dB below its crest for longer than it took to sink there, as a whistle's echo does between blasts.
-- Two howls that are about 20 Hz or more apart get a cut each. Closer ones share a cut between them, and so do three or more, after 1 s.
+- Two howls that are about 20 Hz or more apart get a cut each, unless they're within a third of a cut's width. Those under 20 Hz apart share a cut between them, and so do three or more, after 1 s.
 - A cut is a thirtieth of its pitch wide, and at least 20 Hz. It starts at 6 dB, and deepens by 3 dB every 200 ms while its howl lasts. Each change of depth glides over 10 ms.
-- A howl within a third of a cut's width gets no cut of its own. The nearest such cut deepens instead, and moves onto the howl unless another cut is in the way.
+- A howl within a third of a cut's width gets no cut of its own. The nearest such cut deepens instead, and moves onto the howl unless another cut is in the way. If two howls are heard there in the same hop, and one is 3 dB louder, it moves onto that one.
 - When all the cuts are in use, a new howl takes the one that has been idle longest, even during its hold, if it has been idle for 2 s. Otherwise the howl waits.
 - A cut is listed at 0 dB for its last 10 ms, while it fades out. If its howl is back by then, it stays, at 3 dB.
 - A sample that's NaN or infinite stays so in the output, but counts as silence in the spectra and the filters.

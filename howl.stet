@@ -225,23 +225,23 @@ fn update_cuts(edit bank: Bank, tracker: Tracker, beats: BeatTracker) {
 
   // No howl goes unanswered.
   claim every index in 0..tracker.peak_count() {
-    if tracker.howl(index, bank.settings) is some(hz) { Bank.suppress(_, hz) called }
+    if tracker.howl(index, bank.settings) is some(peak) { Bank.suppress(_, peak.hz, _) called }
   }
 
   claim every index in 0..beats.cluster_count() {
     every howl in beats.howls(index, bank.settings) {
-      if howl is some(hz) { Bank.suppress(_, hz) called }
+      if howl is some(peak) { Bank.suppress(_, peak.hz, _) called }
     }
   }
 
   bank.age()
   for index in 0..tracker.peak_count() {
-    if tracker.howl(index, bank.settings) is some(hz) { bank.suppress(hz) }
+    if tracker.howl(index, bank.settings) is some(peak) { bank.suppress(peak.hz, peak.level_db) }
   }
 
   for index in 0..beats.cluster_count() {
     for howl in beats.howls(index, bank.settings) {
-      if howl is some(hz) { bank.suppress(hz) }
+      if howl is some(peak) { bank.suppress(peak.hz, peak.level_db) }
     }
   }
 

@@ -69,11 +69,12 @@ fn Course.nearest_within(self, reach_hz: Hertz, hz: Hertz) -> Hertz {
   min(max(hz, @highest_hz - reach_hz), @lowest_hz + reach_hz)
 }
 
-// Returns where to cut the tone that has taken this course, if it's loud enough and has lasted.
-fn Course.pitch_to_cut(self, tone: Peak, settings: Settings) -> Hertz? {
+// Returns the tone that has taken this course, at the pitch to cut, if it's loud enough and has
+// lasted.
+fn Course.tone_to_cut(self, tone: Peak, settings: Settings) -> Peak? {
   if not has_lasted(@age, settings.persistence_ms) { return none }
   if tone.level_db < F64(settings.threshold_db) { return none }
-  @nearest_within(max_miss_hz, tone.hz)
+  Peak { ..tone, hz: @nearest_within(max_miss_hz, tone.hz) }
 }
 
 // A cluster that has been in every spectrum since it appeared.
@@ -278,13 +279,13 @@ fn next_track(tracks: [Track], cluster: Cluster, settings: Settings) -> Track {
 // Returns how many clusters the latest spectrum had.
 pub fn BeatTracker.cluster_count(self) -> Size { @count }
 
-// Returns the pitches to cut in one of the latest clusters, which are none unless it's howling.
-pub fn BeatTracker.howls(self, index: Size, settings: Settings) -> [Hertz?; 2] {
+// Returns the tones to cut in one of the latest clusters, which are none unless it's howling.
+pub fn BeatTracker.howls(self, index: Size, settings: Settings) -> [Peak?; 2] {
   require index < @cluster_count()
 
   claim every howl in result {
-    if howl is some(hz) {
-      has_persisted_in_cluster(@spectra, hz, settings.persistence_ms)
+    if howl is some(tone) {
+      has_persisted_in_cluster(@spectra, tone.hz, settings.persistence_ms)
     }
   }
 
@@ -292,10 +293,10 @@ pub fn BeatTracker.howls(self, index: Size, settings: Settings) -> [Hertz?; 2] {
   Cluster { middle, low, high } = track.cluster
   if not track.is_howl(settings) { return [none, none] }
   if track.is_pair() {
-    return [track.low.pitch_to_cut(low, settings), track.high.pitch_to_cut(high, settings)]
+    return [track.low.tone_to_cut(low, settings), track.high.tone_to_cut(high, settings)]
   }
 
   // A short tone beside a howl draws the middle toward it, and mustn't get a cut that way.
   hz = track.middle_outside_dips.nearest_within(span_hz.ceil_div(2), middle.hz)
-  [track.middle.pitch_to_cut(Peak { ..middle, hz }, settings), none]
+  [track.middle.tone_to_cut(Peak { ..middle, hz }, settings), none]
 }

@@ -11,7 +11,7 @@ fn first_howls(
     beats.follow(spectrum_at(hop), [], settings)
     for index in 0..beats.cluster_count() {
       for howl in beats.howls(index, settings) {
-        if howl is some(hz) and not found.has(hz) { found[hz] = hop }
+        if howl?.hz is some(hz) and not found.has(hz) { found[hz] = hop }
       }
     }
   }

@@ -10,6 +10,9 @@ const deepening_db = 3
 // The room needs this long to show whether a cut was deep enough.
 const settling_ms = 200
 
+// A cut that two howls share only leaves one for the other if that's this much louder.
+const louder_db = 3.0
+
 // A cut that was needed more lately than this isn't given up for another howl.
 const min_idle_to_yield_ms = 2000
 
@@ -30,8 +33,14 @@ pub type Bank {
   // The first `count` slots are in use, and each has the notch at the same index.
   slots: List<Cut>,
   notches: List<Notch>,
+  // For each cut that has answered a howl in this hop, the level of the one that it goes by.
+  howl_levels_db: List<F64>,
   count: Size = 0,
-} where slots.size == settings.max_cuts and notches.size == slots.size and count <= slots.size
+}
+  where slots.size == settings.max_cuts
+    and notches.size == slots.size
+    and howl_levels_db.size == slots.size
+    and count <= slots.size
   claim @settings.max_depth_db >= 1 and SampleRate.of(@settings.sample_rate) is not none
   claim every i in 0..@count { 0 <= @slots[i].depth_db <= @settings.max_depth_db }
   claim every i in 0..@count {
@@ -54,6 +63,7 @@ pub fn Bank.new(settings: Settings, protected_bands: [Band]) -> Bank {
     protected_bands,
     slots: List.filled(settings.max_cuts, Cut { hz: 0, depth_db: 0, idle_ms: 0, unchanged_ms: 0 }),
     notches: List.filled(settings.max_cuts, Notch.new()),
+    howl_levels_db: List.filled(settings.max_cuts, 0.0),
   }
 }
 
@@ -65,7 +75,7 @@ pub spec fn is_nothing_more(cut: Cut, earlier: [Cut]) -> Bool {
 }
 
 // Answers a howl, by deepening the cut that's on it or else placing one.
-pub fn Bank.suppress(edit self, hz: Hertz) {
+pub fn Bank.suppress(edit self, hz: Hertz, level_db: F64) {
   proved require can_tune_to(hz, @settings.sample_rate)
 
   claim every cut in @cuts() {
@@ -113,9 +123,9 @@ pub fn Bank.suppress(edit self, hz: Hertz) {
   if @is_protected(hz) { return }
 
   if @find_cut_for(hz) is some(index) {
-    @deepen(index, hz)
+    @deepen(index, hz, level_db)
   } else if @count < @slots.size {
-    @place(hz)
+    @place(hz, level_db)
   } else {
     @make_room()
   }
@@ -163,7 +173,7 @@ pub fn are_close(a: Hertz, b: Hertz) -> Bool {
   (a - b).abs() * 3 <= width_hz(max(a, b))
 }
 
-fn Bank.place(edit self, hz: Hertz) {
+fn Bank.place(edit self, hz: Hertz, level_db: F64) {
   require @count < @slots.size
   proved require can_tune_to(hz, @settings.sample_rate)
   proved require not @is_protected(hz)
@@ -172,10 +182,11 @@ fn Bank.place(edit self, hz: Hertz) {
   depth_db = min(first_depth_db, @settings.max_depth_db)
   @slots[@count] = Cut { hz, depth_db, idle_ms: 0, unchanged_ms: 0 }
   @notches[@count] = Notch.new()
+  @howl_levels_db[@count] = level_db
   @count += 1
 }
 
-fn Bank.deepen(edit self, index: Size, hz: Hertz) {
+fn Bank.deepen(edit self, index: Size, hz: Hertz, level_db: F64) {
   require index < @count
   proved require can_tune_to(hz, @settings.sample_rate)
   proved require not @is_protected(hz)
@@ -184,12 +195,18 @@ fn Bank.deepen(edit self, index: Size, hz: Hertz) {
   can_follow = not @cuts().any(other => other.hz != @slots[index].hz and are_close(other.hz, hz))
 
   edit cut = @slots[index]
+  is_first_in_hop = cut.idle_ms > 0
   cut.idle_ms = 0
-  if cut.unchanged_ms < settling_ms { return }
+  if cut.unchanged_ms >= settling_ms {
+    cut.depth_db += min(deepening_db, @settings.max_depth_db - cut.depth_db)
+    cut.unchanged_ms = 0
+  }
 
-  if can_follow { cut.hz = hz }
-  cut.depth_db += min(deepening_db, @settings.max_depth_db - cut.depth_db)
-  cut.unchanged_ms = 0
+  // It only moves in a hop when its depth is set, and then it goes to the loudest of its howls.
+  if is_first_in_hop or level_db >= @howl_levels_db[index] + louder_db {
+    @howl_levels_db[index] = level_db
+    if can_follow and cut.unchanged_ms == 0 { cut.hz = hz }
+  }
 }
 
 // Fades out the cut that has been idle longest, so that its slot is free a hop from now.

@@ -6,7 +6,7 @@ const usual = Settings { sample_rate: 48_000 }
 fn Bank.run(edit self, ms: Int, howls: [Hertz] = []) {
   for _ in 0..ms / 10 {
     @age()
-    for hz in howls { @suppress(hz) }
+    for hz in howls { @suppress(hz, -6.0) }
   }
 }
 

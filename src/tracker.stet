@@ -159,14 +159,14 @@ fn next_track(tracks: [Track], peak: Peak, peaks: [Peak], settings: Settings) ->
 // Returns how many peaks the latest spectrum had.
 pub fn Tracker.peak_count(self) -> Size { @count }
 
-// Returns the pitch of one of the latest peaks, if it's howling.
-pub fn Tracker.howl(self, index: Size, settings: Settings) -> Hertz? {
+// Returns one of the latest peaks, if it's howling.
+pub fn Tracker.howl(self, index: Size, settings: Settings) -> Peak? {
   require index < @peak_count()
 
-  claim if result is some(hz) { has_persisted(@spectra, hz, settings.persistence_ms) }
+  claim if result is some(peak) { has_persisted(@spectra, peak.hz, settings.persistence_ms) }
 
   track = @tracks[index]
   if not track.is_howl(settings) { return none }
   if @tracks[..@count].any(other => track.peak.may_be_side_lobe_of(other.peak)) { return none }
-  track.peak.hz
+  track.peak
 }

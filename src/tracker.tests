@@ -115,5 +115,5 @@ test "a faint peak beside a howl is taken for its side lobe, but a strong one is
   }
 
   settings = Settings { ..usual, threshold_db: -100 }
-  expect tracker.howl(0, settings) == 1000 and tracker.howl(1, settings) == expected
+  expect tracker.howl(0, settings)?.hz == 1000 and tracker.howl(1, settings)?.hz == expected
 }
