@@ -57,7 +57,7 @@ Use a catcher from one thread at a time, and copy its list of cuts if another th
 - If no cut is active at any time during a block, its samples pass through unchanged. That includes a block with a howl that gets no cut.
 - Every howl that's recognized is acted on, and it gets a cut unless it's protected or there's no room. Recognizing howls is only tested.
 - A cut is only given up for a howl that has no room, and only if it has been idle for 2 s, and no other has been idle longer.
-- Each time that the cuts are aged, each gives back one decibel if its hold and its release time are over, and otherwise keeps its depth. That they're aged once a hop is only tested.
+- Otherwise a cut gets no shallower until its hold is over. It then gives back one decibel each time that its release time has passed.
 - No audio or settings can cause a panic. Processing always finishes, and never allocates or frees memory.
 
 The proofs are about the Stet source. They rely on the C++ caller to keep the rules at the top of howl.h. None of these rules is left to a check at run time, though `Catcher`'s constructor does check the settings.

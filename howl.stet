@@ -192,6 +192,9 @@ fn Catcher.end_hop(edit self) {
   claim identical(@beats.spectra, old @beats.spectra + [@analyzer.clusters()])
   claim @history == old @history + [@cuts()]
 
+  // The cuts are updated once a hop, and get just one hop older.
+  claim update_cuts.calls.size == 1 and Bank.age.calls.size == 1
+
   @analyzer.analyze()
   @tracker.follow(@analyzer.peaks(), @bank.settings)
   @beats.follow(@analyzer.clusters(), @analyzer.peaks(), @bank.settings)

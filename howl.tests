@@ -78,6 +78,8 @@ test "a howl is cut anywhere from 60 Hz to 20 kHz, or to just below half the rat
     (48_000, 8500),
     (48_000, 14_000),
     (96_000, 20_000),
+    (768_000, 60),
+    (768_000, 20_000),
   )
 
   var catcher = Catcher.new(Settings { sample_rate, max_depth_db: 6 }, [])

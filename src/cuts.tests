@@ -94,6 +94,16 @@ test "a cut that's fading out is kept if its howl comes back" {
   expect bank.summary() == [(1000, 3)]
 }
 
+test "a howl that's back just as its cut has been released gets a new one" {
+  var bank = Bank.new(Settings { ..usual, hold_ms: 0, release_ms_per_db: 100 }, [])
+  bank.run(10, [1000])
+  bank.run(590)
+  bank.run(10, [1000])
+  expect bank.summary() == [(1000, 0)]
+  bank.run(10, [1000])
+  expect bank.summary() == [(1000, 6)]
+}
+
 test "a cut isn't released while its howl goes on, even with no hold" {
   var bank = Bank.new(Settings { ..usual, hold_ms: 0, release_ms_per_db: 0 }, [])
   bank.run(10, [500, 1000])

@@ -41,6 +41,12 @@ test "a peak knows the level an octave above it, wherever it falls between bins"
   expect peaks.max_by(peak => peak.level_db) is some(peak) and (peak.octave_db + 30.0).abs() < 1.5
 }
 
+test "a tone has no side lobes until its skirt ends, just over 33 Hz away" {
+  (apart, is_side_lobe) = each((17, false), (33, false), (34, true))
+  peak = Peak { hz: 1000 + each(-1, 1) * apart, level_db: -40.0 }
+  expect peak.may_be_side_lobe_of(Peak { hz: 1000, level_db: 0.0 }) == is_side_lobe
+}
+
 test "silence, a click and a fast sweep have no narrow peak" {
   var samples = List.filled(960, F32(0))
   expect peaks_of(16_000, samples) == []
