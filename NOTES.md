@@ -2,10 +2,14 @@
 
 ## Open questions
 - **Should a loud, steady tone be cut if nobody saw it grow?** A howl that hits the amplifier's ceiling at once sounds just like a whistle that never wavers. For now it's cut once it has outlasted the longest whistle, which the crew sets.
-- **Is the depth limit for each cut, or for all of them together?** For now it's for each. Two cuts never share a pitch, but where neighbors overlap, their losses add up.
-- **How near to a protected frequency may a cut be?** For now its whole width has to stay clear, so a howl just outside a protected band is left alone too.
+- **Is the depth limit for each cut, or for all of them together?** For now it's for each. Two cuts never share a pitch, but where neighbors overlap, their losses add up. With a limit of 6 dB, five cuts that were 36 Hz apart took 14.5 dB off 3,072 Hz, and with a limit of 18 dB, they took 31 dB. A limit on the total would leave close howls with shallower cuts.
+- **How near to a protected frequency may a cut be?** For now its whole width has to stay clear, so a howl just outside a protected band is left alone too, such as 2,840 Hz beside a band that ends at 2,800 Hz. Even so, a protected frequency loses up to 3 dB to each cut beside it, which came to 5.4 dB with one on each side.
 - **Is it worth a few more wrong cuts to catch howls that beat?** They sound much like steady voices in unison, or a long whistle that wavers by 5 Hz or less. For now they're caught. In 130 minutes of simulated music, that raised the wrong cuts from 24 to 32, all of the new ones among several singers.
-- **May a cut be widened to cover two howls?** For now it isn't. Two howls that are under 20 Hz apart share a cut, and below 600 Hz they may lose as little as 3 or 4 dB to it.
+- **May a cut be widened to cover two howls?** For now it isn't. Two howls that are under 20 Hz apart share a cut, and below 600 Hz they may lose as little as 3 or 4 dB to it. Two within a ninetieth of their pitch share one too, as 5,000 and 5,055 Hz do, and one of them may lose only 5 dB.
+- **Should a tone with a strong octave be cut once no singer could have held it?** For now it's spared forever, as a keyboard's note or a buzz should be. So two howls that grow together at 1,000 and 2,005 Hz are never cut.
+- **Should a howl that levels off below `loud_db` be cut?** For now it's only cut if it was seen to grow, and music can hide that, or make it forgotten. Under drums and singing, a steady howl at -24 dB either got no cut or had its cut released. Cutting it would also mean cutting any steady hum.
+- **Should time below `threshold_db` count toward persistence?** For now it does, so a growing howl is cut as soon as it reaches the threshold. But a 20 ms blip can then earn a cut, if it lands on a fainter tone that has already grown.
+- **Should a sample that's far beyond full scale count as silence, as a NaN does?** For now it's filtered like any other, so it makes an active cut ring. At 300 Hz, one sample of 32,768 kept the output over full scale for 70 ms, and one of 3e38 for 1.3 s.
 
 ## Rules that must always hold
 1. There are never more cuts than the crew allows.

@@ -2,7 +2,7 @@
 
 A library for a C++ mixer that detects loudspeaker howl in a live microphone stream and places narrow cuts on it, while trying to spare sung notes, whistles and drums.
 
-Every 10 ms, which is a hop, it examines the spectrum of the last 60 ms, looking for narrow peaks that hold their pitch and grow, without the overtones of a voice. Howls that are close in pitch beat, so it also follows each hump of the spectrum as a whole, which it calls a cluster. Each howl gets a cut, which deepens while the howl lasts, and is slowly released once it's idle. The audio isn't delayed.
+Every 10 ms, which is a hop, it examines the spectrum of the last 60 ms, looking for narrow peaks that hold their pitch and grow, without the overtones of a voice. Howls that are close in pitch beat, so it also follows each hump of the spectrum as a whole, which it calls a cluster. Each howl gets a cut, or shares one that's very near. A cut deepens while its howl lasts, and is slowly released once it's idle. The audio isn't delayed.
 
 ## Using it
 
@@ -51,11 +51,11 @@ Use a catcher from one thread at a time, and copy its list of cuts if another th
 ## What's proved
 
 - The list of cuts is never longer than the crew allows, and no cut in it is deeper than they allow. Their limits and bands stay as they were given.
-- No cut is in a protected band, or within 10 Hz or a sixtieth of its pitch of one. No two cuts are within 6 Hz of each other, and every cut is above 0 Hz and below half the sample rate.
+- No cut is in a protected band, or within 10 Hz or a sixtieth of its pitch of one, though a cut that near still takes up to 3 dB off the band's edge. No two cuts are within 6 Hz of each other, and every cut is above 0 Hz and below half the sample rate.
 - Each hop's output is its input, passed through one filter for each listed cut. That filter was given the cut's pitch and depth, and a new cut's filter starts empty. The filter's own arithmetic is only tested.
-- A cut is only placed, moved or deepened near a peak that has been in every spectrum for the persistence time, plus the length of a window. That peak may be the middle of a cluster, or one of its two tones. The spectra are counted once for each 10 ms of samples. That they match the audio is only tested.
+- A cut is only placed, moved or deepened near a peak that has been in every spectrum for the persistence time, plus the length of a window. That peak may be the middle of a cluster, or one of its two tones, and it counts however faint it was. The spectra are counted once for each 10 ms of samples. That they match the audio is only tested.
 - If no cut is active at any time during a block, its samples pass through unchanged. That includes a block with a howl that gets no cut.
-- Every howl that's recognized is acted on, and it gets a cut unless it's protected or there's no room. Recognizing howls is only tested.
+- Every howl that's recognized is acted on, and it gets or shares a cut unless it's protected or there's no room. If it has one already, the nearest stops being idle, and deepens by 3 dB, up to the limit, if it has been unchanged for 200 ms. Recognizing howls is only tested.
 - A cut is only given up for a howl that has no room, and only if it has been idle for 2 s, and no other has been idle longer.
 - Otherwise a cut gets no shallower until its hold is over. It then gives back one decibel each time that its release time has passed.
 - No audio or settings can cause a panic. Processing always finishes, and never allocates or frees memory.
@@ -64,10 +64,17 @@ The proofs are about the Stet source. They rely on the C++ caller to keep the ru
 
 ## What's only tested
 
-- That the peaks and clusters match the audio, and so that a short *sound* earns no cut.
-- That a filter has the pitch, width and depth that it was given, doesn't overshoot as it glides, and makes no clicks. So the limit on depth is proved of the list, and measured in the sound.
+- That the peaks and clusters match the audio, and that a short *sound* earns no cut, even with an echo, or on the pitch of a faint, steady tone.
+- That a filter has the pitch, width and depth that it was given, doesn't overshoot as it glides, and makes no clicks. So the limit on depth is proved of the list, and measured in the sound of a lone cut. Where cuts overlap, their losses add up, and can pass the limit.
 - That even a NaN's bits pass through, and that the size of the blocks makes no difference.
-- That howls are caught from 60 Hz to 20 kHz, even if they waver or beat with each other, that cuts are deepened on time, and that music is spared.
+- That howls are caught from 60 Hz to 20 kHz, even if they waver or beat with each other, that a shared cut is on the louder howl, and that music is spared.
 - The C++ class.
 
-All the test sounds are synthetic, so try the defaults at a sound check. Telling howl from music is a judgment. A very steady, swelling note can earn a cut, under loud drums or among other voices. Howls that beat can be missed if they're below about 350 Hz and little louder than the music, or if three or more are within 60 Hz. The simulated halls needed up to 4 cuts at 2 dB above the gain where they began to howl, up to 12 at 4 dB, and up to 30 at 6 dB, where settling could take several seconds.
+All the test sounds are synthetic, so try the defaults at a sound check. Set `loud_db` below the level that a full howl reaches at this input, or one that grew unseen will never be cut.
+
+Telling howl from music is a judgment, and it errs both ways.
+
+- A very steady note or whistle can earn a cut if it swells. So can a run of short blasts on one pitch, if the gaps are under about 50 ms or a strong echo or tone fills them. In simulated halls, 9 of 360 whistled rhythms were cut.
+- A howl can be missed if it's little louder than the music, or has another an octave away. Howls that beat can be missed if another tone is over 8 dB louder, or if three or more are within 60 Hz.
+
+The simulated halls needed up to 4 cuts at 2 dB above the gain where they began to howl, up to 12 at 4 dB, and up to 30 at 6 dB, where settling could take several seconds.
