@@ -1,20 +1,13 @@
 # Notes
 
 ## Open questions
-- **Should a loud, steady tone be cut if nobody saw it grow?** A howl that hits the amplifier's ceiling at once sounds just like a whistle that never wavers. For now it's cut once it has outlasted the longest whistle, which the crew sets.
-- **Is the depth limit for each cut, or for all of them together?** For now it's for each. Two cuts never share a pitch, but where neighbors overlap, their losses add up. With a limit of 6 dB, five cuts that were 36 Hz apart took 14.5 dB off 3,072 Hz, and with a limit of 18 dB, they took 31 dB. A limit on the total would leave close howls with shallower cuts.
-- **How near to a protected frequency may a cut be?** For now its whole width has to stay clear, so a howl just outside a protected band is left alone too, such as 2,840 Hz beside a band that ends at 2,800 Hz. Even so, a protected frequency loses up to 3 dB to each cut beside it, which came to 5.4 dB with one on each side.
-- **Is it worth a few more wrong cuts to catch howls that beat?** They sound much like steady voices in unison, or a long whistle that wavers by 5 Hz or less. For now they're caught. In 130 minutes of simulated music, that raised the wrong cuts from 24 to 32, all of the new ones among several singers.
-- **May a cut be widened to cover two howls?** For now it isn't. Two howls that are under 20 Hz apart share a cut, and below 600 Hz they may lose as little as 3 or 4 dB to it. Two within a ninetieth of their pitch share one too, as 5,000 and 5,055 Hz do, and one of them may lose only 5 dB.
 - **Should a tone with a strong octave be cut once no singer could have held it?** For now it's spared forever, as a keyboard's note or a buzz should be. So two howls that grow together at 1,000 and 2,005 Hz are never cut.
-- **Should a howl that levels off below `loud_db` be cut?** For now it's only cut if it was seen to grow, and music can hide that, or make it forgotten. Under drums and singing, a steady howl at -24 dB either got no cut or had its cut released. Cutting it would also mean cutting any steady hum.
-- **Should time below `threshold_db` count toward persistence?** For now it does, so a growing howl is cut as soon as it reaches the threshold. But a 20 ms blip can then earn a cut, if it lands on a fainter tone that has already grown.
 - **Should a sample that's far beyond full scale count as silence, as a NaN does?** For now it's filtered like any other, so it makes an active cut ring. At 300 Hz, one sample of 32,768 kept the output over full scale for 70 ms, and one of 3e38 for 1.3 s.
 
 ## Rules that must always hold
 1. There are never more cuts than the crew allows.
-2. No cut is ever deeper than the crew allows.
-3. A protected frequency is never chosen for a cut.
+2. No cut is ever deeper than the crew allows. The limit is for each cut. Close howls each need their full cut, so overlapping losses may add up.
+3. A protected frequency is never chosen for a cut. A cut's whole width stays clear of a protected band.
 4. A peak that's shorter than the persistence time never earns a cut.
 5. With no cuts active, samples pass through exactly.
 6. No audio can crash the mixer, or make its audio thread wait for memory.
@@ -24,14 +17,17 @@
 - Howls are looked for from about 60 Hz up to 20 kHz, or to just below half the sample rate. Pitches are whole hertz, and depths whole decibels.
 - A peak's time starts again if it's missing from one spectrum, or strays more than 6 Hz from where it began. A gap that's shorter than the 60 ms window may go unnoticed.
 - Only time that a peak has surely lasted counts, so the earliest cut comes about 100 ms after the persistence time.
+- Time below `threshold_db` counts toward persistence, so a growing howl is cut as soon as it reaches the threshold.
 - A peak has grown once it has climbed 12 times, by at least half a decibel each, without falling 3 dB. After such a fall, it isn't a howl until it has held its level for 250 ms.
 - Growth has to last the persistence time too. That time starts again at any of the 12 climbs that follows a pause of over 250 ms.
-- A peak that hasn't grown has to be loud for the whole of the longest whistle's time. For a cluster, dips of up to 500 ms count as loud.
+- A loud, steady tone that nobody saw grow is cut once it outlasts the longest whistle. It has to be loud for the whole of that time. For a cluster, dips of up to 500 ms count as loud.
+- A howl that levels off below `loud_db` is cut only if it was seen to grow.
 - A peak is spared as a voice if other harmonics, or any sound an octave above it, are within 25 dB of it. After 3 s on one pitch, they have to be within 12 dB, so that a distorted howl is still caught.
-- Howls that are within about 60 Hz of each other beat, so they're judged together, as a cluster, at the crests of their beats. A lone peak is judged that way too, and either verdict earns it a cut.
+- Howls that are within about 60 Hz of each other beat, so they're judged together, as a cluster, at the crests of their beats. A lone peak is judged that way too, and either verdict earns it a cut. Howls that beat are worth the few wrong cuts that this brings.
 - A cluster's pitch may range over 11 Hz, or 24 Hz counting its dips, and a dip doesn't undo its climbs. It's spared if it sinks for longer than it rises, as a bell does, if it seems part of a voice, or if another cluster is over 8 dB louder.
 - A cluster starts again if it stays 10 dB below its crest for longer than it took to sink there, as a whistle's echo does between blasts.
 - Two howls that are about 20 Hz or more apart get a cut each, unless they're within a third of a cut's width. Those under 20 Hz apart share a cut between them, and so do three or more, after 1 s.
+- A cut is never widened, so one of two howls that share it may lose only a few decibels.
 - A cut is a thirtieth of its pitch wide, and at least 20 Hz. It starts at 6 dB, and deepens by 3 dB every 200 ms while its howl lasts. Each change of depth glides over 10 ms.
 - A howl within a third of a cut's width gets no cut of its own. The nearest such cut deepens instead, and moves onto the howl unless another cut is in the way. If two howls are heard there in the same hop, and one is 3 dB louder, it moves onto that one.
 - When all the cuts are in use, a new howl takes the one that has been idle longest, even during its hold, if it has been idle for 2 s. Otherwise the howl waits.

@@ -75,6 +75,16 @@ All the test sounds are synthetic, so try the defaults at a sound check. Set `lo
 Telling howl from music is a judgment, and it errs both ways.
 
 - A very steady note or whistle can earn a cut if it swells. So can a run of short blasts on one pitch, if the gaps are under about 50 ms or a strong echo or tone fills them. In simulated halls, 9 of 360 whistled rhythms were cut.
+- A loud, steady tone is cut once it outlasts the longest whistle, even if nobody saw it grow.
+- Steady voices in unison, or a long whistle that wavers by 5 Hz or less, can be taken for howls that beat.
+- Time below `threshold_db` counts toward persistence. So a 20 ms blip can earn a cut, if it lands on a fainter tone that has already grown.
+- A howl that levels off below `loud_db` is cut only if it was seen to grow. Music can hide that, or make it forgotten, so such a howl may get no cut, or have its cut released.
 - A howl can be missed if it's little louder than the music, or has another an octave away. Howls that beat can be missed if another tone is over 8 dB louder, or if three or more are within 60 Hz.
+
+A cut may also take off more or less than you'd expect.
+
+- The depth limit is for each cut, so overlapping losses add up. With a limit of 6 dB, five cuts that were 36 Hz apart took 14.5 dB off one pitch.
+- A cut's whole width stays clear of a protected band. So a howl just outside one is left alone too, such as 2,840 Hz beside a band that ends at 2,800 Hz.
+- A cut is never widened, so one of two howls that share it may lose only a few decibels. At 601 and 619 Hz, that was 2 dB.
 
 The simulated halls needed up to 4 cuts at 2 dB above the gain where they began to howl, up to 12 at 4 dB, and up to 30 at 6 dB, where settling could take several seconds.
