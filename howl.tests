@@ -242,6 +242,51 @@ test "a distorted howl is cut in the end, but a long note with a full voice isn'
   expect cuts_after(mix(fundamental, tone(rate, 3300, 1400, -15.0))) == []
 }
 
+const at_48k = Settings { sample_rate: 48_000 }
+
+// Returns the cuts that there are after 0, 1, 2 and more whole seconds, from low to high.
+fn cuts_by_second(samples: [F32], settings: Settings, bands: [Band] = []) -> List<List<Cut>> {
+  var catcher = Catcher.new(settings, bands), lists: List<List<Cut>> = [[]]
+  for second in samples.chunks(settings.sample_rate) {
+    _ = catcher.play(second)
+    lists.push(catcher.cuts().sorted_by(cut => cut.hz))
+  }
+
+  lists
+}
+
+fn howl_at_48k(hz: Int, ms: Int, top_db: F64) -> List<F32> {
+  partial(48_000, ms, _ => F64(hz), time => min(80.0 * time - 45.0, top_db))
+}
+
+fn octave_howls(ms: Int) -> List<F32> {
+  mix(howl_at_48k(1000, ms, -10.0), howl_at_48k(2005, ms, -10.0))
+}
+
+fn is_on(cut: Cut, hz: Int) -> Bool { (cut.hz - hz).abs() <= 6 }
+
+test "two loud howls an octave apart are both cut" {
+  cuts = cuts_by_second(octave_howls(8000), at_48k)
+  for second in [7, 8] {
+    expect cuts[second] is [low, high] and is_on(low, 1000) and is_on(high, 2005)
+  }
+
+  expect cuts[8].all(cut => cut.depth_db == 18)
+}
+
+test "a loud howl that's clipped hard on one side is cut" {
+  // It's at its ceiling at once. One that grew slowly would be cut before it was clipped.
+  clipped = tone(48_000, 7000, 1000, -1.0).map(sample => min(sample, 0.1))
+  expect cuts_by_second(clipped, at_48k)[7].any(cut => is_on(cut, 1000))
+}
+
+test "a loud tone with a strong octave is spared for 6 s, and then cut" {
+  sound = mix(tone(48_000, 7000, 700, -6.0), tone(48_000, 7000, 1400, -15.0))
+  cuts = cuts_by_second(sound, at_48k)
+  expect cuts[..=6].all(list => list.is_empty())
+  expect cuts[7].any(cut => is_on(cut, 700))
+}
+
 test "a howl's side lobes get no cuts, however low the threshold is" {
   hz = each(500, 1000, 1125, 2003, 3210)
   expect cuts_after(howl(hz, 600), Settings { ..usual, threshold_db: -200 }) == [hz]
