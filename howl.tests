@@ -287,6 +287,42 @@ test "a loud tone with a strong octave is spared for 6 s, and then cut" {
   expect cuts[7].any(cut => is_on(cut, 700))
 }
 
+test "each loud harmonic of a steady sound is cut in the end, whatever the others' levels" (
+  pitch: u8,
+  faintness: [u8; 5],
+  whistle: u8,
+) {
+  settings = Settings { ..usual, longest_whistle_ms: 32 * Int(whistle) }
+  (hz, ms) = (90 + 2 * Int(pitch), max(6000, settings.longest_whistle_ms) + 150)
+  levels_db = faintness.map(step => -7.0 - 2.0 * F64(step % 16))
+
+  var sound = silence(ms)
+  for index, level_db in levels_db {
+    sound = mix(sound, tone(rate, ms, (index + 1) * hz, level_db))
+  }
+
+  cuts = cuts_after(sound, settings)
+  for index, level_db in levels_db {
+    if level_db > -20.0 {
+      expect cuts.any(cut_hz => (cut_hz - (index + 1) * hz).abs() <= 6)
+    }
+  }
+}
+
+test "loud howls that beat are cut in the end, whatever sounds an octave from them" (
+  spacing: u8,
+  faintness: u8,
+  imbalance: u8,
+  is_octave_above: Bool,
+) {
+  // They're from 1 to 49 Hz apart, and the stronger is from -10 to -18 dB.
+  (apart, level_db) = (1.0 + F64(spacing) * 3.0 / 16.0, -10.0 - F64(faintness) / 32.0)
+  other = partial(rate, 8000, _ => 1500.0 + apart, _ => level_db - F64(imbalance) / 32.0)
+  octave = tone(rate, 8000, if is_octave_above { 3000 } else { 750 }, -6.0)
+  cuts = cuts_after(mix(mix(tone(rate, 8000, 1500, level_db), other), octave))
+  expect cuts.any(hz => 1494.0 <= F64(hz) <= 1506.0 + apart)
+}
+
 test "a howl's side lobes get no cuts, however low the threshold is" {
   hz = each(500, 1000, 1125, 2003, 3210)
   expect cuts_after(howl(hz, 600), Settings { ..usual, threshold_db: -200 }) == [hz]
