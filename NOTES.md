@@ -1,7 +1,7 @@
 # Notes
 
 ## Open questions
-- **Should a tone with a strong octave be cut once no singer could have held it?** For now it's spared forever, as a keyboard's note or a buzz should be. So two howls that grow together at 1,000 and 2,005 Hz are never cut.
+- **May the 6 s of a loud howl include the dips of a beat?** Two loud, steady howls that are close in pitch dip below `loud_db` as they beat, and rule 8 says that they mustn't be spared forever. So for now a beat's dips of up to 500 ms count. A long note with a deep tremolo looks the same, and is cut too. Howls that are under about 1 Hz apart can dip for longer, and a strong octave then still spares them.
 - **Should a sample that's far beyond full scale count as silence, as a NaN does?** For now it's filtered like any other, so it makes an active cut ring. At 300 Hz, one sample of 32,768 kept the output over full scale for 70 ms, and one of 3e38 for 1.3 s.
 
 ## Rules that must always hold
@@ -12,19 +12,22 @@
 5. With no cuts active, samples pass through exactly.
 6. No audio can crash the mixer, or make its audio thread wait for memory.
 7. A howl gets cut, and singing, whistles and drums are spared as far as they can be told from one.
+8. No loud, steady howl is spared forever for sounding like a voice. A peak that has held its pitch, at `loud_db` or louder, for 6 s is a howl, whatever its overtones, and whatever sounds an octave from it. If the longest whistle is longer, it has to be loud for that long instead. Rules 1 to 4 bind its cut too.
 
 ## Other rules
 - Howls are looked for from about 60 Hz up to 20 kHz, or to just below half the sample rate. Pitches are whole hertz, and depths whole decibels.
 - A peak's time starts again if it's missing from one spectrum, or strays more than 6 Hz from where it began. A gap that's shorter than the 60 ms window may go unnoticed.
 - Only time that a peak has surely lasted counts, so the earliest cut comes about 100 ms after the persistence time.
 - Time below `threshold_db` counts toward persistence, so a growing howl is cut as soon as it reaches the threshold.
-- A peak has grown once it has climbed 12 times, by at least half a decibel each, without falling 3 dB. After such a fall, it isn't a howl until it has held its level for 250 ms.
+- A peak has grown once it has climbed 12 times, by at least half a decibel each, without falling 3 dB. After such a fall, it isn't a howl until it has held its level for 250 ms, except by rule 8.
 - Growth has to last the persistence time too. That time starts again at any of the 12 climbs that follows a pause of over 250 ms.
 - A loud, steady tone that nobody saw grow is cut once it outlasts the longest whistle. It has to be loud for the whole of that time. For a cluster, dips of up to 500 ms count as loud.
 - A howl that levels off below `loud_db` is cut only if it was seen to grow.
 - A peak is spared as a voice if other harmonics, or any sound an octave above it, are within 25 dB of it. After 3 s on one pitch, they have to be within 12 dB, so that a distorted howl is still caught.
 - Howls that are within about 60 Hz of each other beat, so they're judged together, as a cluster, at the crests of their beats. A lone peak is judged that way too, and either verdict earns it a cut. Howls that beat are worth the few wrong cuts that this brings.
 - A cluster's pitch may range over 11 Hz, or 24 Hz counting its dips, and a dip doesn't undo its climbs. It's spared if it sinks for longer than it rises, as a bell does, if it seems part of a voice, or if another cluster is over 8 dB louder.
+- Once a cluster has been loud for rule 8's time, neither a voice nor a louder cluster spares it. A dip below `loud_db` starts that time again, unless it lasts 500 ms or less and the cluster is beating. It's beating if it has been more than 1 dB below its crest for over a third of its loud time.
+- A peak below `threshold_db` is left alone even by rule 8, if the crew has set `loud_db` lower still.
 - A cluster starts again if it stays 10 dB below its crest for longer than it took to sink there, as a whistle's echo does between blasts.
 - Two howls that are about 20 Hz or more apart get a cut each, unless they're within a third of a cut's width. Those under 20 Hz apart share a cut between them, and so do three or more, after 1 s.
 - A cut is never widened, so one of two howls that share it may lose only a few decibels.

@@ -2,7 +2,7 @@
 
 A library for a C++ mixer that detects loudspeaker howl in a live microphone stream and places narrow cuts on it, while trying to spare sung notes, whistles and drums.
 
-Every 10 ms, which is a hop, it examines the spectrum of the last 60 ms, looking for narrow peaks that hold their pitch and grow, without the overtones of a voice. Howls that are close in pitch beat, so it also follows each hump of the spectrum as a whole, which it calls a cluster. Each howl gets a cut, or shares one that's very near. A cut deepens while its howl lasts, and is slowly released once it's idle. The audio isn't delayed.
+Every 10 ms, which is a hop, it examines the spectrum of the last 60 ms, looking for narrow peaks that hold their pitch and grow, without the overtones of a voice. A peak that holds its pitch and stays loud for 6 s is a howl whatever its overtones. Howls that are close in pitch beat, so it also follows each hump of the spectrum as a whole, which it calls a cluster. Each howl gets a cut, or shares one that's very near. A cut deepens while its howl lasts, and is slowly released once it's idle. The audio isn't delayed.
 
 ## Using it
 
@@ -67,7 +67,7 @@ The proofs are about the Stet source. They rely on the C++ caller to keep the ru
 - That the peaks and clusters match the audio, and that a short *sound* earns no cut, even with an echo, or on the pitch of a faint, steady tone.
 - That a filter has the pitch, width and depth that it was given, doesn't overshoot as it glides, and makes no clicks. So the limit on depth is proved of the list, and measured in the sound of a lone cut. Where cuts overlap, their losses add up, and can pass the limit.
 - That even a NaN's bits pass through, and that the size of the blocks makes no difference.
-- That howls are caught from 60 Hz to 20 kHz, even if they waver or beat with each other, that a shared cut is on the louder howl, and that music is spared.
+- That howls are caught from 60 Hz to 20 kHz, even if they waver or beat with each other, that a loud one is caught after 6 s whatever its overtones, that a shared cut is on the louder howl, and that music is spared.
 - The C++ class.
 
 All the test sounds are synthetic, so try the defaults at a sound check. Set `loud_db` below the level that a full howl reaches at this input, or one that grew unseen will never be cut.
@@ -76,10 +76,12 @@ Telling howl from music is a judgment, and it errs both ways.
 
 - A very steady note or whistle can earn a cut if it swells. So can a run of short blasts on one pitch, if the gaps are under about 50 ms or a strong echo or tone fills them. In simulated halls, 9 of 360 whistled rhythms were cut.
 - A loud, steady tone is cut once it outlasts the longest whistle, even if nobody saw it grow.
+- **A loud note that's held for 6 s is cut too.** Any peak that holds its pitch for that long, at `loud_db` or louder, is taken for a howl, so each loud harmonic of a keyboard's note or a buzz gets a cut. If `longest_whistle_ms` is over 6 s, that's the limit instead. A deep tremolo may be taken for a beat, whose dips don't start the time again.
 - Steady voices in unison, or a long whistle that wavers by 5 Hz or less, can be taken for howls that beat.
 - Time below `threshold_db` counts toward persistence. So a 20 ms blip can earn a cut, if it lands on a fainter tone that has already grown.
 - A howl that levels off below `loud_db` is cut only if it was seen to grow. Music can hide that, or make it forgotten, so such a howl may get no cut, or have its cut released.
-- A howl can be missed if it's little louder than the music, or has another an octave away. Howls that beat can be missed if another tone is over 8 dB louder, or if three or more are within 60 Hz.
+- A howl that has strong overtones, or another an octave away, may be missed until it has been loud for those 6 s. So may howls that beat, if another tone is over 8 dB louder. A beat that's barely loud, or slower than about one a second, may never count as loud for that long.
+- A howl can be missed if it's little louder than the music, or if three or more are within 60 Hz.
 
 A cut may also take off more or less than you'd expect.
 

@@ -274,6 +274,22 @@ test "two loud howls an octave apart are both cut" {
   expect cuts[8].all(cut => cut.depth_db == 18)
 }
 
+test "of two loud howls an octave apart, one that's protected is left alone" {
+  cuts = cuts_by_second(octave_howls(8000), at_48k, [Band { low_hz: 1900, high_hz: 2100 }])
+  expect cuts[8] is [cut] and is_on(cut, 1000) and cut.depth_db == 18
+}
+
+test "two loud howls an octave apart wait for a longer persistence time, or a longer whistle" {
+  settings = each(
+    Settings { ..at_48k, persistence_ms: 8000 },
+    Settings { ..at_48k, longest_whistle_ms: 8000 },
+  )
+
+  cuts = cuts_by_second(octave_howls(9000), settings)
+  expect cuts[..=8].all(list => list.is_empty())
+  expect cuts[9] is [low, high] and is_on(low, 1000) and is_on(high, 2005)
+}
+
 test "a loud howl that's clipped hard on one side is cut" {
   // It's at its ceiling at once. One that grew slowly would be cut before it was clipped.
   clipped = tone(48_000, 7000, 1000, -1.0).map(sample => min(sample, 0.1))
@@ -321,6 +337,32 @@ test "loud howls that beat are cut in the end, whatever sounds an octave from th
   octave = tone(rate, 8000, if is_octave_above { 3000 } else { 750 }, -6.0)
   cuts = cuts_after(mix(mix(tone(rate, 8000, 1500, level_db), other), octave))
   expect cuts.any(hz => 1494.0 <= F64(hz) <= 1506.0 + apart)
+}
+
+// A note at 220 Hz with six harmonics. The nth has 1/n of the first's amplitude.
+fn note_at_48k(ms: Int, first_db: fn(F64) -> F64) -> List<F32> {
+  var note = List.filled(48 * ms, F32(0))
+  for number in 1..=6 {
+    harmonic = partial(48_000, ms, _ => F64(220 * number), first_db)
+    note = mix(note, harmonic.map(sample => sample / F32(number)))
+  }
+
+  note
+}
+
+test "a steady note is spared if it's loud for only 5 s, or long but not loud" {
+  (level_db, ms) = each((-12.0, 5000), (-26.0, 10_000))
+  expect cuts_after(note_at_48k(ms, _ => level_db), at_48k) == []
+}
+
+test "a long note is spared if it eases off for a moment" {
+  pause = each(0.1, 0.4)
+  eased = note_at_48k(8000, time => if 4.0 <= time < 4.0 + pause { -22.0 } else { -15.0 })
+  expect cuts_after(eased, at_48k) == []
+}
+
+test "a long note that trembles is spared if only its crests are loud" {
+  expect cuts_after(note_at_48k(8000, time => 3.0 * (tau * 5.0 * time).sin() - 21.0), at_48k) == []
 }
 
 test "a howl's side lobes get no cuts, however low the threshold is" {

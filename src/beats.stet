@@ -5,7 +5,9 @@ import ./clusters { Cluster }
 import ./growth { Growth, climb_db }
 import ./settings { Settings }
 import ./spectrum { Peak }
-import ./tracker { Age, harmonic_share_of_a_voice, harmonic_weight, has_lasted, seems_sung }
+import ./tracker {
+  Age, harmonic_share_of_a_voice, harmonic_weight, has_lasted, outlasts_music, seems_sung,
+}
 import ./units { Hertz, hop_ms, hops_per_window }
 
 // A cluster's pitch has to keep within this span, apart from dips.
@@ -77,6 +79,14 @@ fn Course.tone_to_cut(self, tone: Peak, settings: Settings) -> Peak? {
   Peak { ..tone, hz: @nearest_within(max_miss_hz, tone.hz) }
 }
 
+// A stretch of spectra in which a cluster has been loud, with no dips but those of a beat. If it
+// were a note, it would have been sung in one breath.
+type Breath { hops: Int = 0, hops_at_crest: Int = 0, hops_on_slope: Int = 0 }
+
+// A loud beat spends much of its loud time on the way to a crest or from one. A note that pauses
+// was level until then, and a faint beat is only loud at its crests.
+fn Breath.is_beating(self) -> Bool { @hops_on_slope > @hops_at_crest / 2 }
+
 // A cluster that has been in every spectrum since it appeared.
 type Track {
   cluster: Cluster,
@@ -97,6 +107,7 @@ type Track {
   // For how many spectra it has been loud, including its dips, and how long the latest dip is.
   hops_loud: Int = 0,
   hops_quiet: Int = 0,
+  breath: Breath = Breath {},
   // From 0 to 1, how much of the time it has lately been sinking, and seemed part of a voice.
   sinking_share: F64 = 0.0,
   harmonic_share: F64 = 0.0,
@@ -176,6 +187,18 @@ fn Track.time_loudness(edit self, settings: Settings) {
   @hops_quiet = if is_loud { 0 } else { @hops_quiet.saturating_add(1) }
   stays_loud = is_loud or @hops_loud > 0 and @hops_quiet <= hops_of_a_loud_dip
   @hops_loud = if stays_loud { @hops_loud.saturating_add(1) } else { 0 }
+  if stays_loud { @time_breath(is_loud) } else { @breath = Breath {} }
+}
+
+fn Track.time_breath(edit self, is_loud: Bool) {
+  @breath.hops = @breath.hops.saturating_add(1)
+  if is_loud and @is_at_crest() {
+    @breath.hops_at_crest = @breath.hops_at_crest.saturating_add(1)
+  } else if is_loud {
+    @breath.hops_on_slope = @breath.hops_on_slope.saturating_add(1)
+  } else if not @breath.is_beating() {
+    @breath = Breath {}
+  }
 }
 
 // Only a crest has a say. In a dip, any other sound would seem strong enough to be an overtone.
@@ -196,7 +219,7 @@ fn Track.is_howl(self, settings: Settings) -> Bool {
   (@growth.has_grown or is_at_ceiling)
     and @is_at_crest()
     and @sinking_share < sinking_share_of_a_bell
-    and @harmonic_share < harmonic_share_of_a_voice
+    and (@harmonic_share < harmonic_share_of_a_voice or outlasts_music(@breath.hops, settings))
 }
 
 fn Track.is_pair(self) -> Bool {

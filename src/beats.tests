@@ -133,3 +133,33 @@ test "a cluster is spared if it has an octave, or is far from the loudest" {
   both = first_howls(50, hop => [lone(700, growth_db(hop) - weaker_db), lone(1000, growth_db(hop))])
   expect both.size == expected and both.has((1000, 26))
 }
+
+fn with_octave(level_db: F64) -> Cluster {
+  Cluster.lone(Peak { hz: 1000, level_db, octave_db: 0.0 })
+}
+
+test "no octave spares beats that have been loud for 6 s, or for the longest whistle's time" {
+  (longest_whistle_ms, first_hop) = each((0, 610), (8000, 810))
+  settings = Settings { ..usual, longest_whistle_ms }
+  expect first_howls(900, hop => [with_octave(beat_db(hop) - 14.0)], settings)
+    == [(1000, first_hop)]
+}
+
+test "an octave goes on sparing beats that are only loud at their crests" {
+  expect first_howls(900, hop => [with_octave(beat_db(hop) - 19.0)]) == []
+}
+
+test "a cluster's 6 s start again at a dip, unless it's beating and the dip is short" {
+  level = first_howls(1000, hop => [with_octave(if hop == 300 { -20.1 } else { -14.0 })])
+  expect level == [(1000, 907)]
+
+  (hops_quiet, first_hop) = each((50, 610), (51, 960))
+  beating = first_howls(1000, hop => [
+    with_octave(if 300 <= hop < 300 + hops_quiet { -20.1 } else { beat_db(hop) - 14.0 }),
+  ])
+  expect beating == [(1000, first_hop)]
+}
+
+test "a louder cluster doesn't spare one that has been loud for 6 s" {
+  expect first_howls(700, _ => [lone(700, -15.0), lone(1000, -3.0)]) == [(1000, 156), (700, 606)]
+}

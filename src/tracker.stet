@@ -25,6 +25,9 @@ const overtone_range_db = 25.0
 const long_note_ms = 3000
 const long_note_overtone_range_db = 12.0
 
+// A peak that has held its pitch and been loud for this long is a howl, whatever it sounds like.
+const longest_note_ms = 6000
+
 // How many spectra in a row something has been in.
 pub type Age = Int where it >= 1
 
@@ -77,15 +80,22 @@ pub fn seems_sung(peak: Peak, age: Age, peaks: [Peak]) -> Bool {
 // peak's first window to the start of its latest one counts.
 pub fn has_lasted(age: Age, ms: Int) -> Bool { age - 1 - hops_per_window >= ms.ceil_div(hop_ms) }
 
+// Returns true if something has been loud for too long to be spared as a note or a whistle.
+pub fn outlasts_music(hops_loud: Int, settings: Settings) -> Bool {
+  hops_loud > 0 and has_lasted(hops_loud, max(longest_note_ms, settings.longest_whistle_ms))
+}
+
 fn Track.is_howl(self, settings: Settings) -> Bool {
   is_at_ceiling = @hops_loud > 0
     and has_lasted(@hops_loud, settings.longest_whistle_ms)
     and @hops_since_fall >= settings.longest_whistle_ms / hop_ms
 
-  has_lasted(@age, settings.persistence_ms)
-    and (@growth.has_grown or is_at_ceiling)
+  sounds_like_howl = (@growth.has_grown or is_at_ceiling)
     and @hops_since_fall >= hops_to_recover
     and @harmonic_share < harmonic_share_of_a_voice
+
+  has_lasted(@age, settings.persistence_ms)
+    and (sounds_like_howl or outlasts_music(@hops_loud, settings))
     and @peak.level_db >= F64(settings.threshold_db)
 }
 

@@ -98,6 +98,24 @@ test "an octave spares a peak if it's within 25 dB, or after 3 s, within 12 dB" 
   expect hops == List.filled_by(400 - first_hop, later => first_hop + later)
 }
 
+fn with_octave(level_db: F64) -> Peak { Peak { hz: 1000, level_db, octave_db: 0.0 } }
+
+test "no octave spares a peak that has been loud for 6 s, or for the longest whistle's time" {
+  (longest_whistle_ms, first_hop) = each((0, 606), (6000, 606), (6001, 607), (8000, 806))
+  hops = howling_hops(900, _ => [with_octave(-20.0)], Settings { ..usual, longest_whistle_ms })
+  expect hops.first() == first_hop and hops.size == 900 - first_hop
+}
+
+test "those 6 s start again if the peak stops being loud, but not if it only falls" {
+  (dip_db, first_hop) = each((-20.0, 606), (-20.1, 1207))
+  hops = howling_hops(1300, hop => [with_octave(if hop == 600 { dip_db } else { -10.0 })])
+  expect hops.first() == first_hop
+}
+
+test "a peak below the threshold is left alone, however long it counts as loud" {
+  expect howling_hops(700, _ => [with_octave(-51.0)], Settings { ..usual, loud_db: -60 }) == []
+}
+
 test "a voice whose octave drops out for a moment is still spared, but a howl under a drum isn't" {
   (hops_with_octave, howl_count) = each((14, 0), (3, 74))
   hops = howling_hops(100, hop => [
