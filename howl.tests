@@ -511,6 +511,29 @@ test "a cut isn't disturbed when an earlier one is released" {
   for cycle in output.chunks(8) { expect (level_of(cycle) + 24.0).abs() < 0.1 }
 }
 
+// Plays a howl at 300 Hz, then 1 s of silence, and returns the output from `sample` on.
+fn output_from(sample: F32) -> List<F32> {
+  var catcher = Catcher.new(at_48k, [])
+  second = List.filled(48_000, F32(0))
+  _ = catcher.play(howl_at_48k(300, 1500, -6.0) + second)
+  expect catcher.cuts() is [Cut { hz: 300, depth_db: 18, .. }]
+  catcher.play([sample] + second + second)
+}
+
+test "a wild sample comes out as it went in, and doesn't make a cut ring" {
+  wild: F32 = each(32_768.0, 16.5, 3e38, -3e38)
+  output = output_from(wild)
+  expect output[0] == wild
+  expect bits(output[1..]) == bits(output_from(0.0)[1..])
+}
+
+test "a sample of exactly 16 is filtered" {
+  sign: F32 = each(1.0, -1.0)
+  output = output_from(16.0 * sign)
+  expect 15.9 < output[0] * sign < 16.0
+  expect output[1..].all(sample => sample.abs() <= 0.05)
+}
+
 test "the size of the blocks makes no difference" (sizes: List<u8>) {
   input = mix(howl(1000, 600), hiss(rate, 600, -60.0))
   var whole = Catcher.new(usual, []), divided = Catcher.new(usual, []), output = List<F32>()
