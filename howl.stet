@@ -139,6 +139,11 @@ export fn Catcher.process(edit self, edit samples: [F32]) {
   // So they always do if the crew allows no cuts.
   claim if @bank.settings.max_cuts == 0 { identical(samples, old samples) }
 
+  // A sample that isn't from -16 to 16 comes out as it went in.
+  claim every at, sample in old samples {
+    -16.0 <= sample <= 16.0 or identical(samples[at], sample)
+  }
+
   // A spectrum is examined after each hop of samples, and at no other time.
   claim (@tracker.spectra.size - old @tracker.spectra.size) * @hop_size
     == samples.size + @left_in_hop - old @left_in_hop

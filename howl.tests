@@ -527,6 +527,38 @@ test "a wild sample comes out as it went in, and doesn't make a cut ring" {
   expect bits(output[1..]) == bits(output_from(0.0)[1..])
 }
 
+// Returns a sample beyond 16, from the very next F32 up to an infinity and the NaNs.
+fn wild_sample(wildness: u8, is_negative: Bool) -> F32 {
+  exponent = 131 + u32(wildness) % 125
+  fraction = if wildness == 0 { 1 } else { u32(wildness) / 125 }
+  F32.from_bits((u32(Int(is_negative)) << 31) | (exponent << 23) | fraction)
+}
+
+test "wild samples change nothing else, wherever they are and however many" (
+  bursts: List<(u16, u8, Bool)>,
+  length: u8,
+) {
+  var wild = mix(howl(630, 800), howl(1700, 800)), zeroed = copy wild
+  for (start, wildness, is_negative) in bursts {
+    for offset in 0..=Int(length) {
+      at = (37 * Int(start) + offset) % wild.size
+      (wild[at], zeroed[at]) = (wild_sample(wildness, is_negative), 0.0)
+    }
+  }
+
+  var catcher = Catcher.new(usual, []), twin = Catcher.new(usual, [])
+  for start in 0..wild.size by 100 {
+    (block, zeroed_block) = (wild[start..start + 100], zeroed[start..start + 100])
+    var expected = twin.play(zeroed_block)
+    for at, sample in block {
+      if sample != zeroed_block[at] { expected[at] = sample }
+    }
+
+    expect bits(catcher.play(block)) == bits(expected)
+    expect catcher.cuts() == twin.cuts()
+  }
+}
+
 test "a sample of exactly 16 is filtered" {
   sign: F32 = each(1.0, -1.0)
   output = output_from(16.0 * sign)
