@@ -2,7 +2,6 @@
 
 ## Open questions
 - **May the 6 s of a loud howl include the dips of a beat?** Two loud, steady howls that are close in pitch dip below `loud_db` as they beat, and rule 8 says that they mustn't be spared forever. So for now a beat's dips of up to 500 ms count. A long note with a deep tremolo looks the same, and is cut too. Howls that are under about 1 Hz apart can dip for longer, and a strong octave then still spares them.
-- **Should a sample that's far beyond full scale count as silence, as a NaN does?** For now it's filtered like any other, so it makes an active cut ring. At 300 Hz, one sample of 32,768 kept the output over full scale for 70 ms, and one of 3e38 for 1.3 s.
 
 ## Rules that must always hold
 1. There are never more cuts than the crew allows.
@@ -13,6 +12,7 @@
 6. No audio can crash the mixer, or make its audio thread wait for memory.
 7. A howl gets cut, and singing, whistles and drums are spared as far as they can be told from one.
 8. No loud, steady howl is spared forever for sounding like a voice. A peak that has held its pitch, at `loud_db` or louder, for 6 s is a howl, whatever its overtones, and whatever sounds an octave from it. If the longest whistle is longer, it has to be loud for that long instead. Rules 1 to 4 bind its cut too.
+9. A wild sample, which is a NaN, or above 16 or below -16, comes out as it went in, and changes nothing else. Every other output sample, and the list of cuts, are just as if it had been 0.
 
 ## Other rules
 - Howls are looked for from about 60 Hz up to 20 kHz, or to just below half the sample rate. Pitches are whole hertz, and depths whole decibels.
@@ -35,4 +35,3 @@
 - A howl within a third of a cut's width gets no cut of its own. The nearest such cut deepens instead, and moves onto the howl unless another cut is in the way. If two howls are heard there in the same hop, and one is 3 dB louder, it moves onto that one.
 - When all the cuts are in use, a new howl takes the one that has been idle longest, even during its hold, if it has been idle for 2 s. Otherwise the howl waits.
 - A cut is listed at 0 dB for its last 10 ms, while it fades out. If its howl is back by then, a cut that was being given up stays, at 3 dB, and one that was released is placed afresh.
-- A sample that's NaN or infinite stays so in the output, but counts as silence in the spectra and the filters.

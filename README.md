@@ -36,6 +36,8 @@ void on_audio(howl::Catcher& catcher, std::span<float> block) {
 
 Use a catcher from one thread at a time, and copy its list of cuts if another thread shows them. To change the settings, make a new one. At 48 kHz, a catcher took under 1% of one core.
 
+Samples from -16 to 16 are audio. A NaN, or a sample above 16 or below -16, is wild. It comes out as it went in, and counts as silence in the spectra and the filters.
+
 | Setting | Default | Meaning |
 |-|-|-|
 | `sample_rate` | | From 8,000 to 768,000 Hz |
@@ -52,7 +54,8 @@ Use a catcher from one thread at a time, and copy its list of cuts if another th
 
 - The list of cuts is never longer than the crew allows, and no cut in it is deeper than they allow. Their limits and bands stay as they were given.
 - No cut is in a protected band, or within 10 Hz or a sixtieth of its pitch of one, though a cut that near still takes up to 3 dB off the band's edge. No two cuts are within 6 Hz of each other, and every cut is above 0 Hz and below half the sample rate.
-- Each hop's output is its input, passed through one filter for each listed cut. That filter was given the cut's pitch and depth, and a new cut's filter starts empty. The filter's own arithmetic is only tested.
+- A wild sample comes out as it went in, and the spectra and the filters are given 0 in its place.
+- Apart from wild samples, each hop's output is its input, passed through one filter for each listed cut. That filter was given the cut's pitch and depth, and a new cut's filter starts empty. The filter's own arithmetic is only tested.
 - A cut is only placed, moved or deepened near a peak that has been in every spectrum for the persistence time, plus the length of a window. That peak may be the middle of a cluster, or one of its two tones, and it counts however faint it was. The spectra are counted once for each 10 ms of samples. That they match the audio is only tested.
 - If no cut is active at any time during a block, its samples pass through unchanged. That includes a block with a howl that gets no cut.
 - Every howl that's recognized is acted on, and it gets or shares a cut unless it's protected or there's no room. If it has one already, the nearest stops being idle, and deepens by 3 dB, up to the limit, if it has been unchanged for 200 ms. Recognizing howls is only tested.
@@ -66,6 +69,7 @@ The proofs are about the Stet source. They rely on the C++ caller to keep the ru
 
 - That the peaks and clusters match the audio, and that a short *sound* earns no cut, even with an echo, or on the pitch of a faint, steady tone.
 - That a filter has the pitch, width and depth that it was given, doesn't overshoot as it glides, and makes no clicks. So the limit on depth is proved of the list, and measured in the sound of a lone cut. Where cuts overlap, their losses add up, and can pass the limit.
+- That a whole stream with wild samples gets the same cuts, and otherwise the same output, as one with zeros.
 - That even a NaN's bits pass through, and that the size of the blocks makes no difference.
 - That howls are caught from 60 Hz to 20 kHz, even if they waver or beat with each other, that a loud one is caught after 6 s whatever its overtones, that a shared cut is on the louder howl, and that music is spared.
 - The C++ class.

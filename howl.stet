@@ -11,6 +11,7 @@ import ./src/settings { BadSettings, Band, Settings, find_problem }
 import ./src/spectrum { Analyzer, Peak, is_in_range }
 import ./src/tracker { Tracker, has_persisted }
 import ./src/units { Hertz, hop_size }
+import ./src/wild { copy_audio, is_audio, replace_audio, silenced }
 
 // Looks after one channel.
 pub type Catcher {
@@ -20,12 +21,14 @@ pub type Catcher {
   bank: Bank,
   hop_size: Size,
   left_in_hop: Size,
+  // Room for a hop's samples, without the wild ones.
+  audio: List<F32>,
   // What `new` was given. These aren't really stored, and nothing else may set them.
   given_settings: ProofOnly<Settings>,
   given_bands: ProofOnly<List<Band>>,
   // The cuts at the start, and after each spectrum since. It isn't really stored either.
   history: ProofOnly<List<List<Cut>>>,
-} where 1 <= left_in_hop <= hop_size
+} where 1 <= left_in_hop <= hop_size and audio.size == hop_size
   claim @tracker.capacity == @analyzer.max_peaks() and @beats.capacity == @tracker.capacity
   claim @analyzer.rate == @bank.settings.sample_rate
   // What's heard is what's listed.
@@ -93,6 +96,7 @@ export fn Catcher.new(settings: Settings, protected_bands: [Band]) -> Catcher fa
     bank: Bank.new(settings, protected_bands),
     hop_size: size,
     left_in_hop: size,
+    audio: List.filled(size, F32(0)),
     given_settings: proof_only(settings),
     given_bands: proof_only(protected_bands),
     history: proof_only([[]]),
@@ -129,7 +133,8 @@ export fn Catcher.cuts(self) -> [Cut] {
 }
 
 // Filters the next samples of the stream in place, with no delay. Full scale is 1.0. A block can
-// have any size, and how the stream is divided into blocks makes no difference.
+// have any size, and how the stream is divided into blocks makes no difference. A sample that isn't
+// from -16 to 16 is left as it is, and counts as silence.
 export fn Catcher.process(edit self, edit samples: [F32]) {
   // If no cut was active at any time during the block, samples pass through exactly.
   claim if every k in old @history.size - 1..@history.size { @history[k].is_empty() } {
@@ -171,7 +176,12 @@ fn Catcher.process_within_hop(edit self, edit samples: [F32]) {
   require samples.size <= @left_in_hop
 
   claim if (old self).cuts().is_empty() { identical(samples, old samples) }
-  claim identical(samples, (old @bank).output_for(old samples))
+
+  // A wild sample is left as it is, and counts as silence in the spectra and the filters.
+  claim before Analyzer.hear(_, heard) { identical(heard, silenced(old samples)) }
+  claim every at, filtered in (old @bank).output_for(silenced(old samples)) {
+    identical(samples[at], if is_audio(old samples[at]) { filtered } else { old samples[at] })
+  }
 
   // The cuts only change at the end of a hop.
   claim if samples.size < old @left_in_hop {
@@ -180,9 +190,14 @@ fn Catcher.process_within_hop(edit self, edit samples: [F32]) {
     @history == old @history + [@cuts()]
   }
 
+  // Only the input says which samples are wild, since a filter may take audio past the limit.
+  edit audio = @audio[..samples.size]
+  copy_audio(samples, edit audio)
+
   // The analyzer hears the microphone before the cuts, which would hide a howl that survives them.
-  @analyzer.hear(samples)
-  @bank.apply(edit samples)
+  @analyzer.hear(audio)
+  @bank.apply(edit audio)
+  replace_audio(edit samples, audio)
 
   if samples.size < @left_in_hop {
     @left_in_hop -= samples.size

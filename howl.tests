@@ -566,6 +566,29 @@ test "a sample of exactly 16 is filtered" {
   expect output[1..].all(sample => sample.abs() <= 0.05)
 }
 
+test "a sample that one cut takes past 16 is still audio to the next" {
+  var full = Catcher.new(usual, [])
+  _ = full.play(mix(howl(630, 500), howl(1700, 500)) + silence(4000))
+  expect full.cuts().size == 2
+
+  var small = copy full
+  square = tone(rate, 100, 610, 0.0).map(sample => F32(if sample < 0.0 { -1 } else { 1 }))
+  output = full.play(square.map(sample => 16.0 * sample))
+  expect output.any(sample => sample > 16.0)
+  expect output == small.play(square).map(sample => 16.0 * sample)
+}
+
+test "a sample that isn't finite doesn't hide a howl, or stop its cut from working" {
+  var input = howl(1000, 1500), catcher = Catcher.new(usual, [])
+  odd = each(F32.nan(), F32.infinity())
+  (input[rate / 5], input[rate]) = (odd, odd)
+  expect cuts_after(input[..rate * 35 / 100]) == [1000]
+
+  output = catcher.play(input)
+  expect output.count(sample => not sample.is_finite()) == 2
+  expect (level_of(output.last_items(800)) + 24.0).abs() < 0.01
+}
+
 test "the size of the blocks makes no difference" (sizes: List<u8>) {
   input = mix(howl(1000, 600), hiss(rate, 600, -60.0))
   var whole = Catcher.new(usual, []), divided = Catcher.new(usual, []), output = List<F32>()

@@ -3,6 +3,7 @@
 import ./notch { Notch, can_tune_to, width_hz }
 import ./settings { Band, Settings, find_problem }
 import ./units { Hertz, SampleRate, hop_ms }
+import ./wild { is_audio }
 
 const first_depth_db = 6
 const deepening_db = 3
@@ -303,6 +304,8 @@ spec fn in_series(notches: [Notch], input: [F32]) -> [F32] {
 }
 
 pub fn Bank.apply(edit self, edit samples: [F32]) {
+  proved require every sample in samples { is_audio(sample) }
+
   claim identical(samples, (old self).output_for(old samples))
   claim if (old self).is_aimed() { @is_aimed() }
 

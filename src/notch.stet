@@ -45,16 +45,15 @@ pub fn Notch.aim(edit self, hz: Hertz, depth_db: Int, rate: SampleRate) {
   if @low.abs() < inaudible { @low = 0.0 }
 }
 
-// A sample that isn't finite is kept out of the filter, which would otherwise never recover.
 pub fn Notch.apply(edit self, edit samples: [F32]) {
   scale = 1.0 / (1.0 + @tuning * (@tuning + @damping))
   for edit sample in samples {
-    input = if sample.is_finite() { F64(sample) } else { 0.0 }
+    input = F64(sample)
     passed = (@band + @tuning * (input - @low)) * scale
     @band = 2.0 * passed - @band
     @low += 2.0 * @tuning * passed
     @share += @share_per_sample
-    sample = F32(F64(sample) - @share * @damping * passed)
+    sample = F32(input - @share * @damping * passed)
   }
 }
 

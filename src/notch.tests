@@ -74,11 +74,3 @@ test "a cut comes and goes without a click" {
   // The tone's own steepest step is 0.017.
   for at in 1..samples.size { expect (samples[at] - samples[at - 1]).abs() < 0.018 }
 }
-
-test "a cut still works after a sample that isn't finite" {
-  var samples = tone(8000, 500, 1000, 0.0)
-  samples[100] = each(F32.nan(), F32.infinity())
-  output = filtered(8000, 1000, samples, _ => 12)
-  expect output.count(sample => not sample.is_finite()) == 1
-  expect (level_of(output.last_items(800)) + 12.0).abs() < 0.01
-}

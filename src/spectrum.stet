@@ -4,6 +4,7 @@ import math { pi }
 import ./clusters { Cluster, find_clusters }
 import ./fft { BinCount, Fft }
 import ./units { Hertz, SampleRate, hop_ms, hop_size, hops_per_window }
+import ./wild { is_audio }
 
 // A sine wave at full scale has a level of 0 dB.
 pub data Peak {
@@ -100,10 +101,11 @@ pub fn Peak.may_be_side_lobe_of(self, source: Peak) -> Bool {
   cycles_apart >= 2.0 and @level_db <= source.level_db + decibels(4.0 * ripple * ripple)
 }
 
-// A sample that isn't finite is heard as silence, since it would spoil every bin.
 pub fn Analyzer.hear(edit self, samples: [F32]) {
+  proved require every sample in samples { is_audio(sample) }
+
   for sample in samples {
-    @recent[@oldest] = if sample.is_finite() { F64(sample) } else { 0.0 }
+    @recent[@oldest] = F64(sample)
     @oldest = if @oldest + 1 < @recent.size { @oldest + 1 } else { 0 }
   }
 }

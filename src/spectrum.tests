@@ -63,9 +63,3 @@ test "a tone that nobody can hear isn't a peak" {
   expect peaks_of(48_000, tone(48_000, 60, 20_002, -6.0)).all(peak => peak.level_db < -30.0)
   expect peaks_of(96_000, tone(96_000, 60, 25_000, -6.0)) == []
 }
-
-test "a sample that isn't finite doesn't hide a tone" {
-  var samples = tone(16_000, 60, 1000, -20.0)
-  samples[300] = each(F32.nan(), F32.infinity())
-  expect peaks_of(16_000, samples).any(peak => peak.hz == 1000)
-}
