@@ -1,18 +1,22 @@
 # Notes
 
 ## Open questions
-- **May the 6 s of a loud howl include the dips of a beat?** Two loud, steady howls that are close in pitch dip below `loud_db` as they beat, and rule 8 says that they mustn't be spared forever. So for now a beat's dips of up to 500 ms count. A long note with a deep tremolo looks the same, and is cut too. Howls that are under about 1 Hz apart can dip for longer, and a strong octave then still spares them.
+- **May a waiting howl take a freed cut at once?** A freed cut's hold starts afresh, and for now that restarts its whole idle time. So a howl that's waiting takes it 2 s after it's freed, and no sooner.
 
 ## Rules that must always hold
 1. There are never more cuts than the crew allows.
 2. No cut is ever deeper than the crew allows. The limit is for each cut. Close howls each need their full cut, so overlapping losses may add up.
 3. A protected frequency is never chosen for a cut. A cut's whole width stays clear of a protected band.
-4. A peak that's shorter than the persistence time never earns a cut.
+4. A peak that's shorter than the persistence time never earns a cut. A preset's cuts need no howl to earn them.
 5. With no cuts active, samples pass through exactly.
 6. No audio can crash the mixer, or make its audio thread wait for memory.
 7. A howl gets cut, and singing, whistles and drums are spared as far as they can be told from one.
-8. No loud, steady howl is spared forever for sounding like a voice. A peak that has held its pitch, at `loud_db` or louder, for 6 s is a howl, whatever its overtones, and whatever sounds an octave from it. If the longest whistle is longer, it has to be loud for that long instead. Rules 1 to 4 bind its cut too.
+8. No loud, steady howl is spared forever for sounding like a voice. A peak that has held its pitch, at `loud_db` or louder, for 6 s is a howl, whatever its overtones, and whatever sounds an octave from it. If the longest whistle is longer, it has to be loud for that long instead. A beat's short dips count toward that time. Rules 1 to 4 bind its cut too.
 9. A wild sample, which is a NaN, or above 16 or below -16, comes out as it went in, and changes nothing else. Every other output sample, and the list of cuts, are just as if it had been 0.
+10. Until it's freed, a fixed cut keeps its pitch and at least its floor, whatever the audio.
+11. No preset or sound check gets around rules 1 to 3.
+12. Saving, then loading with the same settings and bands, gives back the same fixed pitches and floors.
+13. Starting or ending a sound check, freeing a cut and asking for the waiting howl are safe on the audio thread.
 
 ## Other rules
 - Howls are looked for from about 60 Hz up to 20 kHz, or to just below half the sample rate. Pitches are whole hertz, and depths whole decibels.
@@ -32,6 +36,10 @@
 - Two howls that are about 20 Hz or more apart get a cut each, unless they're within a third of a cut's width. Those under 20 Hz apart share a cut between them, and so do three or more, after 1 s.
 - A cut is never widened, so one of two howls that share it may lose only a few decibels.
 - A cut is a thirtieth of its pitch wide, and at least 20 Hz. It starts at 6 dB, and deepens by 3 dB every 200 ms while its howl lasts. Each change of depth glides over 10 ms.
-- A howl within a third of a cut's width gets no cut of its own. The nearest such cut deepens instead, and moves onto the howl unless another cut is in the way. If two howls are heard there in the same hop, and one is 3 dB louder, it moves onto that one.
-- When all the cuts are in use, a new howl takes the one that has been idle longest, even during its hold, if it has been idle for 2 s. Otherwise the howl waits.
+- A howl within a third of a cut's width gets no cut of its own. The nearest such cut deepens instead, and moves onto the howl unless it's fixed, or another cut is in the way. If two howls are heard there in the same hop, and one is 3 dB louder, it moves onto that one.
+- When all the cuts are in use, a new howl takes the live one that has been idle longest, even during its hold, if it has been idle for 2 s and no sound check is on. Otherwise the howl waits.
+- A waiting howl is reported for its whole second, even if it has got a cut since. A howl also waits if the crew allows no cuts.
 - A cut is listed at 0 dB for its last 10 ms, while it fades out. If its howl is back by then, a cut that was being given up stays, at 3 dB, and one that was released is placed afresh.
+- A sound check also holds a fixed cut's extra depth, and its end raises the floor to that depth. A cut that's freed during a sound check is fixed again at its end.
+- A preset's numbers may have leading zeros, and can be up to 2^63 - 1. Only spaces and tabs are blank, and a `#` after the numbers makes a bad line.
+- A preset's comments may hold any bytes. A UTF-8 byte order mark at its start is ignored, and so is a carriage return at its very end.
