@@ -6,7 +6,7 @@ must not panic
 
 import ./src/beats { BeatTracker, has_persisted_in_cluster }
 import ./src/clusters { Cluster }
-import ./src/cuts { Bank, Cut, are_close, is_nothing_more }
+import ./src/cuts { Bank, Cut, are_close, is_nothing_more, keeps_fixed }
 import ./src/settings { BadSettings, Band, Settings, find_problem }
 import ./src/spectrum { Analyzer, Peak, is_in_range }
 import ./src/tracker { Tracker, has_persisted }
@@ -38,7 +38,9 @@ pub type Catcher {
   // The crew's limits stay as they were given.
   claim @bank.settings == @given_settings and @bank.protected_bands == @given_bands
   claim @beats.spectra.size == @tracker.spectra.size
-  claim @history.size == @tracker.spectra.size + 1 and @history.last() == @bank.cuts()
+  // Between spectra, a cut may be fixed or freed, but its pitch and its depth stay as they are.
+  claim @history.size == @tracker.spectra.size + 1
+    and sound_the_same(@bank.cuts(), @history[@history.size - 1])
   // From one list to the next, a cut is only placed, moved or deepened for a peak that had lasted
   // the persistence time by then.
   claim @history[0].is_empty() and every k in 1..@history.size {
@@ -50,6 +52,12 @@ pub type Catcher {
       @bank.settings.persistence_ms,
     )
   }
+
+spec fn sound_the_same(cuts: [Cut], others: [Cut]) -> Bool {
+  cuts.size == others.size and every i, cut in cuts {
+    cut.hz == others[i].hz and cut.depth_db == others[i].depth_db
+  }
+}
 
 // Says that each cut that's new, moved or deeper than in `earlier` is on a peak that has persisted,
 // either by itself or in a cluster.
@@ -103,11 +111,14 @@ export fn Catcher.new(settings: Settings, protected_bands: [Band]) -> Catcher fa
   }
 }
 
-// Returns the active cuts, in no particular order. The list is good until the next `process`.
+// Returns the active cuts, in no particular order. The list is good until the catcher is changed.
 export fn Catcher.cuts(self) -> [Cut] {
   // The number and depth of cuts never exceed the crew's limits, and no cut is a boost.
   claim result.size <= @bank.settings.max_cuts
   claim every cut in result { 0 <= cut.depth_db <= @bank.settings.max_depth_db }
+
+  // No cut is shallower than its floor.
+  claim every cut in result { 0 <= cut.floor_db <= cut.depth_db }
 
   // No cut is on a protected frequency, or within 10 Hz of one.
   claim every cut in result {
@@ -132,6 +143,35 @@ export fn Catcher.cuts(self) -> [Cut] {
   @bank.cuts()
 }
 
+// Starts a sound check, unless one is on. Until it ends, no cut is released or given up.
+export fn Catcher.start_sound_check(edit self) {
+  claim @bank.is_in_sound_check and @cuts() == (old self).cuts()
+
+  // It's safe on an audio thread.
+  claim never allocates
+  claim never frees
+  claim terminates
+
+  @bank.start_sound_check()
+}
+
+// Ends the sound check, if one is on. Every cut becomes fixed, with its present depth as its floor,
+// except one that's already at 0 dB.
+export fn Catcher.end_sound_check(edit self) {
+  claim not @bank.is_in_sound_check and @cuts().size == (old self).cuts().size
+  claim every i, was in (old self).cuts() {
+    @cuts()[i]
+      == if old @bank.is_in_sound_check { Cut { ..was, floor_db: was.depth_db } } else { was }
+  }
+
+  // It's safe on an audio thread.
+  claim never allocates
+  claim never frees
+  claim terminates
+
+  @bank.end_sound_check()
+}
+
 // Filters the next samples of the stream in place, with no delay. Full scale is 1.0. A block can
 // have any size, and how the stream is divided into blocks makes no difference. A sample that isn't
 // from -16 to 16 is left as it is, and counts as silence.
@@ -152,6 +192,11 @@ export fn Catcher.process(edit self, edit samples: [F32]) {
   // A spectrum is examined after each hop of samples, and at no other time.
   claim (@tracker.spectra.size - old @tracker.spectra.size) * @hop_size
     == samples.size + @left_in_hop - old @left_in_hop
+
+  // Whatever the audio, a fixed cut keeps its pitch and its floor, and a sound check stays on or
+  // off.
+  claim keeps_fixed(@cuts(), (old self).cuts())
+  claim @bank.is_in_sound_check == old @bank.is_in_sound_check
 
   // The crew's limits stay as they were.
   claim @bank.settings == old @bank.settings and @bank.protected_bands == old @bank.protected_bands

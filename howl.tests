@@ -624,3 +624,27 @@ test "bad settings are refused, with a reason" {
   expect Catcher.new(default_settings(0), []) fails :sample_rate
   expect explain(:max_depth) == "the greatest depth has to be at least 1 dB"
 }
+
+fn Catcher.play_howl_at_48k(edit self, hz: Int) { _ = @play(howl_at_48k(hz, 1500, -6.0)) }
+
+fn Catcher.rest_at_48k(edit self, ms: Int) { _ = @play(List.filled(48 * ms, F32(0))) }
+
+// Returns each cut's pitch, depth and floor, from low to high.
+fn Catcher.summary(self) -> List<(Int, Int, Int)> {
+  @cuts().map(cut => (Int(cut.hz), cut.depth_db, cut.floor_db)).sorted()
+}
+
+test "a sound check's cuts are kept, and a later howl gets a live one" {
+  set_time_limit(120s)
+  var catcher = Catcher.new(at_48k, [])
+  catcher.start_sound_check()
+  catcher.play_howl_at_48k(2500)
+  catcher.rest_at_48k(40_000)
+  catcher.play_howl_at_48k(1000)
+  catcher.end_sound_check()
+  catcher.rest_at_48k(60_000)
+  expect catcher.summary() == [(1000, 18, 18), (2500, 18, 18)]
+
+  catcher.play_howl_at_48k(3100)
+  expect catcher.summary() == [(1000, 18, 18), (2500, 18, 18), (3100, 18, 0)]
+}

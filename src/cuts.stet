@@ -22,11 +22,16 @@ pub data Cut {
   hz: Hertz,
   // This is 0 only for the last 10 ms of a cut, while it fades out.
   depth_db: Int,
+  // A fixed cut is never shallower than this. It's 0 for a live cut.
+  floor_db: Int = 0,
   // How long ago a howl was last heard here.
   idle_ms: Int,
   // How long ago the depth was last set.
   unchanged_ms: Int,
 }
+
+// A fixed cut never moves, is never given up, and is only released down to its floor.
+export fn Cut.is_fixed(self) -> Bool { @floor_db > 0 }
 
 pub type Bank {
   pub readonly settings: Settings,
@@ -37,13 +42,16 @@ pub type Bank {
   // For each cut that has answered a howl in this hop, the level of the one that it goes by.
   howl_levels_db: List<F64>,
   count: Size = 0,
+  pub readonly is_in_sound_check: Bool = false,
 }
   where slots.size == settings.max_cuts
     and notches.size == slots.size
     and howl_levels_db.size == slots.size
     and count <= slots.size
   claim @settings.max_depth_db >= 1 and SampleRate.of(@settings.sample_rate) is not none
-  claim every i in 0..@count { 0 <= @slots[i].depth_db <= @settings.max_depth_db }
+  claim every i in 0..@count {
+    0 <= @slots[i].floor_db <= @slots[i].depth_db <= @settings.max_depth_db
+  }
   claim every i in 0..@count {
     every band in @protected_bands { not would_touch(@slots[i].hz, band) }
   }
@@ -75,6 +83,23 @@ pub spec fn is_nothing_more(cut: Cut, earlier: [Cut]) -> Bool {
   any was in earlier { was.hz == cut.hz and was.depth_db >= cut.depth_db }
 }
 
+// Says that each of the `earlier` cuts that was fixed is still there, with its pitch and its floor.
+pub spec fn keeps_fixed(cuts: [Cut], earlier: [Cut]) -> Bool {
+  every was in earlier {
+    was.floor_db == 0 or any cut in cuts { cut.hz == was.hz and cut.floor_db == was.floor_db }
+  }
+}
+
+pub fn Bank.start_sound_check(edit self) { @is_in_sound_check = true }
+
+pub fn Bank.end_sound_check(edit self) {
+  if not @is_in_sound_check { return }
+  @is_in_sound_check = false
+
+  // A cut that's fading out gets a floor of 0, so it stays live, and goes.
+  for edit cut in @slots[..@count] { cut.floor_db = cut.depth_db }
+}
+
 // Answers a howl, by deepening the cut that's on it or else placing one.
 pub fn Bank.suppress(edit self, hz: Hertz, level_db: F64) {
   proved require can_tune_to(hz, @settings.sample_rate)
@@ -82,6 +107,8 @@ pub fn Bank.suppress(edit self, hz: Hertz, level_db: F64) {
   claim every cut in @cuts() {
     is_nothing_more(cut, (old self).cuts()) or are_close(cut.hz, hz)
   }
+
+  claim keeps_fixed(@cuts(), (old self).cuts())
 
   // A howl that isn't protected always has a cut afterward, if there's room for one.
   claim if not @is_protected(hz) and (old self).cuts().size < @settings.max_cuts {
@@ -106,18 +133,19 @@ pub fn Bank.suppress(edit self, hz: Hertz, level_db: F64) {
     identical(@notches[i], if i < old @count { old @notches[i] } else { Notch.new() })
   }
 
-  // A cut is only given up for a howl that has nowhere else to go, and only if it's been idle for
-  // 2 s, and no other has been idle longer.
+  // A cut is only given up for a howl that has nowhere else to go, and only if it may be, and no
+  // other live cut has been idle longer.
   claim every i, was in (old self).cuts() {
     if @slots[i].depth_db < was.depth_db {
       (old self).lacks_room_for(hz)
-        and was.idle_ms >= 2000
-        and every other in (old self).cuts() { other.idle_ms <= was.idle_ms }
+        and (old self).may_give_up(was)
+        and every other in (old self).cuts() { other.is_fixed() or other.idle_ms <= was.idle_ms }
     }
   }
 
   // If there is such a cut, the howl isn't kept waiting.
-  claim if (old self).lacks_room_for(hz) and any was in (old self).cuts() { was.idle_ms >= 2000 } {
+  claim if (old self).lacks_room_for(hz)
+      and any was in (old self).cuts() { (old self).may_give_up(was) } {
     any cut in @cuts() { cut.depth_db == 0 }
   }
 
@@ -149,6 +177,10 @@ spec fn Bank.lacks_room_for(self, hz: Hertz) -> Bool {
   @count == @settings.max_cuts
     and not @is_protected(hz)
     and every cut in @cuts() { not are_close(cut.hz, hz) }
+}
+
+spec fn Bank.may_give_up(self, cut: Cut) -> Bool {
+  not @is_in_sound_check and cut.floor_db == 0 and cut.idle_ms >= 2000
 }
 
 fn Bank.is_protected(self, hz: Hertz) -> Bool {
@@ -192,8 +224,9 @@ fn Bank.deepen(edit self, index: Size, hz: Hertz, level_db: F64) {
   proved require can_tune_to(hz, @settings.sample_rate)
   proved require not @is_protected(hz)
 
-  // A howl shifts as the singer moves. Its cut follows, unless it would land on another.
-  can_follow = not @cuts().any(other => other.hz != @slots[index].hz and are_close(other.hz, hz))
+  // A howl shifts as the singer moves. A live cut follows, unless it would land on another.
+  can_follow = not @slots[index].is_fixed()
+    and not @cuts().any(other => other.hz != @slots[index].hz and are_close(other.hz, hz))
 
   edit cut = @slots[index]
   is_first_in_hop = cut.idle_ms > 0
@@ -210,20 +243,25 @@ fn Bank.deepen(edit self, index: Size, hz: Hertz, level_db: F64) {
   }
 }
 
-// Fades out the cut that has been idle longest, so that its slot is free a hop from now.
+// Fades out the live cut that has been idle longest, so that its slot is free a hop from now.
 fn Bank.make_room(edit self) {
-  index = @cuts().find_max_by(cut => cut.idle_ms) else return
-  if @slots[index].idle_ms >= min_idle_to_yield_ms { @slots[index].depth_db = 0 }
+  if @is_in_sound_check { return }
+
+  index = @cuts().find_max_by(cut => (not cut.is_fixed(), cut.idle_ms)) else return
+  edit cut = @slots[index]
+  if not cut.is_fixed() and cut.idle_ms >= min_idle_to_yield_ms { cut.depth_db = 0 }
 }
 
 // Lets a hop's time pass. Cuts that have faded out are dropped, and idle ones slowly released.
 pub fn Bank.age(edit self) {
   claim every cut in @cuts() { is_nothing_more(cut, (old self).cuts()) }
+  claim keeps_fixed(@cuts(), (old self).cuts())
 
   // A cut stays, with its own filter, until it has faded out. It's only released slowly.
   claim every i, was in (old self).cuts() {
     was.depth_db == 0 or any j, cut in @cuts() {
-      is_a_hop_older(cut, was, @settings) and identical(@notches[j], old @notches[i])
+      is_a_hop_older(cut, was, @settings, @is_in_sound_check)
+        and identical(@notches[j], old @notches[i])
     }
   }
 
@@ -237,16 +275,23 @@ pub fn Bank.age(edit self) {
   }
 
   spec kept = @slots
-  for edit cut in @slots[..@count] { cut.age(@settings) }
-  prove every j in 0..@count { is_a_hop_older(@slots[j], kept[j], @settings) }
+  for edit cut in @slots[..@count] { cut.age(@settings, @is_in_sound_check) }
+  prove every j in 0..@count {
+    is_a_hop_older(@slots[j], kept[j], @settings, @is_in_sound_check)
+  }
 }
 
 // Says that a cut has been idle 10 ms longer, and has given back one decibel if both its hold and
-// the time for that decibel are over. Otherwise it has kept its depth.
-spec fn is_a_hop_older(cut: Cut, was: Cut, settings: Settings) -> Bool {
+// the time for that decibel are over, unless it's at its floor or in a sound check. Otherwise it
+// has kept its depth.
+spec fn is_a_hop_older(cut: Cut, was: Cut, settings: Settings, is_in_sound_check: Bool) -> Bool {
   idle_ms = min(was.idle_ms + 10, Int.max_value())
   is_due = idle_ms - 10 > settings.hold_ms and was.unchanged_ms + 10 >= settings.release_ms_per_db
-  cut.hz == was.hz and cut.idle_ms == idle_ms and cut.depth_db == was.depth_db - Int(is_due)
+  is_kept = is_in_sound_check or was.depth_db <= was.floor_db
+  cut.hz == was.hz
+    and cut.floor_db == was.floor_db
+    and cut.idle_ms == idle_ms
+    and cut.depth_db == was.depth_db - Int(is_due and not is_kept)
 }
 
 fn Bank.remove(edit self, index: Size) {
@@ -257,13 +302,14 @@ fn Bank.remove(edit self, index: Size) {
   @notches.swap(index, @count)
 }
 
-fn Cut.age(edit self, settings: Settings) {
+fn Cut.age(edit self, settings: Settings, is_in_sound_check: Bool) {
   require @depth_db > 0
 
-  claim is_a_hop_older(self, old self, settings)
+  claim is_a_hop_older(self, old self, settings, is_in_sound_check)
 
   @idle_ms = @idle_ms.saturating_add(hop_ms)
   @unchanged_ms = @unchanged_ms.saturating_add(hop_ms)
+  if is_in_sound_check or @depth_db <= @floor_db { return }
 
   // A cut whose howl goes on has been idle for one hop by now, so that hop doesn't count.
   if @idle_ms - hop_ms > settings.hold_ms and @unchanged_ms >= settings.release_ms_per_db {

@@ -172,3 +172,76 @@ test "a cut sounds the same in a slot that another has used" {
   input = tone(48_000, 20, 1000, -20.0)
   expect used.play(input) == fresh.play(input)
 }
+
+// Returns each fixed cut's pitch and floor.
+fn Bank.floors(self) -> List<(Int, Int)> {
+  @cuts().filter(cut => cut.is_fixed()).map(cut => (Int(cut.hz), cut.floor_db)).sorted()
+}
+
+fn Bank.run_sound_check(edit self, ms: Int, howls: [Hertz] = []) {
+  @start_sound_check()
+  @run(ms, howls)
+  @end_sound_check()
+}
+
+test "in a sound check, a cut is moved and deepened, but not released or given up" {
+  var bank = Bank.new(Settings { ..usual, max_cuts: 1 }, [])
+  bank.start_sound_check()
+  bank.run(200, [1000])
+  bank.run(200, [1008])
+  bank.run(40_000, [3000])
+  expect bank.summary() == [(1008, 9)] and bank.floors() == []
+  bank.end_sound_check()
+  expect bank.floors() == [(1008, 9)]
+}
+
+test "starting a sound check that's on, or ending one that's off, does nothing" {
+  var bank = Bank.new(usual, [])
+  bank.run(10, [1000])
+  bank.end_sound_check()
+  expect bank.floors() == []
+
+  bank.start_sound_check()
+  bank.run_sound_check(0)
+  expect bank.floors() == [(1000, 6)]
+
+  bank.run(1000, [1000, 2000])
+  bank.end_sound_check()
+  expect bank.floors() == [(1000, 6)]
+}
+
+test "a cut that's already at 0 dB goes, however short the sound check" {
+  var bank = Bank.new(Settings { ..usual, hold_ms: 0, release_ms_per_db: 100 }, [])
+  bank.run(10, [1000])
+  bank.run(600)
+  expect bank.summary() == [(1000, 0)]
+  bank.run_sound_check(each(0, 10))
+  expect bank.floors() == []
+  bank.run(10)
+  expect bank.summary() == []
+}
+
+test "a fixed cut is deepened where it is, and released down to its floor" {
+  var bank = Bank.new(usual, [])
+  bank.run_sound_check(10, [1000])
+  bank.run(1000, [1008])
+  expect bank.summary() == [(1000, 18)] and bank.floors() == [(1000, 6)]
+  bank.run(60_000)
+  expect bank.summary() == [(1000, 6)]
+}
+
+test "a second sound check holds a fixed cut's extra depth, and makes it the floor" {
+  var bank = Bank.new(usual, [])
+  bank.run_sound_check(200, [1000])
+  bank.run(10, [1000])
+  bank.run_sound_check(40_000)
+  expect bank.floors() == [(1000, 9)]
+}
+
+test "a howl takes a live cut, though a fixed one has been idle longer" {
+  var bank = Bank.new(Settings { ..usual, max_cuts: 2 }, [])
+  bank.run_sound_check(10, [500])
+  bank.run(10, [1000])
+  bank.run(2100, [3000])
+  expect bank.summary() == [(500, 6), (3000, 6)]
+}

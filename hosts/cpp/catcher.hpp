@@ -15,6 +15,8 @@ using Cut = howl_Cut;
 
 inline Settings default_settings(int sample_rate) { return howl_default_settings(sample_rate); }
 
+inline bool is_fixed(const Cut& cut) { return howl_Cut_is_fixed(&cut); }
+
 // Looks after one channel. Use it from one thread at a time. It's hidden from the linker because
 // the C types that it holds are.
 class [[gnu::visibility("hidden")]] Catcher {
@@ -38,7 +40,12 @@ class [[gnu::visibility("hidden")]] Catcher {
     howl_Catcher_process(&handle_, {samples.data(), samples.size()});
   }
 
-  // The list is good until the next call of process.
+  // No cut is released or given up during a sound check, and its end makes them all fixed. An audio
+  // callback can call both.
+  void start_sound_check() { howl_Catcher_start_sound_check(&handle_); }
+  void end_sound_check() { howl_Catcher_end_sound_check(&handle_); }
+
+  // The list is good until the next call that isn't const.
   std::span<const Cut> cuts() const {
     howl_CutSlice cuts = howl_Catcher_cuts(&handle_);
     return {cuts.data, cuts.size};

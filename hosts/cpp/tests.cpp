@@ -112,6 +112,20 @@ void a_protected_howl_is_left_alone() {
   for (const howl::Cut& cut : catcher.cuts()) EXPECT(cut.hz < 750 || cut.hz > 850);
 }
 
+void check_sound(const Hall& hall, howl::Catcher& catcher) {
+  catcher.start_sound_check();
+  perform(hall, School(1, 20).sound(), catcher);
+  catcher.end_sound_check();
+}
+
+void a_sound_check_fixes_its_cuts() {
+  howl::Catcher catcher(usual);
+  check_sound(Hall(1, 3), catcher);
+  const size_t count = catcher.cuts().size();
+  EXPECT(!passes_exactly(School(1, 30).sound(), catcher));
+  EXPECT(catcher.cuts().size() == count && std::ranges::all_of(catcher.cuts(), howl::is_fixed));
+}
+
 void bad_settings_throw() {
   std::string reason;
   try {
@@ -153,6 +167,7 @@ int main() {
   singers_whistles_and_drums_are_spared();
   the_limits_hold_in_a_hall_that_is_far_too_loud();
   a_protected_howl_is_left_alone();
+  a_sound_check_fixes_its_cuts();
   bad_settings_throw();
   any_bits_are_safe_at_the_largest_settings();
   std::puts("All the C++ tests passed.");
