@@ -172,6 +172,28 @@ export fn Catcher.end_sound_check(edit self) {
   @bank.end_sound_check()
 }
 
+// Frees the fixed cut at exactly this pitch, and returns whether there was one. It becomes live at
+// its present depth, and its hold starts afresh.
+export fn Catcher.free_cut(edit self, hz: Int) -> Bool {
+  claim result == any was in (old self).cuts() { was.hz == hz and was.floor_db > 0 }
+  claim @cuts().size == (old self).cuts().size
+  claim every i, was in (old self).cuts() {
+    @cuts()[i]
+      == if was.hz == hz and was.floor_db > 0 {
+        Cut { ..was, floor_db: 0, idle_ms: 0 }
+      } else {
+        was
+      }
+  }
+
+  // It's safe on an audio thread.
+  claim never allocates
+  claim never frees
+  claim terminates
+
+  @bank.free_cut(hz)
+}
+
 // Filters the next samples of the stream in place, with no delay. Full scale is 1.0. A block can
 // have any size, and how the stream is divided into blocks makes no difference. A sample that isn't
 // from -16 to 16 is left as it is, and counts as silence.

@@ -24,7 +24,7 @@ pub data Cut {
   depth_db: Int,
   // A fixed cut is never shallower than this. It's 0 for a live cut.
   floor_db: Int = 0,
-  // How long ago a howl was last heard here.
+  // How long ago a howl was last heard here, or the cut was freed.
   idle_ms: Int,
   // How long ago the depth was last set.
   unchanged_ms: Int,
@@ -98,6 +98,14 @@ pub fn Bank.end_sound_check(edit self) {
 
   // A cut that's fading out gets a floor of 0, so it stays live, and goes.
   for edit cut in @slots[..@count] { cut.floor_db = cut.depth_db }
+}
+
+// Makes the fixed cut at exactly this pitch live. Returns false if there's none.
+pub fn Bank.free_cut(edit self, hz: Int) -> Bool {
+  index = @cuts().find_where(cut => cut.hz == hz and cut.is_fixed()) else return false
+  edit cut = @slots[index]
+  (cut.floor_db, cut.idle_ms) = (0, 0)
+  true
 }
 
 // Answers a howl, by deepening the cut that's on it or else placing one.

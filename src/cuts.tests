@@ -245,3 +245,25 @@ test "a howl takes a live cut, though a fixed one has been idle longer" {
   bank.run(2100, [3000])
   expect bank.summary() == [(500, 6), (3000, 6)]
 }
+
+test "a freed cut keeps its extra depth, and a howl can take it 2 s later" {
+  var bank = Bank.new(Settings { ..usual, max_cuts: 1 }, [])
+  bank.run_sound_check(200, [1000])
+  bank.run(10, [1000])
+  bank.run(5000, [3000])
+  expect bank.free_cut(1000)
+  bank.run(1990, [3000])
+  expect bank.summary() == [(1000, 9)] and bank.floors() == []
+  bank.run(20, [3000])
+  expect bank.summary() == [(3000, 6)]
+}
+
+test "a cut that's freed during a sound check is fixed again at its end" {
+  var bank = Bank.new(usual, [])
+  bank.run_sound_check(10, [1000])
+  bank.start_sound_check()
+  expect bank.free_cut(1000)
+  bank.run(40_000)
+  bank.end_sound_check()
+  expect bank.floors() == [(1000, 6)]
+}

@@ -45,6 +45,10 @@ class [[gnu::visibility("hidden")]] Catcher {
   void start_sound_check() { howl_Catcher_start_sound_check(&handle_); }
   void end_sound_check() { howl_Catcher_end_sound_check(&handle_); }
 
+  // Makes the fixed cut at exactly this pitch live, and returns whether there was one. An audio
+  // callback can call it.
+  bool free_cut(int64_t hz) { return howl_Catcher_free_cut(&handle_, hz); }
+
   // The list is good until the next call that isn't const.
   std::span<const Cut> cuts() const {
     howl_CutSlice cuts = howl_Catcher_cuts(&handle_);

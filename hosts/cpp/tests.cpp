@@ -126,6 +126,17 @@ void a_sound_check_fixes_its_cuts() {
   EXPECT(catcher.cuts().size() == count && std::ranges::all_of(catcher.cuts(), howl::is_fixed));
 }
 
+void freed_cuts_are_released() {
+  howl::Catcher catcher(usual);
+  check_sound(Hall(1, 3), catcher);
+  EXPECT(!catcher.free_cut(INT64_MIN) && !catcher.free_cut(INT64_MAX));
+
+  const std::vector<howl::Cut> cuts(catcher.cuts().begin(), catcher.cuts().end());
+  for (const howl::Cut& cut : cuts) EXPECT(catcher.free_cut(cut.hz) && !catcher.free_cut(cut.hz));
+  EXPECT(!passes_exactly(School(1, 30).sound(), catcher));
+  EXPECT(catcher.cuts().empty());
+}
+
 void bad_settings_throw() {
   std::string reason;
   try {
@@ -168,6 +179,7 @@ int main() {
   the_limits_hold_in_a_hall_that_is_far_too_loud();
   a_protected_howl_is_left_alone();
   a_sound_check_fixes_its_cuts();
+  freed_cuts_are_released();
   bad_settings_throw();
   any_bits_are_safe_at_the_largest_settings();
   std::puts("All the C++ tests passed.");
