@@ -194,6 +194,19 @@ export fn Catcher.free_cut(edit self, hz: Int) -> Bool {
   @bank.free_cut(hz)
 }
 
+// Returns the pitch of the latest unprotected howl that found no room, and no cut to take. Of
+// several at once, it's the loudest. After 1 s without any, there's none.
+export fn Catcher.waiting_howl(self) -> Int? {
+  claim result == @bank.waiting_howl()
+
+  // It's safe on an audio thread.
+  claim never allocates
+  claim never frees
+  claim terminates
+
+  @bank.waiting_howl()
+}
+
 // Filters the next samples of the stream in place, with no delay. Full scale is 1.0. A block can
 // have any size, and how the stream is divided into blocks makes no difference. A sample that isn't
 // from -16 to 16 is left as it is, and counts as silence.

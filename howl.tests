@@ -648,3 +648,20 @@ test "a sound check's cuts are kept, and a later howl gets a live one" {
   catcher.play_howl_at_48k(3100)
   expect catcher.summary() == [(1000, 18, 18), (2500, 18, 18), (3100, 18, 0)]
 }
+
+fn expect_second_howl_to_wait(edit catcher: Catcher) {
+  catcher.play_howl_at_48k(1000)
+  catcher.rest_at_48k(3000)
+  catcher.play_howl_at_48k(3100)
+  expect catcher.cuts() is [Cut { hz: 1000, .. }] and catcher.waiting_howl() == 3100
+  catcher.rest_at_48k(800)
+  expect catcher.waiting_howl() == 3100
+  catcher.rest_at_48k(400)
+  expect catcher.waiting_howl() is none
+}
+
+test "a howl that finds no room in a sound check waits" {
+  var catcher = Catcher.new(Settings { ..at_48k, max_cuts: 1 }, [])
+  catcher.start_sound_check()
+  expect_second_howl_to_wait(edit catcher)
+}

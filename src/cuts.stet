@@ -17,6 +17,9 @@ const louder_db = 3.0
 // A cut that was needed more lately than this isn't given up for another howl.
 const min_idle_to_yield_ms = 2000
 
+// A howl that had to wait is reported for this long.
+const waiting_report_ms = 1000
+
 pub data Cut {
   // The middle of the cut.
   hz: Hertz,
@@ -33,6 +36,9 @@ pub data Cut {
 // A fixed cut never moves, is never given up, and is only released down to its floor.
 export fn Cut.is_fixed(self) -> Bool { @floor_db > 0 }
 
+// A howl that found no room, and no cut to take.
+type WaitingHowl { hz: Hertz, level_db: F64, age_ms: Int = 0 }
+
 pub type Bank {
   pub readonly settings: Settings,
   pub readonly protected_bands: List<Band>,
@@ -43,6 +49,7 @@ pub type Bank {
   howl_levels_db: List<F64>,
   count: Size = 0,
   pub readonly is_in_sound_check: Bool = false,
+  waiting: WaitingHowl? = none,
 }
   where slots.size == settings.max_cuts
     and notches.size == slots.size
@@ -77,6 +84,8 @@ pub fn Bank.new(settings: Settings, protected_bands: [Band]) -> Bank {
 }
 
 pub fn Bank.cuts(self) -> [Cut] { @slots[..@count] }
+
+pub fn Bank.waiting_howl(self) -> Hertz? { @waiting?.hz }
 
 // Says that a cut is neither new, nor moved, nor deeper than it was among the `earlier` ones.
 pub spec fn is_nothing_more(cut: Cut, earlier: [Cut]) -> Bool {
@@ -157,15 +166,35 @@ pub fn Bank.suppress(edit self, hz: Hertz, level_db: F64) {
     any cut in @cuts() { cut.depth_db == 0 }
   }
 
+  // If there isn't, it's the waiting howl, unless one that's as loud has waited in this hop. No
+  // other howl is.
+  claim identical(
+    @waiting,
+    if (old self).must_wait(hz) and (old self).outranks_waiting(level_db) {
+      WaitingHowl { hz, level_db }
+    } else {
+      old @waiting
+    },
+  )
+
   if @is_protected(hz) { return }
 
   if @find_cut_for(hz) is some(index) {
     @deepen(index, hz, level_db)
   } else if @count < @slots.size {
     @place(hz, level_db)
-  } else {
-    @make_room()
+  } else if @find_cut_to_give_up() is some(index) {
+    // It fades out, so its slot is free a hop from now.
+    @slots[index].depth_db = 0
+  } else if @outranks_waiting(level_db) {
+    @waiting = WaitingHowl { hz, level_db }
   }
+}
+
+// The howl to report is the latest that had to wait, and of several in one hop, the loudest.
+fn Bank.outranks_waiting(self, level_db: F64) -> Bool {
+  other = @waiting else return true
+  other.age_ms > 0 or level_db > other.level_db
 }
 
 // Returns the index of the nearest cut that would do for a howl.
@@ -189,6 +218,10 @@ spec fn Bank.lacks_room_for(self, hz: Hertz) -> Bool {
 
 spec fn Bank.may_give_up(self, cut: Cut) -> Bool {
   not @is_in_sound_check and cut.floor_db == 0 and cut.idle_ms >= 2000
+}
+
+spec fn Bank.must_wait(self, hz: Hertz) -> Bool {
+  @lacks_room_for(hz) and every cut in @cuts() { not @may_give_up(cut) }
 }
 
 fn Bank.is_protected(self, hz: Hertz) -> Bool {
@@ -251,13 +284,13 @@ fn Bank.deepen(edit self, index: Size, hz: Hertz, level_db: F64) {
   }
 }
 
-// Fades out the live cut that has been idle longest, so that its slot is free a hop from now.
-fn Bank.make_room(edit self) {
-  if @is_in_sound_check { return }
+// Returns the index of the live cut that has been idle longest, if a howl may take it.
+fn Bank.find_cut_to_give_up(self) -> Size? {
+  if @is_in_sound_check { return none }
 
-  index = @cuts().find_max_by(cut => (not cut.is_fixed(), cut.idle_ms)) else return
-  edit cut = @slots[index]
-  if not cut.is_fixed() and cut.idle_ms >= min_idle_to_yield_ms { cut.depth_db = 0 }
+  index = try @cuts().find_max_by(cut => (not cut.is_fixed(), cut.idle_ms))
+  cut = @slots[index]
+  if not cut.is_fixed() and cut.idle_ms >= min_idle_to_yield_ms { index } else { none }
 }
 
 // Lets a hop's time pass. Cuts that have faded out are dropped, and idle ones slowly released.
@@ -272,6 +305,15 @@ pub fn Bank.age(edit self) {
         and identical(@notches[j], old @notches[i])
     }
   }
+
+  // A waiting howl is forgotten after 1 s.
+  claim if old @waiting is some(was) and was.age_ms + 10 < 1000 {
+    @waiting is some(howl) and howl.hz == was.hz and howl.age_ms == was.age_ms + 10
+  } else {
+    @waiting is none
+  }
+
+  if @waiting is some(howl) { @waiting = howl.a_hop_later() }
 
   while @cuts().find_where(cut => cut.depth_db == 0) is some(index) {
     invariant every i, was in (old self).cuts() {
@@ -323,6 +365,11 @@ fn Cut.age(edit self, settings: Settings, is_in_sound_check: Bool) {
   if @idle_ms - hop_ms > settings.hold_ms and @unchanged_ms >= settings.release_ms_per_db {
     (@depth_db, @unchanged_ms) = (@depth_db - 1, 0)
   }
+}
+
+fn WaitingHowl.a_hop_later(self) -> WaitingHowl? {
+  if @age_ms >= waiting_report_ms - hop_ms { return none }
+  WaitingHowl { ..self, age_ms: @age_ms + hop_ms }
 }
 
 // Says that each cut's filter is set to the pitch and the depth that the list gives.

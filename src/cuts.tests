@@ -267,3 +267,18 @@ test "a cut that's freed during a sound check is fixed again at its end" {
   bank.end_sound_check()
   expect bank.floors() == [(1000, 6)]
 }
+
+test "the waiting howl is the latest, and of several at once, the loudest that isn't protected" {
+  var bank = Bank.new(Settings { ..usual, max_cuts: 0 }, [Band { low_hz: 440, high_hz: 440 }])
+  bank.suppress(500, -20.0)
+  bank.suppress(1000, -3.0)
+  bank.suppress(2000, -10.0)
+  bank.suppress(440, 0.0)
+  expect bank.waiting_howl() == 1000
+
+  bank.run(10, [3000])
+  bank.run(990)
+  expect bank.waiting_howl() == 3000
+  bank.run(10)
+  expect bank.waiting_howl() is none
+}

@@ -1,6 +1,7 @@
 // A C++ class around the library's C interface.
 #pragma once
 
+#include <optional>
 #include <span>
 #include <stdexcept>
 #include <string>
@@ -48,6 +49,13 @@ class [[gnu::visibility("hidden")]] Catcher {
   // Makes the fixed cut at exactly this pitch live, and returns whether there was one. An audio
   // callback can call it.
   bool free_cut(int64_t hz) { return howl_Catcher_free_cut(&handle_, hz); }
+
+  // Returns the pitch of the latest howl that found no room in the last second. An audio callback
+  // can call it.
+  std::optional<int64_t> waiting_howl() const {
+    auto hz = howl_Catcher_waiting_howl(&handle_);
+    return hz.is_some ? std::optional(hz.value) : std::nullopt;
+  }
 
   // The list is good until the next call that isn't const.
   std::span<const Cut> cuts() const {

@@ -137,6 +137,15 @@ void freed_cuts_are_released() {
   EXPECT(catcher.cuts().empty());
 }
 
+void a_howl_with_no_room_is_reported() {
+  howl::Settings settings = usual;
+  settings.max_cuts = 0;
+  howl::Catcher catcher(settings);
+  EXPECT(!catcher.waiting_howl());
+  perform(Hall(1, 2), School(1, 8).sound(), catcher);
+  EXPECT(catcher.waiting_howl() == 804);
+}
+
 void bad_settings_throw() {
   std::string reason;
   try {
@@ -180,6 +189,7 @@ int main() {
   a_protected_howl_is_left_alone();
   a_sound_check_fixes_its_cuts();
   freed_cuts_are_released();
+  a_howl_with_no_room_is_reported();
   bad_settings_throw();
   any_bits_are_safe_at_the_largest_settings();
   std::puts("All the C++ tests passed.");
