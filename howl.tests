@@ -1,4 +1,5 @@
 import math { tau }
+import ./src/preset { preset_of }
 import ./src/sounds { hiss, level_of, mix, partial, tone }
 
 const rate = 8000
@@ -647,6 +648,7 @@ test "a sound check's cuts are kept, and a later howl gets a live one" {
 
   catcher.play_howl_at_48k(3100)
   expect catcher.summary() == [(1000, 18, 18), (2500, 18, 18), (3100, 18, 0)]
+  expect preset_of(catcher.cuts()) == "1000 18\n2500 18\n"
 }
 
 fn expect_second_howl_to_wait(edit catcher: Catcher) {
