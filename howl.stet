@@ -6,7 +6,9 @@ must not panic
 
 import ./src/beats { BeatTracker, has_persisted_in_cluster }
 import ./src/clusters { Cluster }
-import ./src/cuts { Bank, Cut, are_close, is_nothing_more, keeps_fixed }
+import ./src/cuts { Bank, Cut, Outcome, are_close, is_nothing_more, keeps_fixed }
+import ./src/loading { PresetLine, load_entries }
+import ./src/preset { BadPreset, Entry, parse }
 import ./src/settings { BadSettings, Band, Settings, find_problem }
 import ./src/spectrum { Analyzer, Peak, is_in_range }
 import ./src/tracker { Tracker, has_persisted }
@@ -23,7 +25,8 @@ pub type Catcher {
   left_in_hop: Size,
   // Room for a hop's samples, without the wild ones.
   audio: List<F32>,
-  // What `new` was given. These aren't really stored, and nothing else may set them.
+  preset_lines: List<PresetLine>,
+  // What `new` or `load` was given. These aren't really stored, and nothing else may set them.
   given_settings: ProofOnly<Settings>,
   given_bands: ProofOnly<List<Band>>,
   // The cuts at the start, and after each spectrum since. It isn't really stored either.
@@ -41,9 +44,13 @@ pub type Catcher {
   // Between spectra, a cut may be fixed or freed, but its pitch and its depth stay as they are.
   claim @history.size == @tracker.spectra.size + 1
     and sound_the_same(@bank.cuts(), @history[@history.size - 1])
+  // Any cuts at the start are the preset's.
+  claim every cut in @history[0] {
+    any line in @preset_lines { line.hz == cut.hz and line.outcome.is_loaded }
+  }
   // From one list to the next, a cut is only placed, moved or deepened for a peak that had lasted
   // the persistence time by then.
-  claim @history[0].is_empty() and every k in 1..@history.size {
+  claim every k in 1..@history.size {
     are_earned(
       @history[k],
       @history[k - 1],
@@ -83,6 +90,9 @@ export fn default_settings(sample_rate: Int) -> Settings { Settings { sample_rat
 // Says what was wrong, in words for the crew.
 export fn explain(problem: BadSettings) -> Str { problem.message }
 
+// Says what became of a preset's cut, in words for the crew.
+export fn explain_outcome(outcome: Outcome) -> Str { outcome.message }
+
 // Makes a catcher with no cuts. This allocates, so don't call it on the audio thread.
 export fn Catcher.new(settings: Settings, protected_bands: [Band]) -> Catcher fails BadSettings {
   claim succeeds == (find_problem(settings, protected_bands) is none)
@@ -93,6 +103,27 @@ export fn Catcher.new(settings: Settings, protected_bands: [Band]) -> Catcher fa
   claim if succeeds { result.cuts().is_empty() }
 
   if find_problem(settings, protected_bands) is some(problem) { fail problem }
+  Catcher.starting_with(settings, protected_bands, [])
+}
+
+// Makes a catcher whose fixed cuts are those of a preset, as far as the settings and the bands
+// allow. Bad settings are reported before a bad preset. This allocates too.
+export fn Catcher.load(settings: Settings, protected_bands: [Band], text: [u8]) -> Catcher
+    fails BadSettings | BadPreset {
+  claim if succeeds {
+    result.bank.settings == settings and result.bank.protected_bands == protected_bands
+  }
+
+  if find_problem(settings, protected_bands) is some(problem) { fail problem }
+  Catcher.starting_with(settings, protected_bands, parse(text))
+}
+
+fn Catcher.starting_with(settings: Settings, protected_bands: [Band], entries: [Entry]) -> Catcher {
+  require find_problem(settings, protected_bands) is none
+
+  var bank = Bank.new(settings, protected_bands)
+  preset_lines = load_entries(edit bank, entries)
+  bank.aim()
 
   analyzer = Analyzer.new(settings.sample_rate, settings.threshold_db)
   tracker = Tracker.new(analyzer.max_peaks())
@@ -101,15 +132,19 @@ export fn Catcher.new(settings: Settings, protected_bands: [Band]) -> Catcher fa
     analyzer,
     tracker,
     beats: BeatTracker.new(analyzer.max_peaks()),
-    bank: Bank.new(settings, protected_bands),
+    bank,
     hop_size: size,
     left_in_hop: size,
     audio: List.filled(size, F32(0)),
+    preset_lines,
     given_settings: proof_only(settings),
     given_bands: proof_only(protected_bands),
-    history: proof_only([[]]),
+    history: proof_only([bank.cuts()]),
   }
 }
+
+// Returns what became of each of the preset's cuts, in the text's order.
+export fn Catcher.preset_report(self) -> [PresetLine] { @preset_lines }
 
 // Returns the active cuts, in no particular order. The list is good until the catcher is changed.
 export fn Catcher.cuts(self) -> [Cut] {

@@ -667,3 +667,109 @@ test "a howl that finds no room in a sound check waits" {
   catcher.start_sound_check()
   expect_second_howl_to_wait(edit catcher)
 }
+
+test "a howl waits if fixed cuts fill the list" {
+  var catcher = Catcher.load(Settings { ..at_48k, max_cuts: 1 }, [], "1000 12")
+  expect_second_howl_to_wait(edit catcher)
+}
+
+test "a loaded cut is heard, deepened by a howl, and released down to its floor" {
+  set_time_limit(120s)
+  var catcher = Catcher.load(at_48k, [], "1000 6")
+  expect catcher.summary() == [(1000, 6, 6)]
+
+  output = catcher.play(tone(48_000, 1000, 1000, -30.0))
+  for cycle in output[48 * 200..].chunks(48) { expect (level_of(cycle) + 36.0).abs() < 0.1 }
+
+  catcher.rest_at_48k(1000)
+  catcher.play_howl_at_48k(1008)
+  expect catcher.summary() == [(1000, 18, 6)] and preset_of(catcher.cuts()) == "1000 6\n"
+  catcher.rest_at_48k(15_500)
+  expect catcher.summary() == [(1000, 12, 6)]
+  catcher.rest_at_48k(44_500)
+  expect catcher.summary() == [(1000, 6, 6)]
+}
+
+test "a loaded cut glides in during the first hop" {
+  var catcher = Catcher.load(at_48k, [], "12000 6")
+  input = tone(48_000, 20, 12_000, -30.0)
+  output = catcher.play(input)
+  losses = List.filled_by(20, ms => loss_db(input, output, 48 * ms, 48))
+  expect losses[0] < 0.5 and 2.0 < losses[5] < 4.0 and losses[..=10].is_sorted()
+  expect losses[10..].all(loss => (loss - 6.0).abs() < 0.01)
+}
+
+test "a howl that can take a live cut doesn't wait, and leaves a loaded one alone" {
+  var catcher = Catcher.load(Settings { ..at_48k, max_cuts: 2 }, [], "1000 12")
+  sound =
+    howl_at_48k(2500, 1500, -6.0) + List.filled(48 * 3000, F32(0)) + howl_at_48k(3100, 1500, -6.0)
+  for hop in sound.chunks(480) {
+    _ = catcher.play(hop)
+    expect catcher.waiting_howl() is none
+  }
+
+  expect catcher.summary() == [(1000, 12, 12), (3100, 18, 0)]
+}
+
+// Returns each line's number, pitch and outcome.
+fn Catcher.outcomes(self) -> List<(Int, Int, Outcome)> {
+  @preset_report().map(line => (line.line_number, line.hz, line.outcome))
+}
+
+test "a preset is fitted to the settings" {
+  catcher = Catcher.load(
+    Settings { ..at_48k, max_cuts: 2, max_depth_db: 12 },
+    [Band { low_hz: 2400, high_hz: 2800 }],
+    "500 9\n1005 15\n1000 15\n2840 18\n24000 18\n300 9\n",
+  )
+
+  expect catcher.outcomes() == [
+    (1, 500, :no_room),
+    (2, 1005, :too_close),
+    (3, 1000, :loaded_at_limit),
+    (4, 2840, :protected),
+    (5, 24_000, :too_high),
+    (6, 300, :loaded),
+  ]
+  expect preset_of(catcher.cuts()) == "300 9\n1000 12\n"
+}
+
+test "a preset that was edited by hand is saved in the plain form" {
+  catcher = Catcher.load(at_48k, [], "# main hall\r\n\r\n 2500\t9 \r\n1000 18")
+  expect catcher.outcomes() == [(3, 2500, :loaded), (4, 1000, :loaded)]
+  expect preset_of(catcher.cuts()) == "1000 18\n2500 9\n"
+}
+
+test "an empty preset loads no cuts, and every bit passes through" {
+  var catcher = Catcher.load(at_48k, [], "")
+  expect catcher.cuts().is_empty() and catcher.preset_report().is_empty()
+  input = hiss(48_000, 100, -20.0) + [-0.0]
+  expect bits(catcher.play(input)) == bits(input)
+}
+
+test "a bad preset is refused, but bad settings are reported first" {
+  expect Catcher.load(at_48k, [], "1000 18\n\n2500 0\n") fails BadPreset { line_number: 3 }
+  expect Catcher.load(default_settings(0), [], "1000") fails BadSettings.sample_rate
+  expect Catcher.load(at_48k, [Band { low_hz: 2, high_hz: 1 }], "1000") fails BadSettings.band
+}
+
+test "a freed cut is held afresh, and then released" {
+  set_time_limit(120s)
+  var catcher = Catcher.load(at_48k, [], "1000 18\n2500 9\n")
+  catcher.rest_at_48k(60_000)
+  before = copy catcher.cuts()
+  expect not catcher.free_cut(1001)
+  expect catcher.cuts() == before
+
+  expect catcher.free_cut(1000)
+  expect not catcher.free_cut(1000)
+  catcher.rest_at_48k(9500)
+  expect catcher.summary() == [(1000, 18, 0), (2500, 9, 9)]
+  catcher.rest_at_48k(20_500)
+  expect catcher.summary() == [(2500, 9, 9)]
+
+  expect catcher.free_cut(2500)
+  catcher.rest_at_48k(30_000)
+  input = hiss(48_000, 100, -20.0) + [-0.0]
+  expect bits(catcher.play(input)) == bits(input)
+}

@@ -36,6 +36,16 @@ pub data Cut {
 // A fixed cut never moves, is never given up, and is only released down to its floor.
 export fn Cut.is_fixed(self) -> Bool { @floor_db > 0 }
 
+// What can become of a preset's cut. It gets the first of these that applies.
+pub table Outcome | is_loaded: Bool | message: Str {
+  too_high        | false           | "left out, since its pitch isn't below half the sample rate"
+  protected       | false           | "left out, since it would reach a protected band"
+  too_close       | false           | "left out, since it's close enough to share a cut that's already loaded"
+  no_room         | false           | "left out, since there's no room for more cuts"
+  loaded_at_limit | true            | "loaded at the depth limit, since it was deeper"
+  loaded          | true            | "loaded as written"
+}
+
 // A howl that found no room, and no cut to take.
 type WaitingHowl { hz: Hertz, level_db: F64, age_ms: Int = 0 }
 
@@ -97,6 +107,20 @@ pub spec fn keeps_fixed(cuts: [Cut], earlier: [Cut]) -> Bool {
   every was in earlier {
     was.floor_db == 0 or any cut in cuts { cut.hz == was.hz and cut.floor_db == was.floor_db }
   }
+}
+
+// Adds a fixed cut from a preset, as far as the crew's limits allow.
+pub fn Bank.load(edit self, hz: Int, floor_db: Int) -> Outcome {
+  require hz >= 1 and floor_db >= 1
+
+  if hz >= @settings.sample_rate.ceil_div(2) { return :too_high }
+  if @is_protected(hz) { return :protected }
+  if @cuts().any(cut => are_close(cut.hz, hz)) { return :too_close }
+  if @count == @slots.size { return :no_room }
+
+  depth_db = min(floor_db, @settings.max_depth_db)
+  @add(Cut { hz, depth_db, floor_db: depth_db, idle_ms: 0, unchanged_ms: 0 })
+  if depth_db < floor_db { :loaded_at_limit } else { :loaded }
 }
 
 pub fn Bank.start_sound_check(edit self) { @is_in_sound_check = true }
@@ -254,9 +278,19 @@ fn Bank.place(edit self, hz: Hertz, level_db: F64) {
   proved require every i in 0..@count { not are_close(@slots[i].hz, hz) }
 
   depth_db = min(first_depth_db, @settings.max_depth_db)
-  @slots[@count] = Cut { hz, depth_db, idle_ms: 0, unchanged_ms: 0 }
-  @notches[@count] = Notch.new()
   @howl_levels_db[@count] = level_db
+  @add(Cut { hz, depth_db, idle_ms: 0, unchanged_ms: 0 })
+}
+
+fn Bank.add(edit self, cut: Cut) {
+  require @count < @slots.size
+  proved require can_tune_to(cut.hz, @settings.sample_rate)
+  proved require not @is_protected(cut.hz)
+  proved require every i in 0..@count { not are_close(@slots[i].hz, cut.hz) }
+  proved require 0 <= cut.floor_db <= cut.depth_db <= @settings.max_depth_db
+
+  @slots[@count] = cut
+  @notches[@count] = Notch.new()
   @count += 1
 }
 
