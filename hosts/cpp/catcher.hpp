@@ -1,10 +1,12 @@
 // A C++ class around the library's C interface.
 #pragma once
 
+#include <memory>
 #include <optional>
 #include <span>
 #include <stdexcept>
 #include <string>
+#include <string_view>
 
 #include "howl.h"
 
@@ -13,20 +15,52 @@ namespace howl {
 using Settings = howl_Settings;
 using Band = howl_Band;
 using Cut = howl_Cut;
+using PresetLine = howl_PresetLine;
 
 inline Settings default_settings(int sample_rate) { return howl_default_settings(sample_rate); }
 
 inline bool is_fixed(const Cut& cut) { return howl_Cut_is_fixed(&cut); }
 
+// Returns the preset for a list of cuts. Any thread can call it with a copy of the list, but it
+// allocates.
+inline std::string preset_of(std::span<const Cut> cuts) {
+  howl_Text text = howl_preset_of({cuts.data(), cuts.size()});
+  const std::unique_ptr<howl_Text, void (*)(howl_Text*)> owner(&text, howl_drop_Text);
+  return {text.data, text.size};
+}
+
+// Says what became of a preset's cut, in words for the crew.
+inline std::string_view explain(const PresetLine& line) {
+  howl_Str words = howl_explain_outcome(line.outcome);
+  return {words.data, words.size};
+}
+
+struct BadPreset : std::invalid_argument {
+  explicit BadPreset(int64_t line)
+      : std::invalid_argument("line " + std::to_string(line) +
+                              " of the preset has to be a pitch and a depth, as two whole numbers"
+                              " from 1 up that are small enough to hold"),
+        line_number(line) {}
+
+  // The first bad line, counting all lines from 1.
+  int64_t line_number;
+};
+
 // Looks after one channel. Use it from one thread at a time. It's hidden from the linker because
 // the C types that it holds are.
 class [[gnu::visibility("hidden")]] Catcher {
  public:
-  // Throws std::invalid_argument if the settings can't be used.
-  explicit Catcher(const Settings& settings, std::span<const Band> protected_bands = {}) {
-    auto made = howl_Catcher_new(&settings, {protected_bands.data(), protected_bands.size()});
-    if (made.kind == howl_CatcherOrBadSettings_failed) {
-      howl_Str reason = howl_explain(made.failed);
+  // Starts with the preset's cuts, if it's given one. Throws std::invalid_argument if the settings
+  // can't be used, or else BadPreset if the preset can't be read.
+  explicit Catcher(const Settings& settings, std::span<const Band> protected_bands = {},
+                   std::string_view preset = {}) {
+    auto made = howl_Catcher_load(&settings, {protected_bands.data(), protected_bands.size()},
+                                  {reinterpret_cast<const uint8_t*>(preset.data()), preset.size()});
+    if (made.kind == howl_CatcherOrBadPresetOrBadSettings_failed) {
+      if (made.failed.kind == howl_BadPresetOrBadSettings_BadPreset) {
+        throw BadPreset(made.failed.BadPreset.line_number);
+      }
+      howl_Str reason = howl_explain(made.failed.BadSettings);
       throw std::invalid_argument(std::string(reason.data, reason.size));
     }
     handle_ = made.ok;
@@ -61,6 +95,13 @@ class [[gnu::visibility("hidden")]] Catcher {
   std::span<const Cut> cuts() const {
     howl_CutSlice cuts = howl_Catcher_cuts(&handle_);
     return {cuts.data, cuts.size};
+  }
+
+  // Returns what became of each of the preset's cuts, in the text's order. The list is good until
+  // the next call that isn't const.
+  std::span<const PresetLine> preset_report() const {
+    howl_PresetLineSlice lines = howl_Catcher_preset_report(&handle_);
+    return {lines.data, lines.size};
   }
 
  private:

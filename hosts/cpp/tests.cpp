@@ -3,6 +3,7 @@
 #include <cstdio>
 #include <cstdlib>
 #include <cstring>
+#include <thread>
 
 #include "catcher.hpp"
 #include "school.hpp"
@@ -146,6 +147,78 @@ void a_howl_with_no_room_is_reported() {
   EXPECT(catcher.waiting_howl() == 804);
 }
 
+// In a quiet hall, nothing but a howl gets as loud as the threshold.
+bool howls_when_quiet(const Hall& hall, howl::Catcher& catcher) {
+  const Sound played = perform(hall, School(2, 30).sound(), catcher);
+  for (size_t at = 0; at < played.size(); at += rate / 10) {
+    if (level_db({&played[at], rate / 10}) > usual.threshold_db) return true;
+  }
+  return false;
+}
+
+void last_weeks_preset_stops_howls_before_they_start() {
+  for (unsigned seed = 1; seed <= 5; seed++) {
+    const Hall hall(seed, 3);
+    howl::Catcher last_week(usual);
+    check_sound(hall, last_week);
+    const std::string preset = howl::preset_of(last_week.cuts());
+
+    howl::Catcher loaded(usual, {}, preset), fresh(usual);
+    EXPECT(howls_when_quiet(hall, fresh));
+    EXPECT(!howls_when_quiet(hall, loaded));
+    EXPECT(howl::preset_of(loaded.cuts()) == preset);
+  }
+}
+
+void other_threads_save_a_copy_while_the_audio_runs() {
+  howl::Catcher catcher(usual, {}, "2500 9\n1000 18");
+  const std::vector<howl::Cut> cuts(catcher.cuts().begin(), catcher.cuts().end());
+  auto save = [&] {
+    for (int i = 0; i < 200000; i++) EXPECT(howl::preset_of(cuts) == "1000 18\n2500 9\n");
+  };
+  const std::jthread first(save), second(save);
+  EXPECT(catcher.free_cut(1000));
+  check_sound(Hall(1, 3), catcher);
+  EXPECT(howl::preset_of({}).empty());
+}
+
+void a_preset_is_reported_on_even_if_a_comment_is_not_utf8() {
+  const howl::Catcher catcher(usual, {}, "# sal\xe3o\r\n1000 6\r\n2500 30\r\n");
+  auto lines = catcher.preset_report();
+  EXPECT(lines.size() == 2 && lines[1].line_number == 3 && lines[1].hz == 2500);
+  EXPECT(howl::explain(lines[0]) == "loaded as written");
+  EXPECT(howl::explain(lines[1]) == "loaded at the depth limit, since it was deeper");
+}
+
+void a_bad_preset_throws() {
+  int64_t line_number = 0;
+  try {
+    howl::Catcher catcher(usual, {}, "1000 18\n\n2500 0\n");
+  } catch (const howl::BadPreset& error) {
+    line_number = error.line_number;
+    EXPECT(std::string_view(error.what()).starts_with("line 3 of the preset"));
+  }
+  EXPECT(line_number == 3);
+}
+
+void a_preset_of_every_pitch_loads_at_the_largest_settings() {
+  howl::Settings settings = howl::default_settings(768000);
+  settings.max_cuts = howl_most_cuts;
+  settings.max_depth_db = INT64_MAX;
+  std::string every_pitch;
+  for (int hz = 384000; hz >= 1; hz--) every_pitch += std::to_string(hz) + " 9223372036854775807\n";
+
+  howl::Catcher catcher(settings, {}, every_pitch);
+  EXPECT(catcher.preset_report().size() == 384000 && catcher.cuts().size() > 600);
+  const std::string saved = howl::preset_of(catcher.cuts());
+  EXPECT(howl::preset_of(howl::Catcher(settings, {}, saved).cuts()) == saved);
+
+  const Sound input = School(1, 2).drum().sound();
+  Sound output = input;
+  catcher.process(output);
+  EXPECT(level_db(output) < level_db(input));
+}
+
 void bad_settings_throw() {
   std::string reason;
   try {
@@ -190,6 +263,11 @@ int main() {
   a_sound_check_fixes_its_cuts();
   freed_cuts_are_released();
   a_howl_with_no_room_is_reported();
+  last_weeks_preset_stops_howls_before_they_start();
+  other_threads_save_a_copy_while_the_audio_runs();
+  a_preset_is_reported_on_even_if_a_comment_is_not_utf8();
+  a_bad_preset_throws();
+  a_preset_of_every_pitch_loads_at_the_largest_settings();
   bad_settings_throw();
   any_bits_are_safe_at_the_largest_settings();
   std::puts("All the C++ tests passed.");
