@@ -773,3 +773,10 @@ test "a freed cut is held afresh, and then released" {
   input = hiss(48_000, 100, -20.0) + [-0.0]
   expect bits(catcher.play(input)) == bits(input)
 }
+
+test "a loaded cut has its depth even where no howl is looked for" {
+  hz = each(1, 20, 3990, 3999)
+  var catcher = Catcher.load(usual, [], "{hz} 12")
+  input = tone(rate, 10_000, hz, -60.0)
+  expect (loss_db(input, catcher.play(input), 9 * rate, rate) - 12.0).abs() < 0.1
+}

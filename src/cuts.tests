@@ -282,3 +282,48 @@ test "the waiting howl is the latest, and of several at once, the loudest that i
   bank.run(10)
   expect bank.waiting_howl() is none
 }
+
+// Each of these pitches is close enough to the next to share its cut.
+type Place = Int where 0 <= it <= 7
+type Step = howl(Place, u8) | rest(u8) | start | end | free(Place)
+
+fn pitch_at(place: Place) -> Hertz { 1000 + 8 * place }
+
+test "whatever the mixer does, only the end of a sound check or freeing changes a floor" (
+  steps: List<Step>,
+) {
+  var bank = Bank.new(Settings { ..usual, max_cuts: 2, hold_ms: 2100, release_ms_per_db: 20 }, [])
+  var floors = List<(Int, Int)>(), is_on = false
+  for step in steps + steps {
+    before = copy bank.cuts()
+    match step {
+      :howl(place, hops) => bank.run(10 * Int(hops), [pitch_at(place)])
+      :rest(hops) => bank.run(100 * Int(hops))
+      :start => {
+        bank.start_sound_check()
+        is_on = true
+      }
+      :end => {
+        if is_on {
+          floors = bank.summary().filter(((_, depth_db)) => depth_db > 0)
+        }
+
+        bank.end_sound_check()
+        is_on = false
+      }
+      :free(place) => {
+        expect bank.free_cut(pitch_at(place)) == floors.any(((hz, _)) => hz == pitch_at(place))
+        floors.retain(((hz, _)) => hz != pitch_at(place))
+      }
+    }
+
+    expect bank.floors() == floors
+    if is_on and before.all(was => was.depth_db > 0) {
+      for index, was in before { expect bank.cuts()[index].depth_db >= was.depth_db }
+    }
+  }
+
+  bank.end_sound_check()
+  bank.run(3000)
+  expect bank.summary() == bank.floors()
+}
