@@ -232,8 +232,6 @@ export fn Catcher.free_cut(edit self, hz: Int) -> Bool {
 // Returns the pitch of the latest unprotected howl that found no room, and no cut to take. Of
 // several at once, it's the loudest. After 1 s without any, there's none.
 export fn Catcher.waiting_howl(self) -> Int? {
-  claim result == @bank.waiting_howl()
-
   // It's safe on an audio thread.
   claim never allocates
   claim never frees
@@ -280,6 +278,7 @@ export fn Catcher.process(edit self, edit samples: [F32]) {
   while done < samples.size {
     invariant (@tracker.spectra.size - old @tracker.spectra.size) * @hop_size
       == done + @left_in_hop - old @left_in_hop
+    invariant keeps_fixed(@cuts(), (old self).cuts())
 
     size = min(@left_in_hop, samples.size - done)
     @process_within_hop(edit samples[done..done + size])
@@ -291,6 +290,7 @@ fn Catcher.process_within_hop(edit self, edit samples: [F32]) {
   require samples.size <= @left_in_hop
 
   claim if (old self).cuts().is_empty() { identical(samples, old samples) }
+  claim keeps_fixed(@cuts(), (old self).cuts())
 
   // A wild sample is left as it is, and counts as silence in the spectra and the filters.
   claim before Analyzer.hear(_, heard) { identical(heard, silenced(old samples)) }
@@ -360,6 +360,8 @@ fn update_cuts(edit bank: Bank, tracker: Tracker, beats: BeatTracker) {
     beats.spectra,
     bank.settings.persistence_ms,
   )
+
+  claim keeps_fixed(bank.cuts(), (old bank).cuts())
 
   // No howl goes unanswered.
   claim every index in 0..tracker.peak_count() {

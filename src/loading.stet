@@ -1,24 +1,64 @@
 // Fits a preset's cuts to the crew's settings, which may have changed since it was saved.
 
-import ./cuts { Bank, Outcome }
+import ./cuts { Bank, Cut, Outcome }
 import ./preset { Entry }
+import ./settings { Settings }
 
 // What became of one of a preset's cuts.
 pub data PresetLine { line_number: Int, hz: Int, outcome: Outcome }
 
 // Loads the cuts that fit, and returns what became of each, in the order given.
 pub fn load_entries(edit bank: Bank, entries: [Entry]) -> List<PresetLine> {
+  proved require bank.cuts().is_empty()
+
+  claim bank.settings == old bank.settings and bank.protected_bands == old bank.protected_bands
+  claim result.size == entries.size and every i, entry in entries {
+    result[i].line_number == entry.line_number and result[i].hz == entry.hz
+  }
+
+  // The cuts are just those that are reported as loaded.
+  claim every cut in bank.cuts() {
+    any i, entry in entries {
+      result[i].outcome.is_loaded and is_cut_for(cut, entry, bank.settings)
+    }
+  }
+
+  claim every i, entry in entries {
+    if result[i].outcome.is_loaded {
+      any cut in bank.cuts() { is_cut_for(cut, entry, bank.settings) }
+    }
+  }
+
   var lines = entries.map(entry => PresetLine {
     line_number: entry.line_number,
     hz: entry.hz,
     outcome: :no_room,
   })
 
-  for index in entries.sorted_indexes(goes_before) {
+  order = entries.sorted_indexes(goes_before)
+  for done, index in order {
+    invariant every cut in bank.cuts() {
+      any k in 0..done {
+        lines[order[k]].outcome.is_loaded and is_cut_for(cut, entries[order[k]], bank.settings)
+      }
+    }
+
+    invariant every i, entry in entries {
+      if lines[i].outcome.is_loaded {
+        any cut in bank.cuts() { is_cut_for(cut, entry, bank.settings) }
+      }
+    }
+
     lines[index].outcome = bank.load(entries[index].hz, entries[index].floor_db)
   }
 
   lines
+}
+
+spec fn is_cut_for(cut: Cut, entry: Entry, settings: Settings) -> Bool {
+  cut.hz == entry.hz
+    and cut.floor_db == min(entry.floor_db, settings.max_depth_db)
+    and cut.depth_db == cut.floor_db
 }
 
 // The deepest cuts go first, then the lowest, and then the earliest.

@@ -1,5 +1,5 @@
 import ./preset { parse, preset_of }
-import ./settings { Band, Settings }
+import ./settings { Band }
 
 const usual = Settings { sample_rate: 48_000 }
 
