@@ -7,8 +7,8 @@ must not panic
 import ./src/beats { BeatTracker, has_persisted_in_cluster }
 import ./src/clusters { Cluster }
 import ./src/cuts { Bank, Cut, Outcome, are_close, is_nothing_more, keeps_fixed }
-import ./src/loading { PresetLine, load_entries }
-import ./src/preset { BadPreset, Entry, parse }
+import ./src/loading { PresetLine, all_fit, is_cut_for, load_entries }
+import ./src/preset { BadPreset, Entry, fixed_by_pitch, parse, preset_of }
 import ./src/settings { BadSettings, Band, Settings, find_problem }
 import ./src/spectrum { Analyzer, Peak, is_in_range }
 import ./src/tracker { Tracker, has_persisted }
@@ -40,6 +40,7 @@ pub type Catcher {
   claim @bank.settings.sample_rate <= @hop_size * 100 < @bank.settings.sample_rate + 100
   // The crew's limits stay as they were given.
   claim @bank.settings == @given_settings and @bank.protected_bands == @given_bands
+  claim find_problem(@bank.settings, @bank.protected_bands) is none
   claim @beats.spectra.size == @tracker.spectra.size
   // Between spectra, a cut may be fixed or freed, but its pitch and its depth stay as they are.
   claim @history.size == @tracker.spectra.size + 1
@@ -114,12 +115,30 @@ export fn Catcher.load(settings: Settings, protected_bands: [Band], text: [u8]) 
     result.bank.settings == settings and result.bank.protected_bands == protected_bands
   }
 
+  claim succeeds == (find_problem(settings, protected_bands) is none and parse(text) succeeds)
+
+  // Each cut is one of the preset's, and if those all fit, none is left out.
+  claim if succeeds { result.has_loaded(parse(text)) }
+
   if find_problem(settings, protected_bands) is some(problem) { fail problem }
   Catcher.starting_with(settings, protected_bands, parse(text))
 }
 
+spec fn Catcher.has_loaded(self, entries: [Entry]) -> Bool {
+  every cut in @cuts() {
+    any entry in entries { is_cut_for(cut, entry, @bank.settings) }
+  }
+    and if all_fit(entries, @bank) {
+      every entry in entries {
+        any cut in @cuts() { is_cut_for(cut, entry, @bank.settings) }
+      }
+    }
+}
+
 fn Catcher.starting_with(settings: Settings, protected_bands: [Band], entries: [Entry]) -> Catcher {
   require find_problem(settings, protected_bands) is none
+
+  claim result.has_loaded(entries)
 
   var bank = Bank.new(settings, protected_bands)
   preset_lines = load_entries(edit bank, entries)
@@ -141,6 +160,34 @@ fn Catcher.starting_with(settings: Settings, protected_bands: [Band], entries: [
     given_bands: proof_only(protected_bands),
     history: proof_only([bank.cuts()]),
   }
+}
+
+// Saving, then loading with the same settings and bands, gives back the same fixed pitches and
+// floors, and no other cuts. Nothing calls this, since it's only here for its claim.
+pub fn survives_a_save(catcher: Catcher) -> ProofOnly<Bool> {
+  claim succeeds and result
+
+  saved = preset_of(catcher.cuts())
+
+  spec fixed = fixed_by_pitch(catcher.cuts())
+  prove catcher.cuts().all_distinct(cut => cut.hz)
+  prove every cut in fixed {
+    catcher.bank.allows(cut.hz) and 1 <= cut.floor_db <= catcher.bank.settings.max_depth_db
+  }
+
+  prove every i, cut in fixed {
+    every j, other in fixed { i == j or not are_close(cut.hz, other.hz) }
+  }
+
+  loaded = Catcher.load(catcher.bank.settings, catcher.bank.protected_bands, saved)
+  prove all_fit(parse(saved), loaded.bank)
+  prove keeps_fixed(loaded.cuts(), fixed)
+  prove keeps_fixed(fixed, loaded.cuts())
+  proof_only(
+    keeps_fixed(loaded.cuts(), catcher.cuts())
+      and keeps_fixed(catcher.cuts(), loaded.cuts())
+      and every cut in loaded.cuts() { cut.floor_db > 0 }
+  )
 }
 
 // Returns what became of each of the preset's cuts, in the text's order.

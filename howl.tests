@@ -1,5 +1,4 @@
 import math { tau }
-import ./src/preset { preset_of }
 import ./src/sounds { hiss, level_of, mix, partial, tone }
 
 const rate = 8000

@@ -113,6 +113,12 @@ pub spec fn keeps_fixed(cuts: [Cut], earlier: [Cut]) -> Bool {
 pub fn Bank.load(edit self, hz: Int, floor_db: Int) -> Outcome {
   require hz >= 1 and floor_db >= 1
 
+  // A cut is only left out for a reason.
+  claim result.is_loaded
+    == ((old self).allows(hz)
+      and old @count < @settings.max_cuts
+      and every cut in (old self).cuts() { not are_close(cut.hz, hz) })
+
   if hz >= @settings.sample_rate.ceil_div(2) { return :too_high }
   if @is_protected(hz) { return :protected }
   if @cuts().any(cut => are_close(cut.hz, hz)) { return :too_close }
@@ -232,6 +238,11 @@ spec fn Bank.is_nearest(self, cut: Cut, hz: Hertz) -> Bool {
   are_close(cut.hz, hz) and every other in @cuts() {
     if are_close(other.hz, hz) { (cut.hz - hz).abs() <= (other.hz - hz).abs() }
   }
+}
+
+pub spec fn Bank.allows(self, hz: Int) -> Bool {
+  can_tune_to(hz, @settings.sample_rate)
+    and every band in @protected_bands { not would_touch(hz, band) }
 }
 
 spec fn Bank.lacks_room_for(self, hz: Hertz) -> Bool {

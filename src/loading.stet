@@ -1,6 +1,6 @@
 // Fits a preset's cuts to the crew's settings, which may have changed since it was saved.
 
-import ./cuts { Bank, Cut, Outcome }
+import ./cuts { Bank, Cut, Outcome, are_close }
 import ./preset { Entry }
 import ./settings { Settings }
 
@@ -29,6 +29,11 @@ pub fn load_entries(edit bank: Bank, entries: [Entry]) -> List<PresetLine> {
     }
   }
 
+  // If they all fit, none is left out.
+  claim if all_fit(entries, old bank) {
+    every line in result { line.outcome.is_loaded }
+  }
+
   var lines = entries.map(entry => PresetLine {
     line_number: entry.line_number,
     hz: entry.hz,
@@ -49,13 +54,26 @@ pub fn load_entries(edit bank: Bank, entries: [Entry]) -> List<PresetLine> {
       }
     }
 
+    invariant bank.cuts().size <= done
+    invariant if all_fit(entries, old bank) {
+      every k in 0..done { lines[order[k]].outcome.is_loaded }
+    }
+
     lines[index].outcome = bank.load(entries[index].hz, entries[index].floor_db)
   }
 
   lines
 }
 
-spec fn is_cut_for(cut: Cut, entry: Entry, settings: Settings) -> Bool {
+pub spec fn all_fit(entries: [Entry], bank: Bank) -> Bool {
+  entries.size <= bank.settings.max_cuts
+    and every entry in entries { bank.allows(entry.hz) }
+    and every i, entry in entries {
+      every j, other in entries { i == j or not are_close(entry.hz, other.hz) }
+    }
+}
+
+pub spec fn is_cut_for(cut: Cut, entry: Entry, settings: Settings) -> Bool {
   cut.hz == entry.hz
     and cut.floor_db == min(entry.floor_db, settings.max_depth_db)
     and cut.depth_db == cut.floor_db

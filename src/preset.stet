@@ -38,6 +38,11 @@ export fn preset_of(cuts: [Cut]) -> Text {
 }
 
 pub fn fixed_by_pitch(cuts: [Cut]) -> List<Cut> {
+  claim every cut in cuts { cut.floor_db <= 0 or result.has(cut) }
+  claim result.size <= cuts.size and every cut in result { cut.floor_db > 0 and cuts.has(cut) }
+  claim every i in 1..result.size { result[i - 1].hz <= result[i].hz }
+  claim if cuts.all_distinct(cut => cut.hz) { result.all_distinct(cut => cut.hz) }
+
   cuts.filter(cut => cut.is_fixed()).sorted_by(cut => cut.hz)
 }
 
