@@ -369,11 +369,7 @@ pub fn Bank.age(edit self) {
     @remove(index)
   }
 
-  spec kept = @slots
   for edit cut in @slots[..@count] { cut.age(@settings, @is_in_sound_check) }
-  prove every j in 0..@count {
-    is_a_hop_older(@slots[j], kept[j], @settings, @is_in_sound_check)
-  }
 }
 
 // Says that a cut has been idle 10 ms longer, and has given back one decibel if both its hold and

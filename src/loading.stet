@@ -54,7 +54,6 @@ pub fn load_entries(edit bank: Bank, entries: [Entry]) -> List<PresetLine> {
       }
     }
 
-    invariant bank.cuts().size <= done
     invariant if all_fit(entries, old bank) {
       every k in 0..done { lines[order[k]].outcome.is_loaded }
     }

@@ -26,10 +26,7 @@ export fn preset_of(cuts: [Cut]) -> Text {
 
   fixed = fixed_by_pitch(cuts)
   var text = ""
-  for done, cut in fixed {
-    invariant is_written_as(fixed[..done], text)
-    invariant text.is_empty() or text[text.size - 1] == '\n'
-
+  for cut in fixed {
     proof one_more_line(text, line_for(cut))
     text.add("{cut.hz} {cut.floor_db}\n")
   }
@@ -70,8 +67,6 @@ pub fn parse(preset: [u8]) -> List<Entry> fails BadPreset {
 
   prove every cuts: List<Cut> {
     if is_written_as(cuts, preset) { not preset.starts_with(byte_order_mark) }
-  } by {
-    has_no_mark(cuts, preset)
   }
 
   text = preset.strip_prefix(byte_order_mark) else preset

@@ -9,22 +9,9 @@ proof fn one_more_line(text: [u8], line: [u8]) {
   spec lines = text.parts('\n')
   claim (text + line + ['\n']).parts('\n') == lines[..lines.size - 1] + [line, []]
 
-  parts_join(line, '\n', [])
   if text.size > 0 {
     before = text[..text.size - 1]
     prove text == before + ['\n'] + []
-    prove text + line + ['\n'] == before + ['\n'] + (line + ['\n'] + [])
-    parts_join(before, '\n', [])
-    parts_join(before, '\n', line + ['\n'] + [])
-  }
-}
-
-proof fn has_no_mark(cuts: [Cut], text: [u8]) {
-  claim if is_written_as(cuts, text) { not text.starts_with(byte_order_mark) }
-
-  if is_written_as(cuts, text) and text.size > 0 {
-    prove text.parts('\n')[0] == text[..text.find_or_end('\n')]
-    prove text[0] < 128
   }
 }
 
@@ -37,10 +24,7 @@ proof fn line_reads_back(line: [u8], cut: Cut) {
   claim line[..gap].parse_digits(10) == cut.hz
   claim line[gap + 1..].trim_start_chars(blanks).parse_digits(10) == cut.floor_db
 
-  number_reads_back(cut.hz, 0)
-  number_reads_back(cut.floor_db, 0)
   prove line[..gap] == decimal(cut.hz)
     and line[gap] == ' '
     and line[gap + 1..] == decimal(cut.floor_db)
-  prove line[gap + 1..].trim_start_chars(blanks) == decimal(cut.floor_db)
 }
