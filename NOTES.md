@@ -2,6 +2,7 @@
 
 ## Open questions
 - **May a waiting howl take a freed cut at once?** A freed cut's hold starts afresh, and for now that restarts its whole idle time. So a howl that's waiting takes it 2 s after it's freed, and no sooner.
+- **Should a howl that a fixed cut only half catches get more help?** It shares the cut, which can't move onto it, so an 18 dB cut at 1,000 Hz takes only 5 dB off 1,011 Hz. For now it gets no cut of its own, and isn't reported as waiting.
 
 ## Rules that must always hold
 1. There are never more cuts than the crew allows.

@@ -2,7 +2,7 @@
 
 A library for a C++ mixer that detects loudspeaker howl in a live microphone stream and places narrow cuts on it, while trying to spare sung notes, whistles and drums.
 
-Every 10 ms, which is a hop, it examines the spectrum of the last 60 ms, looking for narrow peaks that hold their pitch and grow, without the overtones of a voice. A peak that holds its pitch and stays loud for 6 s is a howl whatever its overtones. Howls that are close in pitch beat, so it also follows each hump of the spectrum as a whole, which it calls a cluster. Each howl gets a cut, or shares one that's very near. A cut deepens while its howl lasts, and is slowly released once it's idle. The audio isn't delayed.
+Every 10 ms, which is a hop, it examines the spectrum of the last 60 ms, looking for narrow peaks that hold their pitch and grow, without the overtones of a voice. A peak that holds its pitch and stays loud for 6 s is a howl whatever its overtones. Howls that are close in pitch beat, so it also follows each hump of the spectrum as a whole, which it calls a cluster. Each howl gets a cut, or shares one that's very near. A cut deepens while its howl lasts, and is slowly released once it's idle. The cuts from a sound check are kept, and can be saved for next week. The audio isn't delayed.
 
 ## Using it
 
@@ -34,7 +34,7 @@ void on_audio(howl::Catcher& catcher, std::span<float> block) {
 }
 ```
 
-Use a catcher from one thread at a time, and copy its list of cuts if another thread shows them. To change the settings, make a new one. At 48 kHz, a catcher took under 1% of one core.
+Use a catcher from one thread at a time, and copy its list of cuts if another thread shows them. To change the settings, make a new one. At 48 kHz, a catcher took under 1% of one core, or 12% with 410 cuts. At 768 kHz, 624 cuts took three times as long as the audio lasts, so keep `max_cuts` low there.
 
 Samples from -16 to 16 are audio. A NaN, or a sample above 16 or below -16, is wild. It comes out as it went in, and counts as silence in the spectra and the filters.
 
@@ -50,20 +50,105 @@ Samples from -16 to 16 are audio. A NaN, or a sample above 16 or below -16, is w
 | `hold_ms` | 10,000 | How long an idle cut keeps its depth |
 | `release_ms_per_db` | 1,000 | How long it then takes to give back each decibel |
 
+## The crew's routine
+
+1. **Hold a sound check.** Start one, and turn the microphone up until the hall's howls have been cut. No cut is released or given up while it's on, so keep whistles and long notes out of it.
+2. **End it.** Every cut becomes *fixed*, with its present depth as its *floor*. A fixed cut never moves, and is never given up. A howl can deepen it, and it's then released down to its floor. Other cuts are *live*, and both kinds count toward the limits.
+3. **Save the preset,** which has the fixed cuts.
+4. **Watch for a waiting howl** as you rehearse. That's one that found no room, and no cut to take, in the last second. To make room, free a fixed cut by its exact pitch. It becomes live, and the howl can take it 2 s later. During a sound check it can't, and the cut is fixed again at the end.
+5. **Next week, load the preset,** and read what became of each line. Another sound check adds to its cuts.
+
+```cpp
+#include "catcher.hpp"
+
+void show_line(int64_t line_number, int64_t hz, std::string_view outcome);  // Your own display.
+void show_fixed_cut(int64_t hz, int64_t floor_db);
+void show_waiting_howl(int64_t hz);
+void write_preset_file(const std::string& text);
+
+// Before the audio starts. The first week's preset is empty. A bad one throws howl::BadPreset,
+// which has the line_number.
+std::unique_ptr<howl::Catcher> load(const howl::Settings& settings,
+                                    std::span<const howl::Band> bands, std::string_view preset) {
+  auto catcher = std::make_unique<howl::Catcher>(settings, bands, preset);
+  for (const howl::PresetLine& line : catcher->preset_report()) {
+    show_line(line.line_number, line.hz, howl::explain(line));
+  }
+  return catcher;
+}
+
+// On the audio thread, between two blocks. None of these allocates.
+void on_start_button(howl::Catcher& catcher) { catcher.start_sound_check(); }
+void on_end_button(howl::Catcher& catcher) { catcher.end_sound_check(); }
+bool on_free_button(howl::Catcher& catcher, int64_t hz) { return catcher.free_cut(hz); }
+
+// It's hidden from the linker because the C types that it holds are.
+struct [[gnu::visibility("hidden")]] Snapshot {
+  howl::Cut cuts[howl_most_cuts];
+  size_t count;
+  std::optional<int64_t> waiting_hz;
+};
+
+void take_snapshot(const howl::Catcher& catcher, Snapshot& snapshot) {
+  snapshot.count = 0;
+  for (const howl::Cut& cut : catcher.cuts()) snapshot.cuts[snapshot.count++] = cut;
+  snapshot.waiting_hz = catcher.waiting_howl();
+}
+
+// On any thread, once your mixer has handed it the snapshot.
+void show(const Snapshot& snapshot) {
+  for (const howl::Cut& cut : std::span(snapshot.cuts, snapshot.count)) {
+    if (howl::is_fixed(cut)) show_fixed_cut(cut.hz, cut.floor_db);
+  }
+  if (snapshot.waiting_hz) show_waiting_howl(*snapshot.waiting_hz);
+}
+
+void save(const Snapshot& snapshot) {
+  write_preset_file(howl::preset_of({snapshot.cuts, snapshot.count}));
+}
+```
+
+### Presets
+
+A preset has a line for each fixed cut, with its pitch in hertz and its floor in decibels:
+
+    1000 18
+    2500 9
+
+You can edit it by hand. The lines may be in any order, with extra spaces, tabs or Windows line ends. Blank lines are skipped, and so are those whose first visible character is `#`. Every other line has to be two whole numbers from 1 up, in digits alone, or no catcher is made.
+
+The cuts are taken deepest first, as written, then by lower pitch, then by earlier line. Each gets the first of these outcomes that applies, whose names begin with `howl_Outcome_`.
+
+| Outcome | Meaning |
+|-|-|
+| `too_high` | Left out, since its pitch isn't below half the sample rate |
+| `protected` | Left out, since it would reach a protected band |
+| `too_close` | Left out, since it's close enough to share a cut that's already loaded |
+| `no_room` | Left out, since there are `max_cuts` already |
+| `loaded_at_limit` | Loaded with `max_depth_db` as its floor, since it was deeper |
+| `loaded` | Loaded as written |
+
+Saving writes only the cuts that are fixed now. So keep the old file if you want its comments, or the lines that didn't fit.
+
 ## What's proved
 
-- The list of cuts is never longer than the crew allows, and no cut in it is deeper than they allow. Their limits and bands stay as they were given.
-- No cut is in a protected band, or within 10 Hz or a sixtieth of its pitch of one, though a cut that near still takes up to 3 dB off the band's edge. No two cuts are within 6 Hz of each other, and every cut is above 0 Hz and below half the sample rate.
+- The list of cuts is never longer than the crew allows, and no cut in it is deeper than they allow. Their limits and bands stay as they were given. This rule and the next cover fixed cuts too, whatever the preset or the sound check.
+- No cut is in a protected band, or within 10 Hz or a sixtieth of its pitch of one, though a cut that near is still heard at the band's edge (see below). No two cuts are within 6 Hz of each other, and every cut is above 0 Hz and below half the sample rate.
 - A wild sample comes out as it went in, and the spectra and the filters are given 0 in its place.
 - Apart from wild samples, each hop's output is its input, passed through one filter for each listed cut. That filter was given the cut's pitch and depth, and a new cut's filter starts empty. The filter's own arithmetic is only tested.
-- A cut is only placed, moved or deepened near a peak that has been in every spectrum for the persistence time, plus the length of a window. That peak may be the middle of a cluster, or one of its two tones, and it counts however faint it was. The spectra are counted once for each 10 ms of samples. That they match the audio is only tested.
+- Apart from loading a preset, a cut is only placed, moved or deepened near a peak that has been in every spectrum for the persistence time, plus the length of a window. That peak may be the middle of a cluster, or one of its two tones, and it counts however faint it was. The spectra are counted once for each 10 ms of samples. That they match the audio is only tested.
 - If no cut is active at any time during a block, its samples pass through unchanged. That includes a block with a howl that gets no cut.
 - Every howl that's recognized is acted on, and it gets or shares a cut unless it's protected or there's no room. If it has one already, the nearest stops being idle, and deepens by 3 dB, up to the limit, if it has been unchanged for 200 ms. Recognizing howls is only tested.
-- A cut is only given up for a howl that has no room, and only if it has been idle for 2 s, and no other has been idle longer.
-- Otherwise a cut gets no shallower until its hold is over. It then gives back one decibel each time that its release time has passed.
-- No audio or settings can cause a panic. Processing always finishes, and never allocates or frees memory.
+- A cut is only given up for a howl that has no room, and only if it's live, no sound check is on, it has been idle for 2 s, and no other live cut has been idle longer.
+- Otherwise a cut gets no shallower until its hold is over. It then gives back one decibel each time that its release time has passed, unless it's at its floor or a sound check is on.
+- Whatever the audio, a fixed cut keeps its pitch and its floor, and is never shallower than that.
+- Ending a sound check makes each cut's depth its floor. Freeing makes just the fixed cut at that pitch live, and restarts its hold. Neither changes anything else in the list, and starting a sound check changes nothing in it.
+- Saving, then loading with the same settings and bands, gives back the same fixed pitches and floors, and no other cuts. That preset is never refused.
+- The cuts that are loaded are just those that are reported as loaded, each with the floor that was read, or else the depth limit. Reading a preset that was edited by hand is only tested, as are the order in which its cuts are taken and which outcome is named.
+- A howl only becomes the waiting one if it's unprotected, and found no room and no cut to take. It's forgotten after 1 s. That it's the latest and loudest, and that the mixer is given its pitch, are only tested.
+- No audio, settings or preset can cause a panic. Processing always finishes, and never allocates or frees memory. The same goes for starting or ending a sound check, freeing a cut and asking for the waiting howl.
 
-The proofs are about the Stet source. They rely on the C++ caller to keep the rules at the top of howl.h. None of these rules is left to a check at run time, though `Catcher`'s constructor does check the settings.
+The proofs are about the Stet source. They rely on the C++ caller to keep the rules at the top of howl.h. None of these rules is left to a check at run time, though `Catcher`'s constructor does check the settings and the preset.
 
 ## What's only tested
 
@@ -72,7 +157,7 @@ The proofs are about the Stet source. They rely on the C++ caller to keep the ru
 - That a whole stream with wild samples gets the same cuts, and otherwise the same output, as one with zeros.
 - That even a NaN's bits pass through, and that the size of the blocks makes no difference.
 - That howls are caught from 60 Hz to 20 kHz, even if they waver or beat with each other, that a loud one is caught after 6 s whatever its overtones, that a shared cut is on the louder howl, and that music is spared.
-- The C++ class.
+- The C++ class, and saving on other threads while the audio runs.
 
 All the test sounds are synthetic, so try the defaults at a sound check. Set `loud_db` below the level that a full howl reaches at this input, or one that grew unseen will never be cut.
 
@@ -91,6 +176,8 @@ A cut may also take off more or less than you'd expect.
 
 - The depth limit is for each cut, so overlapping losses add up. With a limit of 6 dB, five cuts that were 36 Hz apart took 14.5 dB off one pitch.
 - A cut's whole width stays clear of a protected band. So a howl just outside one is left alone too, such as 2,840 Hz beside a band that ends at 2,800 Hz.
+- A fixed cut doesn't follow a howl that shifts, and the howl gets no cut of its own while it's close enough to share. An 18 dB cut at 1,000 Hz took 7 dB off a howl at 1,008 Hz, and 5 dB at 1,011 Hz. Such a howl isn't reported as waiting. Free the cut to let it move.
+- A cut that's right beside a protected band takes about 3 dB off its edge, and more at the very ends of the range. At 48 kHz, a preset's cut at 1 Hz took 5.6 dB, and one at 23,999 Hz took 6.6 dB.
 - A cut is never widened, so one of two howls that share it may lose only a few decibels. At 601 and 619 Hz, that was 2 dB.
 
 The simulated halls needed up to 4 cuts at 2 dB above the gain where they began to howl, up to 12 at 4 dB, and up to 30 at 6 dB, where settling could take several seconds.
