@@ -144,7 +144,7 @@ Saving writes only the cuts that are fixed now. So keep the old file if you want
 - Whatever the audio, a fixed cut keeps its pitch and its floor, and is never shallower than that.
 - Ending a sound check makes each cut's depth its floor. Freeing makes just the fixed cut at that pitch live, and restarts its hold. Neither changes anything else in the list, and starting a sound check changes nothing in it.
 - Saving, then loading with the same settings and bands, gives back the same fixed pitches and floors, and no other cuts. That preset is never refused.
-- The cuts that are loaded are just those that are reported as loaded, each with the floor that was read, or else the depth limit. Reading a preset that was edited by hand is only tested, as are the order in which its cuts are taken and which outcome is named.
+- The cuts that are loaded are just those that are reported as loaded, each with the floor that was read, or else the depth limit. Reading a preset that was edited by hand is only tested, as are the order in which its cuts are taken, which outcome is named, and that the mixer is given that report.
 - A howl only becomes the waiting one if it's unprotected, and found no room and no cut to take. It's forgotten after 1 s. That it's the latest and loudest, and that the mixer is given its pitch, are only tested.
 - No audio, settings or preset can cause a panic. Processing always finishes, and never allocates or frees memory. The same goes for starting or ending a sound check, freeing a cut and asking for the waiting howl.
 
