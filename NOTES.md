@@ -1,23 +1,24 @@
 # Notes
 
 ## Open questions
-- **May a waiting howl take a freed cut at once?** A freed cut's hold starts afresh, and for now that restarts its whole idle time. So a howl that's waiting takes it 2 s after it's freed, and no sooner.
-- **Should a howl that a fixed cut only half catches get more help?** It shares the cut, which can't move onto it, so an 18 dB cut at 1,000 Hz takes only 5 dB off 1,011 Hz. For now it gets no cut of its own, and isn't reported as waiting.
+- **What should a shift do with a cut whose new pitch is protected, or on another cut?** The ticket only holds back a cut at half the sample rate. But a cut in a protected band breaks rule 3. Two cuts that are close enough to share break rule 12 once both are fixed, since loading leaves one out. So for now such a cut stays where it is, and isn't counted.
+- **Should a live cut make way for a shifted one?** If a howl has already got a live cut at its new pitch, that holds back the very fixed cut that was meant for it, which is then out of step with the others. A shift may not move or remove the live cut, and a sound check would fix both, so for now the fixed one stays.
 
 ## Rules that must always hold
 1. There are never more cuts than the crew allows.
 2. No cut is ever deeper than the crew allows. The limit is for each cut. Close howls each need their full cut, so overlapping losses may add up.
 3. A protected frequency is never chosen for a cut. A cut's whole width stays clear of a protected band.
-4. A peak that's shorter than the persistence time never earns a cut. A preset's cuts need no howl to earn them.
+4. A peak that's shorter than the persistence time never earns a cut. A preset's cuts need no howl to earn them, and a shifted cut needs none to move it.
 5. With no cuts active, samples pass through exactly.
 6. No audio can crash the mixer, or make its audio thread wait for memory.
 7. A howl gets cut, and singing, whistles and drums are spared as far as they can be told from one.
 8. No loud, steady howl is spared forever for sounding like a voice. A peak that has held its pitch, at `loud_db` or louder, for 6 s is a howl, whatever its overtones, and whatever sounds an octave from it. If the longest whistle is longer, it has to be loud for that long instead. A beat's short dips count toward that time. Rules 1 to 4 bind its cut too.
 9. A wild sample, which is a NaN, or above 16 or below -16, comes out as it went in, and changes nothing else. Every other output sample, and the list of cuts, are just as if it had been 0.
-10. Until it's freed, a fixed cut keeps its pitch and at least its floor, whatever the audio.
-11. No preset or sound check gets around rules 1 to 3.
+10. Audio alone never moves a fixed cut. Until it's freed, it keeps at least its floor, and only a shift changes its pitch.
+11. No preset, sound check or shift gets around rules 1 to 3.
 12. Saving, then loading with the same settings and bands, gives back the same fixed pitches and floors.
-13. Starting or ending a sound check, freeing a cut and asking for the waiting howl are safe on the audio thread.
+13. Starting or ending a sound check, freeing a cut, shifting and asking for the waiting howl are safe on the audio thread.
+14. A shift never adds or removes a cut, or changes a depth or a floor.
 
 ## Other rules
 - Howls are looked for from about 60 Hz up to 20 kHz, or to just below half the sample rate. Pitches are whole hertz, and depths whole decibels.
@@ -39,8 +40,12 @@
 - A cut is a thirtieth of its pitch wide, and at least 20 Hz. It starts at 6 dB, and deepens by 3 dB every 200 ms while its howl lasts. Each change of depth glides over 10 ms.
 - A howl within a third of a cut's width gets no cut of its own. The nearest such cut deepens instead, and moves onto the howl unless it's fixed, or another cut is in the way. If two howls are heard there in the same hop, and one is 3 dB louder, it moves onto that one.
 - When all the cuts are in use, a new howl takes the live one that has been idle longest, even during its hold, if it has been idle for 2 s and no sound check is on. Otherwise the howl waits.
-- A waiting howl is reported for its whole second, even if it has got a cut since. A howl also waits if the crew allows no cuts.
+- A freed cut's idle time starts afresh, so a waiting howl takes it 2 s later, and no sooner.
+- A waiting howl is reported for its whole second, even if it has got a cut since. A howl also waits if the crew allows no cuts. One that shares a fixed cut isn't waiting, however little that cut takes off it.
 - A cut is listed at 0 dB for its last 10 ms, while it fades out. If its howl is back by then, a cut that was being given up stays, at 3 dB, and one that was released is placed afresh.
 - A sound check also holds a fixed cut's extra depth, and its end raises the floor to that depth. A cut that's freed during a sound check is fixed again at its end.
+- A shifted cut may pass over a protected band or another cut, and may land where another fixed cut has just left. It's held back by any cut that it would end up close enough to share, even one that's fading out.
+- If two fixed cuts would only be that close once both had shifted, the one in front moves, and the other stays. The one in front is the higher for a shift up, and the lower for a shift down.
+- A shifted cut's filter takes its new pitch from the very next sample, and any glide of its depth carries on.
 - A preset's numbers may have leading zeros, and can be up to 2^63 - 1. Only spaces and tabs are blank, and a `#` after the numbers makes a bad line.
 - A preset's comments may hold any bytes. A UTF-8 byte order mark at its start is ignored, and so is a carriage return at its very end.
