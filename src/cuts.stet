@@ -416,7 +416,8 @@ fn WaitingHowl.a_hop_later(self) -> WaitingHowl? {
 // Says that each cut's filter is set to the pitch and the depth that the list gives.
 pub spec fn Bank.is_aimed(self) -> Bool {
   every i, cut in @cuts() {
-    @notches[i].aimed_at == (cut.hz, cut.depth_db, @settings.sample_rate)
+    @notches[i].tuned_to == (cut.hz, @settings.sample_rate)
+      and @notches[i].gliding_to == (cut.depth_db, @settings.sample_rate)
   }
 }
 

@@ -20,8 +20,9 @@ pub type Notch {
   low: F64 = 0.0,
   share: F64 = 0.0,
   share_per_sample: F64 = 0.0,
-  // The pitch, depth and rate that `aim` was last given. They aren't really stored.
-  pub readonly aimed_at: ProofOnly<(Int, Int, Int)?> = proof_only(none),
+  // The pitch and the depth that it was last given, each with its rate. They aren't really stored.
+  pub readonly tuned_to: ProofOnly<(Int, Int)?> = proof_only(none),
+  pub readonly gliding_to: ProofOnly<(Int, Int)?> = proof_only(none),
 }
 
 pub fn Notch.new() -> Notch { Notch {} }
@@ -29,15 +30,35 @@ pub fn Notch.new() -> Notch { Notch {} }
 // At any other pitch, the filter would blow up, and fill the output with noise or NaNs.
 pub spec fn can_tune_to(hz: Int, rate: Int) -> Bool { 0 < 2 * hz < rate }
 
+fn Notch.tune(edit self, hz: Hertz, rate: SampleRate) {
+  proved require can_tune_to(hz, rate)
+
+  @tuned_to = proof_only((hz, rate))
+  @tuning = (pi * F64(hz) / F64(rate)).tan()
+  @damping = (pi * F64(width_hz(hz)) / F64(rate)).tan() * (@tuning + 1.0 / @tuning)
+}
+
+// Jumps to another pitch from the next sample on. It leaves a glide alone, so it can be called in
+// the middle of a hop.
+pub fn Notch.retune(edit self, hz: Hertz, rate: SampleRate) {
+  proved require can_tune_to(hz, rate)
+
+  old_tuning = @tuning
+  @tune(hz, rate)
+
+  // Treble is held in `band` in proportion to the tuning, which soars near half the rate. After a
+  // jump down from there, it would come out as a burst.
+  if @tuning < old_tuning { @band *= @tuning / old_tuning }
+}
+
 // Sets the pitch, and the depth to glide to during the next hop. Call it before every hop, since
 // the glide doesn't stop by itself.
 pub fn Notch.aim(edit self, hz: Hertz, depth_db: Int, rate: SampleRate) {
   proved require can_tune_to(hz, rate)
 
-  @aimed_at = proof_only((hz, depth_db, rate))
-  @tuning = (pi * F64(hz) / F64(rate)).tan()
-  @damping = (pi * F64(width_hz(hz)) / F64(rate)).tan() * (@tuning + 1.0 / @tuning)
+  @tune(hz, rate)
 
+  @gliding_to = proof_only((depth_db, rate))
   target = 1.0 - 10.0.pow(-F64(depth_db) / 20.0)
   @share_per_sample = (target - @share) / F64(hop_size(rate))
 

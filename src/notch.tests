@@ -74,3 +74,32 @@ test "a cut comes and goes without a click" {
   // The tone's own steepest step is 0.017.
   for at in 1..samples.size { expect (samples[at] - samples[at - 1]).abs() < 0.018 }
 }
+
+test "a filter that's retuned in mid-glide goes on as if it had always had that pitch" {
+  var retuned = Notch.new(), twin = Notch.new(), silence = List.filled(200, F32(0))
+  retuned.aim(each(950, 1050), 18, 48_000)
+  twin.aim(1000, 18, 48_000)
+  retuned.apply(edit silence)
+  twin.apply(edit silence)
+
+  retuned.retune(1000, 48_000)
+  rest_of_hop = tone(48_000, 10, 1000, 0.0)[200..]
+  expect retuned.output_for(rest_of_hop) == twin.output_for(rest_of_hop)
+}
+
+test "retuning makes no burst, even with a sound at half the rate" {
+  (from_hz, to_hz) = each((100, 95), (1000, 1050), (3990, 3791), (3999, 3799), (3809, 3999))
+  tone_hz = each(0, from_hz, to_hz, 4000)
+  var notch = Notch.new()
+  for hop in 0..110 {
+    notch.aim(if hop <= 100 { from_hz } else { to_hz }, 40, 8000)
+    if hop == 100 { notch.retune(to_hz, 8000) }
+
+    var samples =
+      List.filled_by(80, at => F32((pi * F64(tone_hz * (80 * hop + at)) / 4000.0).cos()))
+    notch.apply(edit samples)
+
+    // What the filter held rings out at the new pitch, and beats with a tone at the old one.
+    if hop >= 100 { expect samples.all(sample => sample.abs() < 1.5) }
+  }
+}
