@@ -276,6 +276,19 @@ export fn Catcher.free_cut(edit self, hz: Int) -> Bool {
   @bank.free_cut(hz)
 }
 
+// Multiplies each fixed cut's pitch by (1000 + thousandths) / 1000, to the nearest hertz, and
+// returns how many changed pitch. A number that isn't from -50 to 50 changes nothing. A cut stays
+// where it is if it wouldn't be below half the sample rate, would reach a protected band, or would
+// be close enough to share another cut.
+export fn Catcher.shift_fixed_cuts(edit self, thousandths: Int) -> Int {
+  // It's safe on an audio thread.
+  claim never allocates
+  claim never frees
+  claim terminates
+
+  @bank.shift(thousandths)
+}
+
 // Returns the pitch of the latest unprotected howl that found no room, and no cut to take. Of
 // several at once, it's the loudest. After 1 s without any, there's none.
 export fn Catcher.waiting_howl(self) -> Int? {

@@ -1,4 +1,4 @@
-// Places, deepens and releases cuts, within the crew's limits.
+// Places, deepens, shifts and releases cuts, within the crew's limits.
 
 import ./notch { Notch, can_tune_to, width_hz }
 import ./settings { Band, Settings, find_problem }
@@ -20,6 +20,9 @@ const min_idle_to_yield_ms = 2000
 // A howl that had to wait is reported for this long.
 const waiting_report_ms = 1000
 
+// How far the fixed cuts may be shifted at once, in thousandths of their pitch.
+type Shift = Int where -50 <= it <= 50
+
 pub data Cut {
   // The middle of the cut.
   hz: Hertz,
@@ -33,7 +36,7 @@ pub data Cut {
   unchanged_ms: Int,
 }
 
-// A fixed cut never moves, is never given up, and is only released down to its floor.
+// A fixed cut is only moved by a shift, is never given up, and is only released down to its floor.
 export fn Cut.is_fixed(self) -> Bool { @floor_db > 0 }
 
 // What can become of a preset's cut. It gets the first of these that applies.
@@ -119,7 +122,7 @@ pub fn Bank.load(edit self, hz: Int, floor_db: Int) -> Outcome {
       and old @count < @settings.max_cuts
       and every cut in (old self).cuts() { not are_close(cut.hz, hz) })
 
-  if hz >= @settings.sample_rate.ceil_div(2) { return :too_high }
+  if @is_too_high(hz) { return :too_high }
   if @is_protected(hz) { return :protected }
   if @cuts().any(cut => are_close(cut.hz, hz)) { return :too_close }
   if @count == @slots.size { return :no_room }
@@ -145,6 +148,49 @@ pub fn Bank.free_cut(edit self, hz: Int) -> Bool {
   edit cut = @slots[index]
   (cut.floor_db, cut.idle_ms) = (0, 0)
   true
+}
+
+// Moves each fixed cut by some thousandths of its pitch, unless the crew's limits or another cut
+// are in the way. Returns how many changed pitch.
+pub fn Bank.shift(edit self, thousandths: Int) -> Int {
+  shift = Shift.of(thousandths) else return 0
+
+  // The cut in front goes first, so that none is held back by one that's about to leave.
+  var moved = 0, front = Int.max_value()
+  while @find_next_to_shift(shift, front) is some(index) {
+    front = @slots[index].lead(shift)
+    hz = shifted_hz(@slots[index].hz, shift)
+    if hz != @slots[index].hz and @can_move(index, hz) {
+      @slots[index].hz = hz
+      @notches[index].retune(hz, @settings.sample_rate)
+      moved += 1
+    }
+  }
+
+  moved
+}
+
+// Rounds to the nearest hertz, with halves going up.
+fn shifted_hz(hz: Hertz, shift: Shift) -> Int { (hz * (1000 + shift) + 500) / 1000 }
+
+// Returns how far along a cut is, in the direction of a shift.
+fn Cut.lead(self, shift: Shift) -> Int {
+  if shift < 0 { -@hz } else { @hz }
+}
+
+// Returns the index of the foremost fixed cut that's behind `front`.
+fn Bank.find_next_to_shift(self, shift: Shift, front: Int) -> Size? {
+  index =
+    try @cuts().find_max_by(cut => (cut.is_fixed() and cut.lead(shift) < front, cut.lead(shift)))
+  cut = @slots[index]
+  if cut.is_fixed() and cut.lead(shift) < front { index } else { none }
+}
+
+fn Bank.can_move(self, index: Size, hz: Int) -> Bool {
+  require index < @count
+  proved require hz >= 1
+
+  not @is_too_high(hz) and not @is_protected(hz) and not @is_crowded(hz, index)
 }
 
 // Answers a howl, by deepening the cut that's on it or else placing one.
@@ -259,6 +305,15 @@ spec fn Bank.must_wait(self, hz: Hertz) -> Bool {
   @lacks_room_for(hz) and every cut in @cuts() { not @may_give_up(cut) }
 }
 
+fn Bank.is_too_high(self, hz: Int) -> Bool { hz >= @settings.sample_rate.ceil_div(2) }
+
+// Returns true if the cut at `index` would land on another by moving to this pitch.
+fn Bank.is_crowded(self, hz: Hertz, index: Size) -> Bool {
+  require index < @count
+
+  @cuts().any(other => other.hz != @slots[index].hz and are_close(other.hz, hz))
+}
+
 fn Bank.is_protected(self, hz: Hertz) -> Bool {
   // A howl isn't left alone for a band that its cut wouldn't reach.
   claim if result {
@@ -311,8 +366,7 @@ fn Bank.deepen(edit self, index: Size, hz: Hertz, level_db: F64) {
   proved require not @is_protected(hz)
 
   // A howl shifts as the singer moves. A live cut follows, unless it would land on another.
-  can_follow = not @slots[index].is_fixed()
-    and not @cuts().any(other => other.hz != @slots[index].hz and are_close(other.hz, hz))
+  can_follow = not @slots[index].is_fixed() and not @is_crowded(hz, index)
 
   edit cut = @slots[index]
   is_first_in_hop = cut.idle_ms > 0
