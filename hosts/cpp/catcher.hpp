@@ -84,6 +84,12 @@ class [[gnu::visibility("hidden")]] Catcher {
   // callback can call it.
   bool free_cut(int64_t hz) { return howl_Catcher_free_cut(&handle_, hz); }
 
+  // Moves the fixed cuts by -50 to 50 thousandths of their pitch, and returns how many changed
+  // pitch. Any other number changes nothing. An audio callback can call it.
+  int64_t shift_fixed_cuts(int64_t thousandths) {
+    return howl_Catcher_shift_fixed_cuts(&handle_, thousandths);
+  }
+
   // Returns the pitch of the latest howl that found no room in the last second. An audio callback
   // can call it.
   std::optional<int64_t> waiting_howl() const {

@@ -49,6 +49,16 @@ class Hall {
     for (Echo& echo : echoes_) echo.gain *= amplitude(excess_db) / strongest;
   }
 
+  // Returns this hall once its air has warmed, so that its echoes come sooner, and its howls are
+  // higher by some thousandths of their pitch.
+  Hall warmed(int thousandths) const {
+    Hall hall = *this;
+    for (Echo& echo : hall.echoes_) {
+      echo.delay = std::lround(echo.delay * 1000.0 / (1000 + thousandths));
+    }
+    return hall;
+  }
+
   // Performs a sound at the microphone, and returns what the loudspeaker played. `mixer` is given
   // each block on its way from one to the other.
   Sound perform(Sound sound, auto mixer) const {

@@ -170,6 +170,45 @@ void last_weeks_preset_stops_howls_before_they_start() {
   }
 }
 
+void a_shift_follows_a_hall_that_has_warmed_up() {
+  for (unsigned seed : {1, 2, 4}) {
+    const Hall cold(seed, 3), warm = cold.warmed(20);
+    howl::Catcher checked(usual);
+    check_sound(cold, checked);
+    const std::string preset = howl::preset_of(checked.cuts());
+
+    // The fixed cuts fill the list, so no live one can help.
+    howl::Settings full = usual;
+    full.max_cuts = checked.cuts().size();
+    howl::Catcher left(full, {}, preset), shifted(full, {}, preset);
+    EXPECT(shifted.shift_fixed_cuts(INT64_MIN) == 0 && shifted.shift_fixed_cuts(INT64_MAX) == 0);
+    EXPECT(shifted.shift_fixed_cuts(20) == full.max_cuts);
+    EXPECT(seconds_of_howl(perform(warm, School(2, 20).sound(), left)) > 10);
+    EXPECT(seconds_of_howl(perform(warm, School(2, 20).sound(), shifted)) == 0);
+  }
+}
+
+void the_most_cuts_that_fit_are_shifted_and_still_survive_a_save() {
+  howl::Settings settings = howl::default_settings(768000);
+  settings.max_cuts = howl_most_cuts;
+  std::string spaced, every_pitch;
+  for (int hz = 10; hz <= 300000; hz += hz / 85 + 8) spaced += std::to_string(hz) + " 6\n";
+  for (int hz = 1; hz <= 300000; hz++) every_pitch += std::to_string(hz) + " 6\n";
+
+  howl::Catcher loose(settings, {}, spaced);
+  EXPECT(loose.cuts().size() > 500 && loose.shift_fixed_cuts(50) == std::ssize(loose.cuts()));
+
+  // With no room to spare, rounding holds back one cut, and that one holds back those behind it.
+  howl::Catcher catcher(settings, {}, every_pitch);
+  const size_t count = catcher.cuts().size();
+  EXPECT(count == 636 && catcher.shift_fixed_cuts(50) == 9);
+  for (int thousandths = 50; thousandths >= -50; thousandths--) {
+    catcher.shift_fixed_cuts(thousandths);
+    const howl::Catcher loaded(settings, {}, howl::preset_of(catcher.cuts()));
+    EXPECT(loaded.cuts().size() == count);
+  }
+}
+
 void other_threads_save_a_copy_while_the_audio_runs() {
   howl::Catcher catcher(usual, {}, "2500 9\n1000 18");
   const std::vector<howl::Cut> cuts(catcher.cuts().begin(), catcher.cuts().end());
@@ -264,6 +303,8 @@ int main() {
   freed_cuts_are_released();
   a_howl_with_no_room_is_reported();
   last_weeks_preset_stops_howls_before_they_start();
+  a_shift_follows_a_hall_that_has_warmed_up();
+  the_most_cuts_that_fit_are_shifted_and_still_survive_a_save();
   other_threads_save_a_copy_while_the_audio_runs();
   a_preset_is_reported_on_even_if_a_comment_is_not_utf8();
   a_bad_preset_throws();
