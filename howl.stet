@@ -6,7 +6,9 @@ must not panic
 
 import ./src/beats { BeatTracker, has_persisted_in_cluster }
 import ./src/clusters { Cluster }
-import ./src/cuts { Bank, Cut, Outcome, are_close, is_nothing_more, keeps_fixed }
+import ./src/cuts {
+  Bank, Cut, Outcome, are_close, count_moved, is_nothing_more, keeps_all_but_pitch, keeps_fixed,
+}
 import ./src/loading { PresetLine, all_fit, is_cut_for, load_entries }
 import ./src/preset { BadPreset, Entry, fixed_by_pitch, parse, preset_of }
 import ./src/settings { BadSettings, Band, Settings, find_problem }
@@ -31,6 +33,8 @@ pub type Catcher {
   given_bands: ProofOnly<List<Band>>,
   // The cuts at the start, and after each spectrum since. It isn't really stored either.
   history: ProofOnly<List<List<Cut>>>,
+  // Each of those lists, as any shifts before the next spectrum left it.
+  shifted_history: ProofOnly<List<List<Cut>>>,
 } where 1 <= left_in_hop <= hop_size and audio.size == hop_size
   claim @tracker.capacity == @analyzer.max_peaks() and @beats.capacity == @tracker.capacity
   claim @analyzer.rate == @bank.settings.sample_rate
@@ -42,19 +46,21 @@ pub type Catcher {
   claim @bank.settings == @given_settings and @bank.protected_bands == @given_bands
   claim find_problem(@bank.settings, @bank.protected_bands) is none
   claim @beats.spectra.size == @tracker.spectra.size
-  // Between spectra, a cut may be fixed or freed, but its pitch and its depth stay as they are.
+  // Between spectra, a cut may be fixed, freed or shifted, but its depth stays as it is.
   claim @history.size == @tracker.spectra.size + 1
-    and sound_the_same(@bank.cuts(), @history[@history.size - 1])
+    and @shifted_history.size == @history.size
+    and sound_the_same(@bank.cuts(), @shifted_history[@history.size - 1])
+  claim every k in 0..@history.size { are_as_deep(@shifted_history[k], @history[k]) }
   // Any cuts at the start are the preset's.
   claim every cut in @history[0] {
     any line in @preset_lines { line.hz == cut.hz and line.outcome.is_loaded }
   }
-  // From one list to the next, a cut is only placed, moved or deepened for a peak that had lasted
-  // the persistence time by then.
+  // Apart from shifts, a cut is only placed, moved or deepened for a peak that had lasted the
+  // persistence time by then.
   claim every k in 1..@history.size {
     are_earned(
       @history[k],
-      @history[k - 1],
+      @shifted_history[k - 1],
       @tracker.spectra[..k],
       @beats.spectra[..k],
       @bank.settings.persistence_ms,
@@ -65,6 +71,10 @@ spec fn sound_the_same(cuts: [Cut], others: [Cut]) -> Bool {
   cuts.size == others.size and every i, cut in cuts {
     cut.hz == others[i].hz and cut.depth_db == others[i].depth_db
   }
+}
+
+spec fn are_as_deep(cuts: [Cut], others: [Cut]) -> Bool {
+  cuts.size == others.size and every i, cut in cuts { cut.depth_db == others[i].depth_db }
 }
 
 // Says that each cut that's new, moved or deeper than in `earlier` is on a peak that has persisted,
@@ -159,6 +169,7 @@ fn Catcher.starting_with(settings: Settings, protected_bands: [Band], entries: [
     given_settings: proof_only(settings),
     given_bands: proof_only(protected_bands),
     history: proof_only([bank.cuts()]),
+    shifted_history: proof_only([bank.cuts()]),
   }
 }
 
@@ -281,12 +292,22 @@ export fn Catcher.free_cut(edit self, hz: Int) -> Bool {
 // where it is if it wouldn't be below half the sample rate, would reach a protected band, or would
 // be close enough to share another cut.
 export fn Catcher.shift_fixed_cuts(edit self, thousandths: Int) -> Int {
+  // No cut is added or removed, and each keeps its depth, its floor, and its hold and release.
+  claim keeps_all_but_pitch(@cuts(), (old self).cuts())
+
+  claim @bank.is_shifted_from((old self).cuts(), thousandths)
+  claim result == count_moved(@cuts(), (old self).cuts())
+  claim @bank.is_in_sound_check == old @bank.is_in_sound_check
+  claim @preset_report() == (old self).preset_report()
+
   // It's safe on an audio thread.
   claim never allocates
   claim never frees
   claim terminates
 
-  @bank.shift(thousandths)
+  moved = @bank.shift(thousandths)
+  @shifted_history = proof_only(@shifted_history[..@history.size - 1] + [@bank.cuts()])
+  moved
 }
 
 // Returns the pitch of the latest unprotected howl that found no room, and no cut to take. Of
@@ -326,6 +347,9 @@ export fn Catcher.process(edit self, edit samples: [F32]) {
   claim keeps_fixed(@cuts(), (old self).cuts())
   claim @bank.is_in_sound_check == old @bank.is_in_sound_check
 
+  // Audio is never taken for a shift.
+  claim @shifted_history == old @shifted_history + @history[old @history.size..]
+
   // The crew's limits stay as they were.
   claim @bank.settings == old @bank.settings and @bank.protected_bands == old @bank.protected_bands
 
@@ -339,6 +363,7 @@ export fn Catcher.process(edit self, edit samples: [F32]) {
     invariant (@tracker.spectra.size - old @tracker.spectra.size) * @hop_size
       == done + @left_in_hop - old @left_in_hop
     invariant keeps_fixed(@cuts(), (old self).cuts())
+    invariant @shifted_history == old @shifted_history + @history[old @history.size..]
 
     size = min(@left_in_hop, samples.size - done)
     @process_within_hop(edit samples[done..done + size])
@@ -360,9 +385,11 @@ fn Catcher.process_within_hop(edit self, edit samples: [F32]) {
 
   // The cuts only change at the end of a hop.
   claim if samples.size < old @left_in_hop {
-    @cuts() == (old self).cuts() and @history == old @history
+    @cuts() == (old self).cuts()
+      and @history == old @history
+      and @shifted_history == old @shifted_history
   } else {
-    @history == old @history + [@cuts()]
+    @history == old @history + [@cuts()] and @shifted_history == old @shifted_history + [@cuts()]
   }
 
   // Only the input says which samples are wild, since a filter may take audio past the limit.
@@ -386,6 +413,7 @@ fn Catcher.end_hop(edit self) {
   claim identical(@tracker.spectra, old @tracker.spectra + [@analyzer.peaks()])
   claim identical(@beats.spectra, old @beats.spectra + [@analyzer.clusters()])
   claim @history == old @history + [@cuts()]
+  claim @shifted_history == old @shifted_history + [@cuts()]
 
   // The cuts are updated once a hop, and get just one hop older.
   claim update_cuts.calls.size == 1 and Bank.age.calls.size == 1
@@ -404,6 +432,7 @@ fn Catcher.end_hop(edit self) {
   prove identical(@tracker.spectra[..@history.size], @tracker.spectra)
   prove identical(@beats.spectra[..@history.size], @beats.spectra)
   @history = proof_only(@history + [@bank.cuts()])
+  @shifted_history = proof_only(@shifted_history + [@bank.cuts()])
 }
 
 // Lets a hop's time pass for the cuts, and answers the howls in the latest spectrum.
