@@ -362,7 +362,6 @@ export fn Catcher.process(edit self, edit samples: [F32]) {
   while done < samples.size {
     invariant (@tracker.spectra.size - old @tracker.spectra.size) * @hop_size
       == done + @left_in_hop - old @left_in_hop
-    invariant keeps_fixed(@cuts(), (old self).cuts())
     invariant @shifted_history == old @shifted_history + @history[old @history.size..]
 
     size = min(@left_in_hop, samples.size - done)

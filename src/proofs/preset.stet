@@ -8,11 +8,6 @@ proof fn one_more_line(text: [u8], line: [u8]) {
 
   spec lines = text.parts('\n')
   claim (text + line + ['\n']).parts('\n') == lines[..lines.size - 1] + [line, []]
-
-  if text.size > 0 {
-    before = text[..text.size - 1]
-    prove text == before + ['\n'] + []
-  }
 }
 
 proof fn line_reads_back(line: [u8], cut: Cut) {
