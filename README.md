@@ -2,7 +2,7 @@
 
 A library for a C++ mixer that detects loudspeaker howl in a live microphone stream and places narrow cuts on it, while trying to spare sung notes, whistles and drums.
 
-Every 10 ms, which is a hop, it examines the spectrum of the last 60 ms, looking for narrow peaks that hold their pitch and grow, without the overtones of a voice. A peak that holds its pitch and stays loud for 6 s is a howl whatever its overtones. Howls that are close in pitch beat, so it also follows each hump of the spectrum as a whole, which it calls a cluster. Each howl gets a cut, or shares one that's very near. A cut deepens while its howl lasts, and is slowly released once it's idle. The cuts from a sound check are kept, and can be saved for next week. The audio isn't delayed.
+Every 10 ms, which is a hop, it examines the spectrum of the last 60 ms, looking for narrow peaks that hold their pitch and grow, without the overtones of a voice. A peak that holds its pitch and stays loud for 6 s is a howl whatever its overtones. Howls that are close in pitch beat, so it also follows each hump of the spectrum as a whole, which it calls a cluster. Each howl gets a cut, or shares one that's very near. A cut deepens while its howl lasts, and is slowly released once it's idle. The cuts from a sound check are kept, and can be shifted as the hall warms up, or saved for next week. The audio isn't delayed.
 
 ## Using it
 
@@ -53,10 +53,11 @@ Samples from -16 to 16 are audio. A NaN, or a sample above 16 or below -16, is w
 ## The crew's routine
 
 1. **Hold a sound check.** Start one, and turn the microphone up until the hall's howls have been cut. No cut is released or given up while it's on, so keep whistles and long notes out of it.
-2. **End it.** Every cut becomes *fixed*, with its present depth as its *floor*. A fixed cut never moves, and is never given up. A howl can deepen it, and it's then released down to its floor. Other cuts are *live*, and both kinds count toward the limits.
+2. **End it.** Every cut becomes *fixed*, with its present depth as its *floor*. No howl moves a fixed cut, and it's never given up. A howl can deepen it, and it's then released down to its floor. Other cuts are *live*, and both kinds count toward the limits.
 3. **Save the preset,** which has the fixed cuts.
 4. **Watch for a waiting howl** as you rehearse. That's one that found no room, and no cut to take, in the last second. To make room, free a fixed cut by its exact pitch. It becomes live, and the howl can take it 2 s later. During a sound check it can't, and the cut is fixed again at the end.
-5. **Next week, load the preset,** and read what became of each line. Another sound check adds to its cuts.
+5. **Shift the fixed cuts as the hall warms up,** since its howls rise in pitch. A shift of 10 raises them by 1%, and a negative one lowers them. It answers how many changed pitch, so check that against the number of fixed cuts (see [Shifts](#shifts)). A preset that's saved afterward has the shifted pitches, so keep the first one for a cold hall.
+6. **Next week, load the preset,** and read what became of each line. Another sound check adds to its cuts.
 
 ```cpp
 #include "catcher.hpp"
@@ -81,6 +82,8 @@ std::unique_ptr<howl::Catcher> load(const howl::Settings& settings,
 void on_start_button(howl::Catcher& catcher) { catcher.start_sound_check(); }
 void on_end_button(howl::Catcher& catcher) { catcher.end_sound_check(); }
 bool on_free_button(howl::Catcher& catcher, int64_t hz) { return catcher.free_cut(hz); }
+int64_t on_warmer_button(howl::Catcher& catcher) { return catcher.shift_fixed_cuts(5); }
+int64_t on_cooler_button(howl::Catcher& catcher) { return catcher.shift_fixed_cuts(-5); }
 
 // It's hidden from the linker because the C types that it holds are.
 struct [[gnu::visibility("hidden")]] Snapshot {
@@ -108,6 +111,21 @@ void save(const Snapshot& snapshot) {
 }
 ```
 
+### Shifts
+
+A shift is a whole number of thousandths, from -50 to 50, and any other number changes nothing. Each fixed cut's present pitch is multiplied by (1000 + the shift) / 1000, and rounded to the nearest hertz, with halves going up. So shifts add up, a small one may not move a low cut, and shifting back may not quite undo one: 50 and then -50 take 1,000 Hz to 998 Hz.
+
+A shifted cut is still fixed, and keeps its depth, its floor, and its place in its hold and release. It's heard, listed, saved and freed at its new pitch at once. Live cuts don't move, even in a sound check, and the report on a loaded preset keeps the pitches as written.
+
+A cut stays where it is, and isn't counted, if at its new pitch it would:
+- not be below half the sample rate,
+- reach a protected band, or
+- be close enough to share another cut, live or fixed. That's a ninetieth of its pitch, and at least 6 Hz.
+
+Such a cut doesn't catch up at the next shift, and may hold back those behind it. So shift early, before the risen howls have live cuts of their own. To put the cuts back in step, load the first preset into a new catcher, and shift it by the whole amount.
+
+A shift took a few microseconds with 12 cuts, and about 1 ms with 658.
+
 ### Presets
 
 A preset has a line for each fixed cut, with its pitch in hertz and its floor in decibels:
@@ -132,21 +150,22 @@ Saving writes only the cuts that are fixed now. So keep the old file if you want
 
 ## What's proved
 
-- The list of cuts is never longer than the crew allows, and no cut in it is deeper than they allow. Their limits and bands stay as they were given. This rule and the next cover fixed cuts too, whatever the preset or the sound check.
+- The list of cuts is never longer than the crew allows, and no cut in it is deeper than they allow. Their limits and bands stay as they were given. This rule and the next cover fixed cuts too, whatever the preset, the sound check or the shift.
 - No cut is in a protected band, or within 10 Hz or a sixtieth of its pitch of one, though a cut that near is still heard at the band's edge (see below). No two cuts are within 6 Hz of each other, and every cut is above 0 Hz and below half the sample rate.
 - A wild sample comes out as it went in, and the spectra and the filters are given 0 in its place.
-- Apart from wild samples, each hop's output is its input, passed through one filter for each listed cut. That filter was given the cut's pitch and depth, and a new cut's filter starts empty. The filter's own arithmetic is only tested.
-- Apart from loading a preset, a cut is only placed, moved or deepened near a peak that has been in every spectrum for the persistence time, plus the length of a window. That peak may be the middle of a cluster, or one of its two tones, and it counts however faint it was. The spectra are counted once for each 10 ms of samples. That they match the audio is only tested.
+- Apart from wild samples, each hop's output is its input, passed through one filter for each listed cut. That filter was given the cut's pitch and depth, even just after a shift, and a new cut's filter starts empty. The filter's own arithmetic is only tested.
+- Apart from loading a preset or shifting, a cut is only placed, moved or deepened near a peak that has been in every spectrum for the persistence time, plus the length of a window. That peak may be the middle of a cluster, or one of its two tones, and it counts however faint it was. The spectra are counted once for each 10 ms of samples. That they match the audio is only tested.
 - If no cut is active at any time during a block, its samples pass through unchanged. That includes a block with a howl that gets no cut.
 - Every howl that's recognized is acted on, and it gets or shares a cut unless it's protected or there's no room. If it has one already, the nearest stops being idle, and deepens by 3 dB, up to the limit, if it has been unchanged for 200 ms. Recognizing howls is only tested.
 - A cut is only given up for a howl that has no room, and only if it's live, no sound check is on, it has been idle for 2 s, and no other live cut has been idle longer.
 - Otherwise a cut gets no shallower until its hold is over. It then gives back one decibel each time that its release time has passed, unless it's at its floor or a sound check is on.
 - Whatever the audio, a fixed cut keeps its pitch and its floor, and is never shallower than that.
 - Ending a sound check makes each cut's depth its floor. Freeing makes just the fixed cut at that pitch live, and restarts its hold. Neither changes anything else in the list, and starting a sound check changes nothing in it.
-- Saving, then loading with the same settings and bands, gives back the same fixed pitches and floors, and no other cuts. That preset is never refused.
+- A shift never adds or removes a cut, and changes nothing in the list but the pitches of fixed cuts. Each of those gets its new pitch, correctly rounded, unless it stays for one of the three reasons above. The answer is how many changed pitch. A number beyond 50 either way moves none. A sound check stays on or off, and the preset's report stays as it was. Which of two cuts moves, if only one can, is only tested.
+- Saving, then loading with the same settings and bands, gives back the same fixed pitches and floors, and no other cuts, even after a shift. That preset is never refused.
 - The cuts that are loaded are just those that are reported as loaded, each with the floor that was read, or else the depth limit. Reading a preset that was edited by hand is only tested, as are the order in which its cuts are taken, which outcome is named, and that the mixer is given that report.
 - A howl only becomes the waiting one if it's unprotected, and found no room and no cut to take. It's forgotten after 1 s. That it's the latest and loudest, and that the mixer is given its pitch, are only tested.
-- No audio, settings or preset can cause a panic. Processing always finishes, and never allocates or frees memory. The same goes for starting or ending a sound check, freeing a cut and asking for the waiting howl.
+- No audio, settings or preset can cause a panic. Processing always finishes, and never allocates or frees memory. The same goes for starting or ending a sound check, freeing a cut, shifting and asking for the waiting howl.
 
 The proofs are about the Stet source. They rely on the C++ caller to keep the rules at the top of howl.h. None of these rules is left to a check at run time, though `Catcher`'s constructor does check the settings and the preset.
 
@@ -154,6 +173,7 @@ The proofs are about the Stet source. They rely on the C++ caller to keep the ru
 
 - That the peaks and clusters match the audio, and that a short *sound* earns no cut, even with an echo, or on the pitch of a faint, steady tone.
 - That a filter has the pitch, width and depth that it was given, doesn't overshoot as it glides, and makes no clicks. So the limit on depth is proved of the list, and measured in the sound of a lone cut. Where cuts overlap, their losses add up, and can pass the limit.
+- That a shift leaves a glide alone, and makes no burst. The filter jumps to its new pitch, so a tone at the old one comes back at once, and for a few hundredths of a second can be about 3 dB louder than it went in.
 - That a whole stream with wild samples gets the same cuts, and otherwise the same output, as one with zeros.
 - That even a NaN's bits pass through, and that the size of the blocks makes no difference.
 - That howls are caught from 60 Hz to 20 kHz, even if they waver or beat with each other, that a loud one is caught after 6 s whatever its overtones, that a shared cut is on the louder howl, and that music is spared.
@@ -176,7 +196,7 @@ A cut may also take off more or less than you'd expect.
 
 - The depth limit is for each cut, so overlapping losses add up. With a limit of 6 dB, five cuts that were 36 Hz apart took 14.5 dB off one pitch.
 - A cut's whole width stays clear of a protected band. So a howl just outside one is left alone too, such as 2,840 Hz beside a band that ends at 2,800 Hz.
-- A fixed cut doesn't follow a howl that shifts, and the howl gets no cut of its own while it's close enough to share. An 18 dB cut at 1,000 Hz took 7 dB off a howl at 1,008 Hz, and 5 dB at 1,011 Hz. Such a howl isn't reported as waiting. Free the cut to let it move.
+- A fixed cut doesn't follow a howl that drifts, and the howl gets no cut of its own while it's close enough to share. An 18 dB cut at 1,000 Hz took 7 dB off a howl at 1,008 Hz, and 5 dB at 1,011 Hz. Such a howl isn't reported as waiting. Shift the fixed cuts, or free that one to let it move.
 - A cut that's right beside a protected band takes about 3 dB off its edge, and more at the very ends of the range. At 48 kHz, a preset's cut at 1 Hz took 5.6 dB, and one at 23,999 Hz took 6.6 dB.
 - A cut is never widened, so one of two howls that share it may lose only a few decibels. At 601 and 619 Hz, that was 2 dB.
 
