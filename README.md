@@ -150,22 +150,48 @@ Saving writes only the cuts that are fixed now. So keep the old file if you want
 
 ## What's proved
 
-- The list of cuts is never longer than the crew allows, and no cut in it is deeper than they allow. Their limits and bands stay as they were given. This rule and the next cover fixed cuts too, whatever the preset, the sound check or the shift.
-- No cut is in a protected band, or within 10 Hz or a sixtieth of its pitch of one, though a cut that near is still heard at the band's edge (see below). No two cuts are within 6 Hz of each other, and every cut is above 0 Hz and below half the sample rate.
+**The crew's limits,** whatever the audio, the preset, the sound check or the shift:
+
+- There are never more cuts than the crew allows, and none is listed as deeper than they allow. Their settings and bands stay as they were given.
+- No cut is in a protected band, or within 10 Hz or a sixtieth of its pitch of one. A cut that's just beyond that is still heard at the band's edge (see below).
+- No two cuts are within 6 Hz of each other, and every cut is above 0 Hz and below half the sample rate.
+
+**The sound**
+
+- If no cut is active at any time during a block, its samples pass through unchanged.
+- Otherwise each hop goes through one filter for each listed cut. That filter was given the cut's pitch and depth, even just after a shift. The filter's own arithmetic is only tested, and so is putting the hops together into the block that the mixer gets back.
 - A wild sample comes out as it went in, and the spectra and the filters are given 0 in its place.
-- Apart from wild samples, each hop's output is its input, passed through one filter for each listed cut. That filter was given the cut's pitch and depth, even just after a shift, and a new cut's filter starts empty. The filter's own arithmetic is only tested.
-- Apart from loading a preset or shifting, a cut is only placed, moved or deepened near a peak that has been in every spectrum for the persistence time, plus the length of a window. That peak may be the middle of a cluster, or one of its two tones, and it counts however faint it was. The spectra are counted once for each 10 ms of samples. That they match the audio is only tested.
-- If no cut is active at any time during a block, its samples pass through unchanged. That includes a block with a howl that gets no cut.
-- Every howl that's recognized is acted on, and it gets or shares a cut unless it's protected or there's no room. If it has one already, the nearest stops being idle, and deepens by 3 dB, up to the limit, if it has been unchanged for 200 ms. Recognizing howls is only tested.
-- A cut is only given up for a howl that has no room, and only if it's live, no sound check is on, it has been idle for 2 s, and no other live cut has been idle longer.
+
+**Howls and their cuts**
+
+- Audio only places, moves or deepens a cut near a peak that has been in every spectrum for the persistence time, plus 60 ms. The peak counts however faint it was, and may be the middle of a cluster or one of its two tones. There's one spectrum for each 10 ms of samples.
+- A howl that's recognized gets or shares a cut, unless there's no room. The exception is a howl that's in a protected band, or so near that a cut on it would reach the band. That one is ignored, even if there's a cut beside it.
+- If a howl shares a cut, the nearest one stops being idle. If that cut has been unchanged for 200 ms, it also deepens by 3 dB, up to the limit.
+- A cut is only given up for a howl that has no room, and never during a sound check. It has to be the live cut that has been idle longest, and for at least 2 s.
 - Otherwise a cut gets no shallower until its hold is over. It then gives back one decibel each time that its release time has passed, unless it's at its floor or a sound check is on.
-- Whatever the audio, a fixed cut keeps its pitch and its floor, and is never shallower than that.
-- Ending a sound check makes each cut's depth its floor. Freeing makes just the fixed cut at that pitch live, and restarts its hold. Neither changes anything else in the list, and starting a sound check changes nothing in it.
-- A shift never adds or removes a cut, and changes nothing in the list but the pitches of fixed cuts. Each of those gets its new pitch, correctly rounded, unless it stays for one of the three reasons above. The answer is how many changed pitch. A number beyond 50 either way moves none. A sound check stays on or off, and the preset's report stays as it was. Which of two cuts moves, if only one can, is only tested.
-- Saving, then loading with the same settings and bands, gives back the same fixed pitches and floors, and no other cuts, even after a shift. That preset is never refused.
-- The cuts that are loaded are just those that are reported as loaded, each with the floor that was read, or else the depth limit. Reading a preset that was edited by hand is only tested, as are the order in which its cuts are taken, which outcome is named, and that the mixer is given that report.
 - A howl only becomes the waiting one if it's unprotected, and found no room and no cut to take. It's forgotten after 1 s. That it's the latest and loudest, and that the mixer is given its pitch, are only tested.
-- No audio, settings or preset can cause a panic. Processing always finishes, and never allocates or frees memory. The same goes for starting or ending a sound check, freeing a cut, shifting and asking for the waiting howl.
+
+These rules have two gaps:
+
+- **Nothing proves that a howl is recognized,** or that the spectra match the audio. A howl that's missed gets no cut, and isn't reported as waiting. [REVIEWS.md](REVIEWS.md) has loud ones that are missed.
+- **A cut's timing is only partly proved.** Each cut has two timers, for how long it has been idle and how long it has been unchanged. It's proved that a cut obeys them. That they show the right times is only tested, and so is the depth that a new cut starts at.
+
+**Fixed cuts**
+
+- Whatever the audio, a fixed cut keeps its pitch and its floor, and is never shallower than its floor.
+- Ending a sound check makes each cut's depth its floor. Freeing makes just the fixed cut at that pitch live, and restarts its hold. Neither changes anything else in the list, and starting a sound check changes nothing in it.
+- A shift never adds or removes a cut, and changes nothing in the list but the pitches of fixed cuts. A sound check stays on or off, and the preset's report stays as it was.
+- Each fixed cut gets its shifted pitch, correctly rounded, unless it stays for one of the three reasons under [Shifts](#shifts). A number beyond 50 either way moves none, and the answer is how many changed pitch. Which of two cuts moves, if only one can, is only tested.
+
+**Presets**
+
+- A saved preset is never refused. Loading it with the same settings and bands gives back the same fixed pitches and floors, and no other cuts, even if it was saved after a shift.
+- The cuts that are loaded are just those that are reported as loaded. Each has the floor that was read, or the depth limit if that's less. The rest of loading is only tested: reading a preset that was edited by hand, the order in which its cuts are taken, which outcome is named, and that the mixer is given that report.
+
+**The mixer's safety**
+
+- No audio, settings or preset can cause a panic, unless memory runs out while a catcher is made or a preset is saved.
+- Processing always finishes, and never allocates or frees memory. The same goes for starting or ending a sound check, freeing a cut, shifting and asking for the waiting howl.
 
 The proofs are about the Stet source. They rely on the C++ caller to keep the rules at the top of howl.h. None of these rules is left to a check at run time, though `Catcher`'s constructor does check the settings and the preset.
 
