@@ -38,3 +38,41 @@ The gaps that the owner has already accepted are as README.md says. I saw 14.4 d
 - Presets with odd numbers, odd bytes and repeated lines, and two presets joined together.
 - An audio thread with a 32 KB stack, flush-to-zero and blocks of random sizes. The output was the same, with no page faults. Hundreds of tones at once took under 4% of a core.
 - README.md's two C++ samples compile.
+
+## 2027-01-08, a second look at the same code (83c3462)
+
+I looked where the review above didn't: howls among other sound, other settings, long rehearsals in simulated halls, and hosting from C++. The method, and what a howl is, are as above. Its two bugs are still open, and I didn't try them again.
+
+### Bugs
+
+**3. A louder bass note or hum keeps an unrelated howl from being cut, even octaves above it.**
+- Input: a steady 100 Hz at -22 dB, with no overtones. After 1 s, add a howl at 3,150 Hz and -25 dB, and play both to 60 s.
+- Right answer: a cut at 3,150 Hz (NOTES.md, rule 7). The howl grows by 20 dB in plain sight, has no overtones, and is halfway between two multiples of 100 Hz. Alone, it's cut in 0.3 s, and with the low tone at -26 dB, in 0.35 s. README.md excuses a howl whose growth is hidden by music, but there's no other sound within 3 kHz of this one.
+- What it did: it never listed a cut or a waiting howl, and the output was the input.
+- It isn't a rare pitch. Of 60 random howls from 1.5 to 8 kHz, growing from -70 dB by 40 dB a second, all 60 got no cut with the low tone at 100 or 120 Hz, 58 at 150 Hz, and 41 at 250 Hz. Under a bass line at -16 dB, with two notes a second from 82 to 123 Hz, none of 40 got a cut in 30 s. The low tone may also be another howl, cut or protected.
+- A loud howl is only late: -12 dB under 100 Hz at -10 dB took 6.4 s. One that goes on growing is cut once it passes the low tone. In six quiet halls with a 100 Hz hum at -30 dB, howls reached -33 to -21 dB, and without the hum, -50 dB.
+
+**4. A loud, low howl is never cut while the surdos play.**
+- Input: school.hpp's `School(4, 60).drum()`, which is at -18 dB, with surdos at 70 and 105 Hz. After 1 s, add a howl at 140 Hz and -6 dB, to the end.
+- Right answer: a cut within about 6 s (rule 8). The howl is steady, and 14 dB over `loud_db`. README.md excuses one that's "little louder than the music", but this is 12 dB louder than all the drums together, and 8 dB over a surdo's stroke. Without the drums, it's cut in 0.3 s even at -8 dB.
+- What it did: it never listed a cut or a waiting howl, and the output was the input. At 145 Hz, it got a 6 dB cut that never deepened, and was gone by 17 s, while the howl went on.
+- At -8 dB, each howl that I tried from 135 to 155 Hz ended up with no cut. At -14 dB, so did each from 65 to 155 Hz. At -4 dB, all from 120 to 175 Hz were cut, so it's worst in a mixer whose howls level off well below full scale.
+
+### For the owner to decide
+
+1. **Should the crew be told when cuts keep being given up?** A cut that works is idle, so with too few, the howls take each other's cuts, and none counts as waiting. `Hall(16, 5)` with `School(16, 120)`'s singing, whistles and drums was near full power for 18 s of 120. About 250 cuts were given up, and no howl was ever reported. With `max_cuts` at 24, it was under 3 s. A sound check does report the shortage.
+2. **Should a loud howl that wavers be cut?** NOTES.md limits how far a pitch may stray, but README.md says that howls are caught "even if they waver". One at 3,000 Hz and -6 dB that swings 6 Hz each way, three times a second, got no cut in 20 s. At 8 Hz each way, once a second, its cut was released while it went on. A swaying microphone didn't bring this about in simulated halls.
+3. **Should a howl's cut outlast dropouts?** With 128 samples dropped once a second, a howl at 1,310 Hz and -6 dB had no cut after 70 s. With a drop every 2 s, it had its full cut.
+4. **Should README.md give the worst block's time?** It gives the average load, but nearly all the work falls in the block that ends a hop. Sixteen catchers that started together took 8% of a core, yet overran a 32-sample block in 538 of 2,000 hops. With 64 samples, they never did.
+5. **Some halls need more cuts than README.md's last line says.** With music, `Hall(15, …)` used 11 at 2 dB over the howl point, 31 at 4 dB and 53 at 6 dB, against its 4, 12 and 30.
+
+### Also tried, with no bug found
+
+- 1,500 lone howls, with every setting drawn at random, including times of 0. Each ended at full depth, and never had a second cut.
+- 2,800 pairs of close howls, from 60 Hz to 20 kHz, with persistence times of up to 4 s. Each pair got at least one cut.
+- 1,200 rhythms of blasts that were shorter than the persistence time, which was from 20 to 1,500 ms, at five sample rates. None was cut.
+- 1,920 parts for a lone surdo, repique, tamborim or agogô, up to -6 dB, with and without a crescendo. None was cut.
+- Sound checks in 16 halls at 5 dB over the howl point, with room for 60 cuts, and then 40 s of music. None was near full power for as much as 2 s.
+- A microphone that sways by up to 10 cm, in dry and echoing halls. It made little difference.
+- 24 hours of audio through one cut. Its depth and the memory stayed the same.
+- Catchers on four threads at once, catchers that are made, used and dropped on different threads, thousands of refused presets, and the library inside a shared object. Nothing leaked or crashed, and the threads' outputs matched.
