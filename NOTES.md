@@ -1,8 +1,7 @@
 # Notes
 
 ## Open questions
-- **What should a shift do with a cut whose new pitch is protected, or on another cut?** The ticket only holds back a cut at half the sample rate. But a cut in a protected band breaks rule 3. Two cuts that are close enough to share break rule 12 once both are fixed, since loading leaves one out. So for now such a cut stays where it is, and isn't counted.
-- **Should a live cut make way for a shifted one?** If a howl has already got a live cut at its new pitch, that holds back the very fixed cut that was meant for it, which is then out of step with the others. A shift may not move or remove the live cut, and a sound check would fix both, so for now the fixed one stays.
+None.
 
 ## Rules that must always hold
 1. There are never more cuts than the crew allows.
@@ -41,7 +40,7 @@
 - A howl within a third of a cut's width gets no cut of its own. The nearest such cut deepens instead, and moves onto the howl unless it's fixed, or another cut is in the way. If two howls are heard there in the same hop, and one is 3 dB louder, it moves onto that one.
 - When all the cuts are in use, a new howl takes the live one that has been idle longest, even during its hold, if it has been idle for 2 s and no sound check is on. Otherwise the howl waits.
 - A freed cut's idle time starts afresh, so a waiting howl takes it 2 s later, and no sooner.
-- A waiting howl is reported for its whole second, even if it has got a cut since. A howl also waits if the crew allows no cuts. One that shares a fixed cut isn't waiting, however little that cut takes off it.
+- A waiting howl is reported for its whole second, even if it has got a cut since. A howl also waits if the crew allows no cuts. One that takes another's cut isn't waiting. Nor is one that shares a fixed cut, however little that cut takes off it.
 - A cut is listed at 0 dB for its last 10 ms, while it fades out. If its howl is back by then, a cut that was being given up stays, at 3 dB, and one that was released is placed afresh.
 - A sound check also holds a fixed cut's extra depth, and its end raises the floor to that depth. A cut that's freed during a sound check is fixed again at its end.
 - A shifted cut may pass over a protected band or another cut, and may land where another fixed cut has just left. It's held back by any cut that it would end up close enough to share, even one that's fading out.

@@ -55,7 +55,7 @@ Samples from -16 to 16 are audio. A NaN, or a sample above 16 or below -16, is w
 1. **Hold a sound check.** Start one, and turn the microphone up until the hall's howls have been cut. No cut is released or given up while it's on, so keep whistles and long notes out of it.
 2. **End it.** Every cut becomes *fixed*, with its present depth as its *floor*. No howl moves a fixed cut, and it's never given up. A howl can deepen it, and it's then released down to its floor. Other cuts are *live*, and both kinds count toward the limits.
 3. **Save the preset,** which has the fixed cuts.
-4. **Watch for a waiting howl** as you rehearse. That's one that found no room, and no cut to take, in the last second. To make room, free a fixed cut by its exact pitch. It becomes live, and the howl can take it 2 s later. During a sound check it can't, and the cut is fixed again at the end.
+4. **Watch for a waiting howl** as you rehearse. That's one that found no room, and no cut to take, in the last second. To make room, free a fixed cut by its exact pitch. It becomes live, and the howl can take it 2 s later. During a sound check it can't, and the cut is fixed again at the end. **With too few cuts, a hall can keep howling with none reported as waiting.** A cut that works is idle, so the howls take each other's cuts, and a howl that takes one isn't waiting. A sound check does report the shortage.
 5. **Shift the fixed cuts as the hall warms up,** since its howls rise in pitch. A shift of 10 raises them by 1%, and a negative one lowers them. It answers how many changed pitch, so check that against the number of fixed cuts (see [Shifts](#shifts)). A preset that's saved afterward has the shifted pitches, so keep the first one for a cold hall.
 6. **Next week, load the preset,** and read what became of each line. Another sound check adds to its cuts.
 
@@ -146,6 +146,8 @@ The cuts are taken deepest first, as written, then by lower pitch, then by earli
 | `loaded_at_limit` | Loaded with `max_depth_db` as its floor, since it was deeper |
 | `loaded` | Loaded as written |
 
+**A preset that was cut short may still load,** since nothing marks its end. If `2500 18` loses its last digit, that cut is "loaded as written", with a floor of 1 dB. So check the report and the floors against what you saved.
+
 Saving writes only the cuts that are fixed now. So keep the old file if you want its comments, or the lines that didn't fit.
 
 ## What's proved
@@ -202,7 +204,7 @@ The proofs are about the Stet source. They rely on the C++ caller to keep the ru
 - That a shift leaves a glide alone, and makes no burst. The filter jumps to its new pitch, so a tone at the old one comes back at once, and for a few hundredths of a second can be about 3 dB louder than it went in.
 - That a whole stream with wild samples gets the same cuts, and otherwise the same output, as one with zeros.
 - That even a NaN's bits pass through, and that the size of the blocks makes no difference.
-- That howls are caught from 60 Hz to 20 kHz, even if they waver or beat with each other, that a loud one is caught after 6 s whatever its overtones, that a shared cut is on the louder howl, and that music is spared.
+- That howls are caught from 60 Hz to 20 kHz, even if they waver by a few hertz or beat with each other, that a loud one is caught after 6 s whatever its overtones, that a shared cut is on the louder howl, and that music is spared.
 - The C++ class, and saving on other threads while the audio runs.
 
 All the test sounds are synthetic, so try the defaults at a sound check. Set `loud_db` below the level that a full howl reaches at this input, or one that grew unseen will never be cut.
@@ -216,6 +218,7 @@ Telling howl from music is a judgment, and it errs both ways.
 - Time below `threshold_db` counts toward persistence. So a 20 ms blip can earn a cut, if it lands on a fainter tone that has already grown.
 - A howl that levels off below `loud_db` is cut only if it was seen to grow. Music can hide that, or make it forgotten, so such a howl may get no cut, or have its cut released.
 - A howl that has strong overtones, or another an octave away, may be missed until it has been loud for those 6 s. So may howls that beat, if another tone is over 8 dB louder. A beat that's barely loud, or slower than about one a second, may never count as loud for that long.
+- A howl that wavers by 6 Hz each way, or has a dropout every second, can be missed, however loud it is.
 - A howl can be missed if it's little louder than the music, or if three or more are within 60 Hz.
 
 A cut may also take off more or less than you'd expect.
@@ -226,4 +229,4 @@ A cut may also take off more or less than you'd expect.
 - A cut that's right beside a protected band takes about 3 dB off its edge, and more at the very ends of the range. At 48 kHz, a preset's cut at 1 Hz took 5.6 dB, and one at 23,999 Hz took 6.6 dB.
 - A cut is never widened, so one of two howls that share it may lose only a few decibels. At 601 and 619 Hz, that was 2 dB.
 
-The simulated halls needed up to 4 cuts at 2 dB above the gain where they began to howl, up to 12 at 4 dB, and up to 30 at 6 dB, where settling could take several seconds.
+Most simulated halls needed up to 4 cuts at 2 dB above the gain where they began to howl, up to 12 at 4 dB, and up to 30 at 6 dB, where settling could take several seconds. But with music, one hall needed 31 cuts at 4 dB over its howl point, 11 at 2 dB and 53 at 6 dB.
