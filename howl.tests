@@ -710,6 +710,18 @@ test "a howl that can take a live cut doesn't wait, and leaves a loaded one alon
   expect catcher.summary() == [(1000, 12, 12), (3100, 18, 0)]
 }
 
+test "a freed cut goes to the louder of two waiting howls" {
+  (low_db, high_db, loud_hz, faint_hz) = each((-30.0, -6.0, 3130, 700), (-6.0, -30.0, 700, 3130))
+  sound = mix(howl_at_48k(700, 7000, low_db), howl_at_48k(3130, 7000, high_db))
+  var catcher = Catcher.load(Settings { ..at_48k, max_cuts: 1 }, [], "5000 18")
+  _ = catcher.play(sound[..48 * 3000])
+  expect catcher.waiting_howl() == loud_hz
+
+  expect catcher.free_cut(5000)
+  _ = catcher.play(sound[48 * 3000..])
+  expect catcher.summary() == [(loud_hz, 18, 0)] and catcher.waiting_howl() == faint_hz
+}
+
 // Returns each line's number, pitch and outcome.
 fn Catcher.outcomes(self) -> List<(Int, Int, Outcome)> {
   @preset_report().map(line => (line.line_number, line.hz, line.outcome))
