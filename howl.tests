@@ -722,6 +722,39 @@ test "a freed cut goes to the louder of two waiting howls" {
   expect catcher.summary() == [(loud_hz, 18, 0)] and catcher.waiting_howl() == faint_hz
 }
 
+// There are few levels, so that howls are often equally loud.
+type Faintness = Int where 0 <= it <= 3
+
+test "if cuts are short, the loudest howls get them, and of equally loud ones, the lowest" (
+  faintness: [Faintness; 4],
+  detuning: [u8; 4],
+  room: u8,
+) {
+  // None of these pitches is a harmonic of another.
+  howls = List.filled_by(
+    4,
+    index => (
+      [1130, 1370, 1790, 2030][index] + Int(detuning[index]) % 16,
+      -13.0 - F64(faintness[index]),
+    ),
+  )
+
+  var sound = silence(4000)
+  for (hz, level_db) in howls { sound = mix(sound, tone(rate, 4000, hz, level_db)) }
+
+  // Fixed cuts fill the list, so there's no room until all the howls are being heard.
+  max_cuts = 1 + Int(room) % 3
+  var catcher = Catcher.load(Settings { ..usual, max_cuts }, [], "300 6\n400 6\n500 6\n")
+  _ = catcher.play(sound[..rate])
+  for hz in [300, 400, 500] { _ = catcher.free_cut(hz) }
+  _ = catcher.play(sound[rate..])
+
+  expect catcher.cuts().size == max_cuts
+  for (hz, _) in howls.sorted_by(((hz, level_db)) => (-level_db, hz))[..max_cuts] {
+    expect catcher.cuts().any(cut => is_on(cut, hz))
+  }
+}
+
 // Returns each line's number, pitch and outcome.
 fn Catcher.outcomes(self) -> List<(Int, Int, Outcome)> {
   @preset_report().map(line => (line.line_number, line.hz, line.outcome))
