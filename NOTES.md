@@ -39,9 +39,10 @@ None.
 - A cut is a thirtieth of its pitch wide, and at least 20 Hz. It starts at 6 dB, and deepens by 3 dB every 200 ms while its howl lasts. Each change of depth glides over 10 ms.
 - A howl within a third of a cut's width gets no cut of its own. The nearest such cut deepens instead, and moves onto the howl unless it's fixed, or another cut is in the way. If two howls are heard there in the same hop, and one is 3 dB louder, it moves onto that one.
 - When all the cuts are in use, a new howl takes the live one that has been idle longest, even during its hold, if it has been idle for 2 s and no sound check is on. Otherwise the howl waits.
+- If the howls of one hop need more cuts than there's room for, the loudest go first, and of those within 0.4 dB of the loudest, the lowest. A howl that already has a cut keeps it, however faint it is.
 - A freed cut's idle time starts afresh, so a waiting howl takes it 2 s later, and no sooner.
 - A waiting howl is reported for its whole second, even if it has got a cut since. A howl also waits if the crew allows no cuts. One that takes another's cut isn't waiting. Nor is one that shares a fixed cut, however little that cut takes off it.
-- A cut is listed at 0 dB for its last 10 ms, while it fades out. If its howl is back by then, a cut that was being given up stays, at 3 dB, and one that was released is placed afresh.
+- A cut is listed at 0 dB for its last 10 ms, while it fades out. If its howl is back after that, it's placed afresh.
 - A sound check also holds a fixed cut's extra depth, and its end raises the floor to that depth. A cut that's freed during a sound check is fixed again at its end.
 - A shifted cut may pass over a protected band or another cut, and may land where another fixed cut has just left. It's held back by any cut that it would end up close enough to share, even one that's fading out.
 - If two fixed cuts would only be that close once both had shifted, the one in front moves, and the other stays. The one in front is the higher for a shift up, and the lower for a shift down.

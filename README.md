@@ -55,7 +55,7 @@ Samples from -16 to 16 are audio. A NaN, or a sample above 16 or below -16, is w
 1. **Hold a sound check.** Start one, and turn the microphone up until the hall's howls have been cut. No cut is released or given up while it's on, so keep whistles and long notes out of it.
 2. **End it.** Every cut becomes *fixed*, with its present depth as its *floor*. No howl moves a fixed cut, and it's never given up. A howl can deepen it, and it's then released down to its floor. Other cuts are *live*, and both kinds count toward the limits.
 3. **Save the preset,** which has the fixed cuts.
-4. **Watch for a waiting howl** as you rehearse. That's one that found no room, and no cut to take, in the last second. To make room, free a fixed cut by its exact pitch. It becomes live, and the howl can take it 2 s later. During a sound check it can't, and the cut is fixed again at the end. **With too few cuts, a hall can keep howling with none reported as waiting.** A cut that works is idle, so the howls take each other's cuts, and a howl that takes one isn't waiting. A sound check does report the shortage.
+4. **Watch for a waiting howl** as you rehearse. That's one that found no room, and no cut to take, in the last second. To make room, free a fixed cut by its exact pitch. It becomes live, and the loudest howl that needs a cut can take it 2 s later. During a sound check it can't, and the cut is fixed again at the end. **With too few cuts, a hall can keep howling with none reported as waiting.** A cut that works is idle, so the howls take each other's cuts, and a howl that takes one isn't waiting. A sound check does report the shortage.
 5. **Shift the fixed cuts as the hall warms up,** since its howls rise in pitch. A shift of 10 raises them by 1%, and a negative one lowers them. It answers how many changed pitch, so check that against the number of fixed cuts (see [Shifts](#shifts)). A preset that's saved afterward has the shifted pitches, so keep the first one for a cold hall.
 6. **Next week, load the preset,** and read what became of each line. Another sound check adds to its cuts.
 

@@ -27,6 +27,8 @@ pub type Catcher {
   left_in_hop: Size,
   // Room for a hop's samples, without the wild ones.
   audio: List<F32>,
+  // Room for a hop's howls.
+  howls: List<Peak>,
   preset_lines: List<PresetLine>,
   // What `new` or `load` was given. These aren't really stored, and nothing else may set them.
   given_settings: ProofOnly<Settings>,
@@ -37,6 +39,7 @@ pub type Catcher {
   shifted_history: ProofOnly<List<List<Cut>>>,
 } where 1 <= left_in_hop <= hop_size and audio.size == hop_size
   claim @tracker.capacity == @analyzer.max_peaks() and @beats.capacity == @tracker.capacity
+  claim @howls.size == most_howls(@tracker, @beats)
   claim @analyzer.rate == @bank.settings.sample_rate
   // What's heard is what's listed.
   claim @bank.is_aimed()
@@ -156,15 +159,18 @@ fn Catcher.starting_with(settings: Settings, protected_bands: [Band], entries: [
 
   analyzer = Analyzer.new(settings.sample_rate, settings.threshold_db)
   tracker = Tracker.new(analyzer.max_peaks())
+  beats = BeatTracker.new(analyzer.max_peaks())
+  howls = List.filled(most_howls(tracker, beats), Peak { hz: 0, level_db: 0.0 })
   size = hop_size(settings.sample_rate)
   Catcher {
     analyzer,
     tracker,
-    beats: BeatTracker.new(analyzer.max_peaks()),
+    beats,
     bank,
     hop_size: size,
     left_in_hop: size,
     audio: List.filled(size, F32(0)),
+    howls,
     preset_lines,
     given_settings: proof_only(settings),
     given_bands: proof_only(protected_bands),
@@ -420,7 +426,7 @@ fn Catcher.end_hop(edit self) {
   @analyzer.analyze()
   @tracker.follow(@analyzer.peaks(), @bank.settings)
   @beats.follow(@analyzer.clusters(), @analyzer.peaks(), @bank.settings)
-  update_cuts(edit @bank, @tracker, @beats)
+  update_cuts(edit @bank, @tracker, @beats, edit @howls)
 
   // These steps keep the proof quick.
   prove every k in 1..@history.size {
@@ -435,7 +441,8 @@ fn Catcher.end_hop(edit self) {
 }
 
 // Lets a hop's time pass for the cuts, and answers the howls in the latest spectrum.
-fn update_cuts(edit bank: Bank, tracker: Tracker, beats: BeatTracker) {
+fn update_cuts(edit bank: Bank, tracker: Tracker, beats: BeatTracker, edit howls: [Peak]) {
+  require howls.size == most_howls(tracker, beats)
   proved require tracker.spectra.last() is some(peaks)
     and every peak in peaks { is_in_range(peak.hz, bank.settings.sample_rate) }
   proved require beats.spectra.last() is some(clusters)
@@ -462,16 +469,40 @@ fn update_cuts(edit bank: Bank, tracker: Tracker, beats: BeatTracker) {
     }
   }
 
+  count = list_howls(tracker, beats, bank.settings, edit howls)
   bank.age()
-  for index in 0..tracker.peak_count() {
-    if tracker.howl(index, bank.settings) is some(peak) { bank.suppress(peak.hz, peak.level_db) }
-  }
+  bank.answer(edit howls[..count])
+  bank.aim()
+}
 
-  for index in 0..beats.cluster_count() {
-    for howl in beats.howls(index, bank.settings) {
-      if howl is some(peak) { bank.suppress(peak.hz, peak.level_db) }
+// A cluster may be two howls.
+fn most_howls(tracker: Tracker, beats: BeatTracker) -> Int { tracker.capacity + 2 * beats.capacity }
+
+// Writes the howls in the latest spectrum, and returns how many there are.
+fn list_howls(
+  tracker: Tracker,
+  beats: BeatTracker,
+  settings: Settings,
+  edit found: [Peak],
+) -> Size {
+  require found.size == most_howls(tracker, beats)
+
+  var count = 0
+  for index in 0..tracker.peak_count() {
+    if tracker.howl(index, settings) is some(peak) {
+      found[count] = peak
+      count += 1
     }
   }
 
-  bank.aim()
+  for index in 0..beats.cluster_count() {
+    for howl in beats.howls(index, settings) {
+      if howl is some(peak) {
+        found[count] = peak
+        count += 1
+      }
+    }
+  }
+
+  count
 }

@@ -2,6 +2,7 @@
 
 import ./notch { Notch, can_tune_to, width_hz }
 import ./settings { Band, Settings, find_problem }
+import ./spectrum { Peak }
 import ./units { Hertz, SampleRate, hop_ms }
 import ./wild { is_audio }
 
@@ -13,6 +14,10 @@ const settling_ms = 200
 
 // A cut that two howls share only leaves one for the other if that's this much louder.
 const louder_db = 3.0
+
+// Howls count as equally loud within this range, since a level is only measured to a third of a
+// decibel.
+const equally_loud_db = 0.4
 
 // A cut that was needed more lately than this isn't given up for another howl.
 const min_idle_to_yield_ms = 2000
@@ -250,6 +255,43 @@ fn Bank.can_move(self, index: Size, hz: Int) -> Bool {
   proved require hz >= 1
 
   not @is_too_high(hz) and not @is_protected(hz) and not @is_crowded(hz, index)
+}
+
+// Answers all the howls that were heard in one hop, and leaves them in the order that it took them.
+pub fn Bank.answer(edit self, edit howls: [Peak]) {
+  proved require every howl in howls { can_tune_to(howl.hz, @settings.sample_rate) }
+
+  claim every cut in @cuts() {
+    is_nothing_more(cut, (old self).cuts()) or any howl in old howls { are_close(cut.hz, howl.hz) }
+  }
+
+  claim keeps_fixed(@cuts(), (old self).cuts())
+  claim every howl in old howls { Bank.suppress(_, howl.hz, _) called }
+
+  // Those that have a cut go first, so that it isn't given up for another.
+  var answered = 0
+  for index in 0..howls.size {
+    if @cuts().any(cut => are_close(cut.hz, howls[index].hz)) {
+      howls.swap(answered, index)
+      @suppress(howls[answered].hz, howls[answered].level_db)
+      answered += 1
+    }
+  }
+
+  for index in answered..howls.size {
+    // Once the list is full, their order makes no difference.
+    if @count < @slots.size and find_first_in_line(howls[index..]) is some(offset) {
+      howls.swap(index, index + offset)
+    }
+
+    @suppress(howls[index].hz, howls[index].level_db)
+  }
+}
+
+// Returns the index of the loudest howl, or of equally loud ones, the lowest.
+fn find_first_in_line(howls: [Peak]) -> Size? {
+  loudest = try howls.max_by(howl => howl.level_db)
+  howls.find_min_by(howl => (howl.level_db < loudest.level_db - equally_loud_db, howl.hz))
 }
 
 // Answers a howl, by deepening the cut that's on it or else placing one.

@@ -283,6 +283,35 @@ test "the waiting howl is the latest, and of several at once, the loudest that i
   expect bank.waiting_howl() is none
 }
 
+// Lets a hop pass, with a howl at each of these pitches and levels.
+fn Bank.hear(edit self, heard: [(Hertz, F64)]) {
+  var howls = heard.map(((hz, level_db)) => Peak { hz, level_db })
+  @age()
+  @answer(edit howls)
+}
+
+test "the last cuts go to the loudest howls that need one" {
+  var bank = Bank.new(Settings { ..usual, max_cuts: 3 }, [Band { low_hz: 440, high_hz: 440 }])
+  bank.run(10, [4000])
+  bank.hear([(440, 0.0), (500, -30.0), (1000, -9.0), (2000, -20.0), (3000, -6.0), (4000, -3.0)])
+  expect bank.summary() == [(1000, 6), (3000, 6), (4000, 6)] and bank.waiting_howl() == 2000
+}
+
+test "howls are equally loud if they're within 0.4 dB, and then the lowest goes first" {
+  (low_db, first_hz) = each((-6.0, 500), (-6.39, 500), (-6.41, 1000))
+  var bank = Bank.new(Settings { ..usual, max_cuts: 1 }, [])
+  bank.hear([(2000, -6.0), (1000, -6.0), (500, low_db)])
+  expect bank.summary() == [(first_hz, 6)]
+}
+
+test "a howl that's back keeps its idle cut, even from a louder one in the same hop" {
+  var bank = Bank.new(Settings { ..usual, max_cuts: 1 }, [])
+  bank.run(10, [1000])
+  bank.run(2000)
+  bank.hear([(500, -6.0), (1000, -30.0)])
+  expect bank.summary() == [(1000, 9)] and bank.waiting_howl() == 500
+}
+
 // Fixes a cut at each pitch, and returns where each is after a shift.
 fn after_shift(pitches: [Int], thousandths: Int, bands: [Band] = []) -> List<Int> {
   var bank = Bank.new(usual, bands)
