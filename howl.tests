@@ -350,6 +350,17 @@ fn note_at_48k(ms: Int, first_db: fn(F64) -> F64) -> List<F32> {
   note
 }
 
+test "a swelling note is spared, even its harmonics that are over three octaves up" {
+  hz = each(100, 150, 220)
+  var note = List.filled(48 * 2000, F32(0))
+  for number in 1..=12 {
+    harmonic = partial(48_000, 2000, _ => F64(hz * number), time => 10.0 * time - 36.0)
+    note = mix(note, harmonic.map(sample => sample / F32(number)))
+  }
+
+  expect cuts_after(note, at_48k) == []
+}
+
 test "a steady note is spared if it's loud for only 5 s, or long but not loud" {
   (level_db, ms) = each((-12.0, 5000), (-26.0, 10_000))
   expect cuts_after(note_at_48k(ms, _ => level_db), at_48k) == []

@@ -80,6 +80,71 @@ void two_howls_close_in_pitch_are_cut_during_the_music() {
   }
 }
 
+struct Tone {
+  double hz, db;
+};
+
+// Adds howls that start at -45 dB, and grow by 80 dB a second up to their levels.
+Sound with_howls(Sound sound, const std::vector<Tone>& howls, int start_second = 0) {
+  const std::span<float> rest = std::span(sound).subspan(start_second * rate);
+  for (auto [hz, db] : howls) {
+    for (size_t at = 0; at < rest.size(); at++) {
+      const double time = double(at) / rate;
+      rest[at] += amplitude(std::min(80 * time - 45, db)) * std::sin(tau * hz * time);
+    }
+  }
+  return sound;
+}
+
+Sound steady(const std::vector<Tone>& tones, double seconds) {
+  Sound sound(seconds * rate);
+  for (auto [hz, db] : tones) {
+    for (size_t at = 0; at < sound.size(); at++) {
+      sound[at] += amplitude(db) * std::sin(tau * hz * at / rate);
+    }
+  }
+  return sound;
+}
+
+// Plays a sound through a catcher, a stretch at a time.
+struct Rehearsal {
+  Sound sound;
+  howl::Catcher catcher{usual};
+  size_t played = 0;
+
+  void play_until(double second) {
+    const size_t end = second * rate;
+    catcher.process(std::span(sound).subspan(played, end - played));
+    played = end;
+  }
+
+  bool has_cut(double hz, int least_db) const {
+    return std::ranges::any_of(catcher.cuts(), [&](const howl::Cut& cut) {
+      return std::abs(cut.hz - hz) <= 6 && cut.depth_db >= least_db;
+    });
+  }
+
+  bool fully_cuts_just(const std::vector<Tone>& howls) const {
+    return catcher.cuts().size() == howls.size() &&
+           std::ranges::all_of(howls, [&](Tone howl) { return has_cut(howl.hz, 18); });
+  }
+};
+
+void a_howl_over_a_bass_note_is_cut_promptly() {
+  for (const Sound& bass : {steady({{100, -22}}, 60),
+                            steady({{100, -22}, {200, -28}, {300, -32}}, 60)}) {
+    for (Tone howl : {Tone{3150, -25}, Tone{3100, -25}}) {
+      Rehearsal rehearsal{with_howls(bass, {howl}, 1)};
+      rehearsal.play_until(1.5);
+      EXPECT(rehearsal.has_cut(howl.hz, 1));
+      for (int second : {3, 60}) {
+        rehearsal.play_until(second);
+        EXPECT(rehearsal.fully_cuts_just({howl}));
+      }
+    }
+  }
+}
+
 void singers_whistles_and_drums_are_spared() {
   for (unsigned seed = 1; seed <= 3; seed++) {
     howl::Catcher catcher(usual);
@@ -296,6 +361,7 @@ int main() {
   a_howl_is_stopped_during_the_music();
   a_howl_in_a_quiet_hall_is_stopped_early_and_its_cuts_are_released();
   two_howls_close_in_pitch_are_cut_during_the_music();
+  a_howl_over_a_bass_note_is_cut_promptly();
   singers_whistles_and_drums_are_spared();
   the_limits_hold_in_a_hall_that_is_far_too_loud();
   a_protected_howl_is_left_alone();
