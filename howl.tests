@@ -176,6 +176,44 @@ test "a high howl is cut among hiss, even while a louder one is protected" {
   expect cuts_after(sound, usual, [Band { low_hz: 600, high_hz: 660 }]) == [3500]
 }
 
+// Returns how many hops go by before there's a cut at this pitch.
+fn hops_until_cut(samples: [F32], hz: Int) -> Int? {
+  var catcher = Catcher.new(usual, [])
+  for hop in 0..samples.size / 80 {
+    _ = catcher.play(samples[80 * hop..][..80])
+    if catcher.cuts().any(cut => is_on(cut, hz)) { return hop }
+  }
+
+  none
+}
+
+test "sound that's over three octaves below a lone howl doesn't delay its cut" (
+  bass_pitch: u8,
+  bass_faintness: u8,
+  height: u8,
+  faintness: u8,
+  is_unsteady: Bool,
+) {
+  bass_hz = 60 + Int(bass_pitch)
+  hz = 8 * (bass_hz + 1) + Int(height) * Int(height) / 50
+
+  // An unsteady howl is only recognized as a cluster, and a steady one as a peak too.
+  wobble_db = if is_unsteady { 2.0 } else { 0.0 }
+  lone = partial(
+    rate,
+    1200,
+    _ => F64(hz),
+    time => {
+      min(60.0 * time - 75.0, -24.0 - F64(faintness) / 12.0) + wobble_db * (tau * 6.0 * time).sin()
+    },
+  )
+
+  bass = tone(rate, 1500, bass_hz, -2.0 - F64(bass_faintness) / 8.0)
+  expect hops_until_cut(silence(300) + lone, hz) is some(alone)
+    and hops_until_cut(mix(silence(300) + lone, bass), hz) is some(over_bass)
+    and over_bass <= alone
+}
+
 test "a swelling note is spared even if its highest harmonic is its loudest" {
   weak = mix(howl(1000, 700), howl(2000, 700)).map(sample => sample / 3.0)
   expect cuts_after(mix(weak, howl(3000, 700))) == []

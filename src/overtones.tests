@@ -47,6 +47,21 @@ test "a peak doesn't stand alone while its octave could be hidden under other so
   expect not is_harmonic(Peak { hz: 500, level_db: -20.0, octave_db: -46.0 }, [], 25.0)
 }
 
+type BassPitch = Int where 20 <= it <= 400
+type Level = Int where -60 <= it <= 0
+
+test "a peak stands alone, whatever sounds more than three octaves below it" (
+  bass: List<(BassPitch, Level)>,
+  height: u8,
+  level_db: Level,
+) {
+  hz = 8 * (bass.map(((bass_hz, _)) => Int(bass_hz)).max() else 20)
+    + 1
+    + Int(height) * Int(height) / 4
+  below = bass.sorted().map(((bass_hz, bass_db)) => (Int(bass_hz), Int(bass_db)))
+  expect lone_pitches(below + [(hz, level_db)]).has(hz)
+}
+
 test "a distorted howl stands alone, but its overtones don't" {
   expect lone_pitches([(900, -3), (1800, -35), (2700, -13), (4500, -17)]) == [900]
 }
