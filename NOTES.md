@@ -29,8 +29,9 @@ None.
 - A loud, steady tone that nobody saw grow is cut once it outlasts the longest whistle. It has to be loud for the whole of that time. For a cluster, dips of up to 500 ms count as loud.
 - A howl that levels off below `loud_db` is cut only if it was seen to grow.
 - A peak is spared as a voice if other harmonics, or any sound an octave above it, are within 25 dB of it. After 3 s on one pitch, they have to be within 12 dB, so that a distorted howl is still caught.
+- Sound that's more than three octaves below a lone howl doesn't spare or delay it. A peak that high is only taken for a stronger one's overtone if a harmonic within two places of it is no more than 12 dB weaker than it.
 - Howls that are within about 60 Hz of each other beat, so they're judged together, as a cluster, at the crests of their beats. A lone peak is judged that way too, and either verdict earns it a cut. Howls that beat are worth the few wrong cuts that this brings.
-- A cluster's pitch may range over 11 Hz, or 24 Hz counting its dips, and a dip doesn't undo its climbs. It's spared if it sinks for longer than it rises, as a bell does, if it seems part of a voice, or if another cluster is over 8 dB louder.
+- A cluster's pitch may range over 11 Hz, or 24 Hz counting its dips, and a dip doesn't undo its climbs. It's spared if it sinks for longer than it rises, as a bell does, if it seems part of a voice, or if another cluster is over 8 dB louder, and not over three octaves below it.
 - Once a cluster has been loud for rule 8's time, neither a voice nor a louder cluster spares it. A dip below `loud_db` starts that time again, unless it lasts 500 ms or less and the cluster is beating. It's beating if it has been more than 1 dB below its crest for over a third of its loud time.
 - A peak below `threshold_db` is left alone even by rule 8, if the crew has set `loud_db` lower still.
 - A cluster starts again if it stays 10 dB below its crest for longer than it took to sink there, as a whistle's echo does between blasts.

@@ -209,9 +209,18 @@ test "sound that's over three octaves below a lone howl doesn't delay its cut" (
   )
 
   bass = tone(rate, 1500, bass_hz, -2.0 - F64(bass_faintness) / 8.0)
+
+  // If the howl is right at the threshold in one hop, even hiss at -100 dB can tip it into the
+  // next.
   expect hops_until_cut(silence(300) + lone, hz) is some(alone)
     and hops_until_cut(mix(silence(300) + lone, bass), hz) is some(over_bass)
-    and over_bass <= alone
+    and over_bass <= alone + 1
+}
+
+test "a clipped howl's overtones get no cuts, even those that are over three octaves up" {
+  hz = each(150, 230, 310)
+  sound = partial(48_000, 2500, _ => F64(hz), time => 30.0 * time - 45.0)
+  expect cuts_after(sound.map(sample => sample.clamp(-1.0, 1.0)), at_48k) == [hz]
 }
 
 test "a swelling note is spared even if its highest harmonic is its loudest" {

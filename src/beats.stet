@@ -8,7 +8,7 @@ import ./spectrum { Peak }
 import ./tracker {
   Age, harmonic_share_of_a_voice, harmonic_weight, has_lasted, outlasts_music, seems_sung,
 }
-import ./units { Hertz, hop_ms, hops_per_window }
+import ./units { Hertz, hop_ms, hops_per_window, is_far_below }
 
 // A cluster's pitch has to keep within this span, apart from dips.
 const span_hz = 11
@@ -35,7 +35,8 @@ const sinking_weight = 0.02
 const sinking_share_of_a_bell = 0.58
 
 // The overtones of voices in unison, or of clipped howls, beat too, and are too blurred to be
-// matched with their note. So a cluster that's this much weaker than another is spared.
+// matched with their note. So a cluster that's this much weaker than another is spared, unless
+// that one is far below it.
 const outshone_db = 8.0
 
 // Tones that are this far apart, through a whole beat, get a cut each. Closer ones share one.
@@ -202,12 +203,16 @@ fn Track.time_breath(edit self, is_loud: Bool) {
 }
 
 // Only a crest has a say. In a dip, any other sound would seem strong enough to be an overtone.
-fn Track.weigh_harmonics(edit self, peaks: [Peak], loudest_db: F64) {
+fn Track.weigh_harmonics(edit self, peaks: [Peak], clusters: [Cluster]) {
   middle = @cluster.middle
   if not @is_at_crest() { return }
 
-  is_spared = middle.level_db < loudest_db - outshone_db or seems_sung(middle, @middle.age, peaks)
-  vote = if is_spared { 1.0 } else { 0.0 }
+  is_outshone = clusters.any(other => {
+    middle.level_db < other.middle.level_db - outshone_db
+      and not is_far_below(other.middle.hz, middle.hz)
+  })
+
+  vote = if is_outshone or seems_sung(middle, @middle.age, peaks) { 1.0 } else { 0.0 }
   weight = max(harmonic_weight, 1.0 / F64(@middle_outside_dips.age))
   @harmonic_share += (vote - @harmonic_share) * weight
 }
@@ -280,11 +285,10 @@ pub fn BeatTracker.follow(edit self, clusters: [Cluster], peaks: [Peak], setting
 
   claim identical(@spectra, old @spectra + [clusters])
 
-  loudest_db = clusters.max_by(cluster => cluster.middle.level_db)?.middle.level_db else 0.0
   for index, cluster in clusters {
     @spare[index] = next_track(@tracks[..@count], cluster, settings)
     @spare[index].time_loudness(settings)
-    @spare[index].weigh_harmonics(peaks, loudest_db)
+    @spare[index].weigh_harmonics(peaks, clusters)
   }
 
   swap(edit @tracks, edit @spare)

@@ -4,7 +4,7 @@
 // hardly moves, and the way that it's spread about that middle shows where each of them is.
 
 import ./spectrum { Peak, decibels, is_in_range, silence_db, to_pitch }
-import ./units { SampleRate, hop_ms, hops_per_window }
+import ./units { SampleRate, far_below_ratio, hop_ms, hops_per_window }
 
 // A hump in the spectrum that has a deep valley on each side. It may be one tone, or several.
 pub data Cluster {
@@ -25,8 +25,9 @@ pub spec fn Cluster.is_in_range(self, rate: Int) -> Bool {
 const reach_hz = 90.0
 const valley_power_ratio = 100.0  // 20 dB
 
-// A howling cluster is above the threshold, and is about the loudest. It has to be followed through
-// its beats' dips, but looking at anything fainter than this would only cost time.
+// A howling cluster is above the threshold, and is about the loudest, apart from sound that's far
+// below it. It has to be followed through its beats' dips, but looking at anything fainter than
+// this would only cost time.
 const below_threshold_db = 20.0
 const below_loudest_power_ratio = 10_000.0  // 40 dB
 
@@ -49,13 +50,15 @@ pub fn find_clusters(
 
   claim result <= found.size and every i in 0..result { found[i].is_in_range(rate) }
 
-  floor = max(
-    10.0.pow((F64(threshold_db) - below_threshold_db) / 10.0),
-    greatest(powers) / below_loudest_power_ratio,
-  )
-  var count = 0
-  for bin in 1..powers.size - 1 {
-    power = powers[bin]
+  faintest = 10.0.pow((F64(threshold_db) - below_threshold_db) / 10.0)
+
+  // The search goes downward, so that lower sound only counts once it's no longer far below.
+  var count = 0, loudest = greatest(powers[powers.size / far_below_ratio..])
+  for bin in reverse 1..powers.size - 1 {
+    lowest_near = powers[bin / far_below_ratio]
+    if lowest_near > loudest { loudest = lowest_near }
+
+    (power, floor) = (powers[bin], max(faintest, loudest / below_loudest_power_ratio))
     if power < floor or power <= powers[bin - 1] or power < powers[bin + 1] { continue }
 
     if cluster_at(powers, bin, rate) is some(cluster) {
@@ -64,6 +67,7 @@ pub fn find_clusters(
     }
   }
 
+  found[..count].reverse()
   count
 }
 

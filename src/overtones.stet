@@ -1,8 +1,12 @@
 // Tells a lone peak from one that belongs to a voice's series of harmonics.
 
 import ./spectrum { Peak }
+import ./units { is_far_below }
 
 const lowest_voice_hz = 80
+
+// A high overtone has a neighbor in its series that's within this range of it.
+const neighbor_range_db = 12.0
 
 // Returns true if `peak` seems to be a harmonic of a note. The peaks have to be in order of pitch.
 // Sound that's more than `range_db` weaker than it doesn't count.
@@ -16,7 +20,10 @@ pub fn is_harmonic(peak: Peak, peaks: [Peak], range_db: F64) -> Bool {
 
   for number in 2..=peak.hz / lowest_voice_hz {
     // The overtones of a stronger peak go away with it, even if it's a howl.
-    if has_peak(peaks, peak.hz / number, peak.level_db) { return true }
+    if find_peak(peaks, peak.hz / number, peak.level_db) is some(source)
+        and (not is_far_below(source.hz, peak.hz) or has_neighbor(peak, number, peaks)) {
+      return true
+    }
 
     for step in [-1, 1] {
       if has_peak(peaks, peak.hz * (number + step) / number, floor_db)
@@ -29,10 +36,25 @@ pub fn is_harmonic(peak: Peak, peaks: [Peak], range_db: F64) -> Bool {
   false
 }
 
+// Returns true if there's a harmonic near this one, which is the `number`th. Clipping only makes
+// every other one.
+fn has_neighbor(peak: Peak, number: Int, peaks: [Peak]) -> Bool {
+  require 2 <= number <= 1_000_000
+
+  floor_db = peak.level_db - neighbor_range_db
+  [-2, -1, 1, 2].any(step => has_peak(peaks, peak.hz * (number + step) / number, floor_db))
+}
+
 fn has_peak(peaks: [Peak], hz: Int, floor_db: F64) -> Bool {
   require 0 <= hz <= 1_000_000
 
+  find_peak(peaks, hz, floor_db) is not none
+}
+
+fn find_peak(peaks: [Peak], hz: Int, floor_db: F64) -> Peak? {
+  require 0 <= hz <= 1_000_000
+
   tolerance = 4 + hz / 400
-  peak = peaks.get(peaks.partition_point(other => other.hz < hz - tolerance)) else return false
-  peak.hz <= hz + tolerance and peak.level_db >= floor_db
+  peak = try peaks.get(peaks.partition_point(other => other.hz < hz - tolerance))
+  if peak.hz <= hz + tolerance and peak.level_db >= floor_db { peak } else { none }
 }

@@ -47,6 +47,12 @@ test "a peak doesn't stand alone while its octave could be hidden under other so
   expect not is_harmonic(Peak { hz: 500, level_db: -20.0, octave_db: -46.0 }, [], 25.0)
 }
 
+test "a high overtone of a stronger peak needs a neighbor if it's over three octaves up" {
+  expect lone_pitches([(100, -10), (800, -30)]) == [100]
+  expect lone_pitches([(100, -10), (1100, -30), (1300, -42)]) == [100]
+  expect lone_pitches([(100, -10), (1100, -30), (1300, -43)]) == [100, 1100]
+}
+
 type BassPitch = Int where 20 <= it <= 400
 type Level = Int where -60 <= it <= 0
 

@@ -13,6 +13,12 @@ pub const hop_ms = 10
 // harmonics would run together.
 pub const hops_per_window = 6
 
+// Sound that's more than three octaves below a howl says nothing about it. That high up, every
+// pitch is near one of its harmonics.
+pub const far_below_ratio = 8
+
+pub fn is_far_below(hz: Hertz, howl_hz: Hertz) -> Bool { far_below_ratio * hz < howl_hz }
+
 // Returns how many samples a hop has. It's rounded up, so that no waiting time is ever cut short.
 pub fn hop_size(rate: SampleRate) -> Int {
   claim result * 1000 >= rate * hop_ms
