@@ -43,10 +43,15 @@ class Hall {
       double gain = dice.between(-0.7, 0.7) * std::exp(-later / 0.05);
       echoes_.push_back({size_t((direct + later) * rate), gain});
     }
+    set_gain(excess_db);
+  }
 
-    double strongest = 0;
-    for (int hz = 50; hz < 10000; hz++) strongest = std::max(strongest, gain_at(hz));
-    for (Echo& echo : echoes_) echo.gain *= amplitude(excess_db) / strongest;
+  // Returns a room whose howls are evenly spaced, since it has just one echo.
+  static Hall with_one_echo(double seconds, double excess_db) {
+    Hall room;
+    room.echoes_.push_back({size_t(seconds * rate), 1});
+    room.set_gain(excess_db);
+    return room;
   }
 
   // Returns this hall once its air has warmed, so that its echoes come sooner, and its howls are
@@ -95,6 +100,14 @@ class Hall {
 
   // The loudspeaker's range is from about 150 Hz to 4 kHz.
   static constexpr double bass_corner = 0.02, treble_corner = 0.4;
+
+  Hall() = default;
+
+  void set_gain(double excess_db) {
+    double strongest = 0;
+    for (int hz = 50; hz < 10000; hz++) strongest = std::max(strongest, gain_at(hz));
+    for (Echo& echo : echoes_) echo.gain *= amplitude(excess_db) / strongest;
+  }
 
   double gain_at(double hz) const {
     auto delayed = [&](double samples) { return std::polar(1.0, -tau * hz * samples / rate); };
