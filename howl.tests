@@ -386,6 +386,62 @@ test "loud howls that beat are cut in the end, whatever sounds an octave from th
   expect cuts.any(hz => 1494.0 <= F64(hz) <= 1506.0 + apart)
 }
 
+// Expects that from 7 s to the end, each howl has a cut on it or shares one, which is never idle.
+fn expect_each_to_stay_cut(sound: [F32], pitches: [Int], settings: Settings = usual) {
+  var catcher = Catcher.new(settings, [])
+  _ = catcher.play(sound[..7 * rate])
+  for tenth in sound[7 * rate..].chunks(rate / 10) {
+    _ = catcher.play(tenth)
+    for hz in pitches {
+      expect catcher.cuts().any(cut => (cut.hz - hz).abs() <= max(hz / 90, 6) and cut.idle_ms == 0)
+    }
+  }
+}
+
+type OtherHowls = List<(u8, u8)> where 1 <= it.size <= 6
+
+test "loud howls all stay cut, if two are 25 Hz apart or more, or more are 35 Hz apart or more" (
+  pitch: u8,
+  loudness: u8,
+  others: OtherHowls,
+) {
+  set_time_limit(120s)
+  least_apart = if others.size == 1 { 25 } else { 35 }
+  var hz = 60 + 6 * Int(pitch), pitches: List<Int> = [hz]
+  var sound = tone(rate, 8000, hz, F64(loudness % 21) - 20.0)
+  for (spacing, other_loudness) in others {
+    hz += least_apart + Int(spacing) / 4
+    pitches.push(hz)
+    sound = mix(sound, tone(rate, 8000, hz, F64(other_loudness % 21) - 20.0))
+  }
+
+  expect_each_to_stay_cut(sound, pitches)
+}
+
+// A drum that's struck every `period_ms`. Each stroke takes `decay_ms` to lose 8.7 dB.
+fn drum(ms: Int, hz: Int, level_db: F64, period_ms: Int, decay_ms: Int) -> List<F32> {
+  stroke =
+    partial(rate, 8 * decay_ms, _ => F64(hz), time => level_db - 8686.0 * time / F64(decay_ms))
+  var sound = silence(ms)
+  for start in 0..sound.size by rate * period_ms / 1000 {
+    for at, sample in stroke.first_items(sound.size - start) { sound[start + at] += sample }
+  }
+
+  sound
+}
+
+test "a loud howl that's 6 dB louder than a surdo's stroke stays cut, at any pitch" (
+  pitch: u8,
+  loudness: u8,
+  tuning: u8,
+  tempo: u8,
+) {
+  set_time_limit(120s)
+  (hz, level_db) = (60 + Int(pitch) / 2, F64(loudness % 17) - 20.0)
+  surdo = drum(9000, 55 + Int(tuning) / 4, level_db - 6.0, 700 + 2 * Int(tempo), 250)
+  expect_each_to_stay_cut(mix(tone(rate, 9000, hz, level_db), surdo), [hz])
+}
+
 // A note at 220 Hz with six harmonics. The nth has 1/n of the first's amplitude.
 fn note_at_48k(ms: Int, first_db: fn(F64) -> F64) -> List<F32> {
   var note = List.filled(48 * ms, F32(0))
