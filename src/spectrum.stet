@@ -2,7 +2,7 @@
 
 import math { pi }
 import ./clusters { Cluster, find_clusters }
-import ./fft { BinCount, Fft }
+import ./meter { Meter }
 import ./units { Hertz, SampleRate, hop_ms, hop_size, hops_per_window }
 import ./wild { is_audio }
 
@@ -31,25 +31,13 @@ const faintest_power = 1e-12  // -120 dB
 pub type Analyzer {
   pub readonly rate: SampleRate,
   threshold_db: Int,
-  fft: Fft,
-  // The latest samples, in a ring whose oldest one is at `oldest`.
-  recent: List<F64>,
-  oldest: Size,
-  window: List<F64>,
-  // The rest is room to work in. The windowed samples are followed by zeros.
-  windowed: List<F64>,
-  powers: List<F64>,
+  meter: Meter,
   found: List<Peak>,
   found_count: Size,
   found_clusters: List<Cluster>,
   cluster_count: Size,
 }
-  where oldest < recent.size
-    and window.size == recent.size
-    and recent.size <= windowed.size
-    and windowed.size == 2 * fft.bins
-    and powers.size == fft.bins
-    and found.size == fft.bins
+  where found.size == meter.powers.size
     and found_count <= found.size
     and found_clusters.size == found.size
     and cluster_count <= found_clusters.size
@@ -66,19 +54,12 @@ pub fn to_pitch(hz: F64, rate: SampleRate) -> Hertz? {
 }
 
 pub fn Analyzer.new(rate: SampleRate, threshold_db: Int) -> Analyzer {
-  size = hops_per_window * hop_size(rate)
-  var bins: BinCount = 2
-  while 2 * bins < size { bins *= 2 }
-
+  meter = Meter.new(hann_window(hops_per_window * hop_size(rate)))
+  bins = meter.powers.size
   Analyzer {
     rate,
     threshold_db,
-    fft: Fft.new(bins),
-    recent: List.filled(size, 0.0),
-    oldest: 0,
-    window: hann_window(size),
-    windowed: List.filled(2 * bins, 0.0),
-    powers: List.filled(bins, 0.0),
+    meter,
     found: List.filled(bins, Peak { hz: 0, level_db: 0.0 }),
     found_count: 0,
     found_clusters: List.filled(bins, Cluster.lone(Peak { hz: 0, level_db: 0.0 })),
@@ -104,10 +85,7 @@ pub fn Peak.may_be_side_lobe_of(self, source: Peak) -> Bool {
 pub fn Analyzer.hear(edit self, samples: [F32]) {
   proved require every sample in samples { is_audio(sample) }
 
-  for sample in samples {
-    @recent[@oldest] = F64(sample)
-    @oldest = if @oldest + 1 < @recent.size { @oldest + 1 } else { 0 }
-  }
+  @meter.hear(samples)
 }
 
 pub fn Analyzer.max_peaks(self) -> Size { @found.size }
@@ -118,36 +96,27 @@ pub fn Analyzer.clusters(self) -> [Cluster] { @found_clusters[..@cluster_count] 
 
 // Finds the peaks and the clusters in the latest window of samples.
 pub fn Analyzer.analyze(edit self) {
-  wrap = @recent.size - @oldest
-  multiply(@recent[@oldest..], @window[..wrap], edit @windowed[..wrap])
-  multiply(@recent[..@oldest], @window[wrap..], edit @windowed[wrap..@window.size])
-  @fft.measure(@windowed, edit @powers)
-
-  bin_hz = F64(@rate) / F64(@windowed.size)
-  to_valley = (valley_hz * @windowed.size).ceil_div(@rate)
+  @meter.measure()
+  powers = @meter.powers
+  bin_hz = F64(@rate) / F64(2 * powers.size)
+  to_valley = (valley_hz * 2 * powers.size).ceil_div(@rate)
 
   var count = 0
-  for bin in to_valley + 1..@powers.size - to_valley - 1 {
-    if not is_narrow_peak(@powers, bin, to_valley) { continue }
+  for bin in to_valley + 1..powers.size - to_valley - 1 {
+    if not is_narrow_peak(powers, bin, to_valley) { continue }
 
-    (offset, level_db) = summit(@powers[bin - 1], @powers[bin], @powers[bin + 1])
+    (offset, level_db) = summit(powers[bin - 1], powers[bin], powers[bin + 1])
 
     // A peak can only be too high, since it has a valley below it. `continue` here is much slower.
     hz = to_pitch((F64(bin) + offset) * bin_hz, @rate) else break
     octave = 2 * bin + Int(offset > 0.25) - Int(offset < -0.25)
-    octave_db = if octave < @powers.size { decibels(@powers[octave]) } else { silence_db }
+    octave_db = if octave < powers.size { decibels(powers[octave]) } else { silence_db }
     @found[count] = Peak { hz, level_db, octave_db }
     count += 1
   }
 
   @found_count = count
-  @cluster_count = find_clusters(@powers, @rate, @threshold_db, edit @found_clusters)
-}
-
-simd fn multiply(samples: [F64], weights: [F64], edit products: [F64]) {
-  require weights.size == samples.size, products.size == samples.size
-
-  for at, sample in samples { products[at] = sample * weights[at] }
+  @cluster_count = find_clusters(powers, @rate, @threshold_db, edit @found_clusters)
 }
 
 fn is_narrow_peak(powers: [F64], bin: Size, to_valley: Size) -> Bool {
