@@ -11,7 +11,7 @@ None.
 5. With no cuts active, samples pass through exactly.
 6. No audio can crash the mixer, or make its audio thread wait for memory.
 7. A howl gets cut, and singing, whistles and drums are spared as far as they can be told from one.
-8. No loud, steady howl is spared forever for sounding like a voice. A peak that has held its pitch, at `loud_db` or louder, for 6 s is a howl, whatever its overtones, and whatever sounds an octave from it. If the longest whistle is longer, it has to be loud for that long instead. A beat's short dips count toward that time. Rules 1 to 4 bind its cut too.
+8. No loud, steady howl is spared forever for sounding like a voice, or for the sound beside it. A peak that has held its pitch, at `loud_db` or louder, for 6 s is a howl, whatever its overtones, and whatever sounds an octave from it. If the longest whistle is longer, it has to be loud for that long instead. A beat's short dips count toward that time. This holds beside other sound too: at least for two howls that are 25 Hz apart or more, for more that are each 35 Hz apart or more, and for one that's 6 dB louder than a surdo's stroke. Such a howl gets or shares a cut, or waits, and keeps its cut while it lasts. Rules 1 to 4 bind its cut too.
 9. A wild sample, which is a NaN, or above 16 or below -16, comes out as it went in, and changes nothing else. Every other output sample, and the list of cuts, are just as if it had been 0.
 10. Audio alone never moves a fixed cut. Until it's freed, it keeps at least its floor, and only a shift changes its pitch.
 11. No preset, sound check or shift gets around rules 1 to 3.
@@ -33,9 +33,13 @@ None.
 - Howls that are within about 60 Hz of each other beat, so they're judged together, as a cluster, at the crests of their beats. A lone peak is judged that way too, and either verdict earns it a cut. Howls that beat are worth the few wrong cuts that this brings.
 - A cluster's pitch may range over 11 Hz, or 24 Hz counting its dips, and a dip doesn't undo its climbs. It's spared if it sinks for longer than it rises, as a bell does, if it seems part of a voice, or if another cluster is over 8 dB louder, and not over three octaves below it.
 - Once a cluster has been loud for rule 8's time, neither a voice nor a louder cluster spares it. A dip below `loud_db` starts that time again, unless it lasts 500 ms or less and the cluster is beating. It's beating if it has been more than 1 dB below its crest for over a third of its loud time.
+- For rule 8, loud tones are also followed in a 170 ms spectrum, as drones, from 50 Hz up and down to 50 dB below the loudest. That verdict comes about 300 ms after the 6 s. A drone's pitch has to keep within 4 Hz of its average, and within a span of 12 Hz. It's loud to within a quarter of a decibel.
+- A drone that has overtones 85% of the time starts again at any dip below `loud_db`. Any other stays loud through a dip of up to 500 ms, unless that's more than 9 dB below its average.
+- A drone is spared if it's mostly sinking, as a drum is, or if it rests for less than a quarter of the time. It's at rest once it has kept within 1 dB and 2 Hz for 100 ms.
+- A drone of 200 Hz or less, without overtones, may have a surdo on it. So it needn't rest, its dips may last 1 s, and while it isn't at rest, it's loud to within 2 dB.
 - A peak below `threshold_db` is left alone even by rule 8, if the crew has set `loud_db` lower still.
 - A cluster starts again if it stays 10 dB below its crest for longer than it took to sink there, as a whistle's echo does between blasts.
-- Two howls that are about 20 Hz or more apart get a cut each, unless they're within a third of a cut's width. Those under 20 Hz apart share a cut between them, and so do three or more, after 1 s.
+- Two howls that are about 20 Hz or more apart get a cut each, unless they're within a third of a cut's width. Those under 20 Hz apart share a cut between them, and so do three or more, after 1 s. After rule 8's time, each loud one that can be told apart gets its own, unless it's close enough to share.
 - A cut is never widened, so one of two howls that share it may lose only a few decibels.
 - A cut is a thirtieth of its pitch wide, and at least 20 Hz. It starts at 6 dB, and deepens by 3 dB every 200 ms while its howl lasts. Each change of depth glides over 10 ms.
 - A howl within a third of a cut's width gets no cut of its own. The nearest such cut deepens instead, and moves onto the howl unless it's fixed, or another cut is in the way. If two howls are heard there in the same hop, and one is 3 dB louder, it moves onto that one.

@@ -9,6 +9,7 @@ import ./src/clusters { Cluster }
 import ./src/cuts {
   Bank, Cut, Outcome, are_close, count_moved, is_nothing_more, keeps_all_but_pitch, keeps_fixed,
 }
+import ./src/drones { DroneTracker }
 import ./src/loading { PresetLine, all_fit, is_cut_for, load_entries }
 import ./src/preset { BadPreset, Entry, fixed_by_pitch, parse, preset_of }
 import ./src/settings { BadSettings, Band, Settings, find_problem }
@@ -22,6 +23,7 @@ pub type Catcher {
   analyzer: Analyzer,
   tracker: Tracker,
   beats: BeatTracker,
+  drones: DroneTracker,
   bank: Bank,
   hop_size: Size,
   left_in_hop: Size,
@@ -39,7 +41,7 @@ pub type Catcher {
   shifted_history: ProofOnly<List<List<Cut>>>,
 } where 1 <= left_in_hop <= hop_size and audio.size == hop_size
   claim @tracker.capacity == @analyzer.max_peaks() and @beats.capacity == @tracker.capacity
-  claim @howls.size == most_howls(@tracker, @beats)
+  claim @howls.size == most_howls(@tracker, @beats, @drones)
   claim @analyzer.rate == @bank.settings.sample_rate
   // What's heard is what's listed.
   claim @bank.is_aimed()
@@ -157,15 +159,17 @@ fn Catcher.starting_with(settings: Settings, protected_bands: [Band], entries: [
   preset_lines = load_entries(edit bank, entries)
   bank.aim()
 
-  analyzer = Analyzer.new(settings.sample_rate, settings.threshold_db)
+  analyzer = Analyzer.new(settings.sample_rate, settings.threshold_db, settings.loud_db)
   tracker = Tracker.new(analyzer.max_peaks())
   beats = BeatTracker.new(analyzer.max_peaks())
-  howls = List.filled(most_howls(tracker, beats), Peak { hz: 0, level_db: 0.0 })
+  drones = DroneTracker.new(analyzer.max_tones())
+  howls = List.filled(most_howls(tracker, beats, drones), Peak { hz: 0, level_db: 0.0 })
   size = hop_size(settings.sample_rate)
   Catcher {
     analyzer,
     tracker,
     beats,
+    drones,
     bank,
     hop_size: size,
     left_in_hop: size,
@@ -426,7 +430,8 @@ fn Catcher.end_hop(edit self) {
   @analyzer.analyze()
   @tracker.follow(@analyzer.peaks(), @bank.settings)
   @beats.follow(@analyzer.clusters(), @analyzer.peaks(), @bank.settings)
-  update_cuts(edit @bank, @tracker, @beats, edit @howls)
+  @drones.follow(@analyzer.tones(), @analyzer.peaks(), @bank.settings)
+  update_cuts(edit @bank, @tracker, @beats, @drones, edit @howls)
 
   // These steps keep the proof quick.
   prove every k in 1..@history.size {
@@ -441,8 +446,14 @@ fn Catcher.end_hop(edit self) {
 }
 
 // Lets a hop's time pass for the cuts, and answers the howls in the latest spectrum.
-fn update_cuts(edit bank: Bank, tracker: Tracker, beats: BeatTracker, edit howls: [Peak]) {
-  require howls.size == most_howls(tracker, beats)
+fn update_cuts(
+  edit bank: Bank,
+  tracker: Tracker,
+  beats: BeatTracker,
+  drones: DroneTracker,
+  edit howls: [Peak],
+) {
+  require howls.size == most_howls(tracker, beats, drones)
   proved require tracker.spectra.last() is some(peaks)
     and every peak in peaks { is_in_range(peak.hz, bank.settings.sample_rate) }
   proved require beats.spectra.last() is some(clusters)
@@ -469,23 +480,26 @@ fn update_cuts(edit bank: Bank, tracker: Tracker, beats: BeatTracker, edit howls
     }
   }
 
-  count = list_howls(tracker, beats, bank.settings, edit howls)
+  count = list_howls(tracker, beats, drones, bank.settings, edit howls)
   bank.age()
   bank.answer(edit howls[..count])
   bank.aim()
 }
 
 // A cluster may be two howls.
-fn most_howls(tracker: Tracker, beats: BeatTracker) -> Int { tracker.capacity + 2 * beats.capacity }
+fn most_howls(tracker: Tracker, beats: BeatTracker, drones: DroneTracker) -> Int {
+  tracker.capacity + 2 * beats.capacity + drones.capacity
+}
 
 // Writes the howls in the latest spectrum, and returns how many there are.
 fn list_howls(
   tracker: Tracker,
   beats: BeatTracker,
+  drones: DroneTracker,
   settings: Settings,
   edit found: [Peak],
 ) -> Size {
-  require found.size == most_howls(tracker, beats)
+  require found.size == most_howls(tracker, beats, drones)
 
   var count = 0
   for index in 0..tracker.peak_count() {
@@ -501,6 +515,13 @@ fn list_howls(
         found[count] = peak
         count += 1
       }
+    }
+  }
+
+  for index in 0..drones.drone_count() {
+    if drones.howl(index, settings) is some(peak) {
+      found[count] = peak
+      count += 1
     }
   }
 

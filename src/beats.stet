@@ -22,7 +22,7 @@ const near_crest_db = 1.0
 const crest_leak_db_per_hop = 0.02
 
 // A cluster stays loud through a dip of up to this long.
-const hops_of_a_loud_dip = 50
+pub const hops_of_a_loud_dip = 50
 
 // Two tones are in a beat's trough for less time than they took to sink into it. A whistle drops
 // quickly, and then rests at the level of its echo. The slack allows for counting in whole hops.

@@ -36,7 +36,7 @@ const least_share = 0.03
 
 // The Hann window gives even a lone tone this width, and this variance.
 const window_hz = 1000.0 / F64(hops_per_window * hop_ms)
-const tone_width_hz = 1.5 * window_hz
+pub const tone_width_hz = 1.5 * window_hz
 const tone_variance = window_hz * window_hz / 3.0
 
 // Writes a spectrum's clusters from low to high, and returns how many there are.
@@ -71,7 +71,7 @@ pub fn find_clusters(
   count
 }
 
-fn greatest(powers: [F64]) -> F64 {
+pub fn greatest(powers: [F64]) -> F64 {
   var most = 0.0
   for power in powers {
     if power > most { most = power }

@@ -3,7 +3,7 @@ import ./spectrum { Analyzer }
 import ./units { SampleRate }
 
 fn clusters_of(rate: SampleRate, samples: [F32]) -> List<Cluster> {
-  var analyzer = Analyzer.new(rate, -50)
+  var analyzer = Analyzer.new(rate, -50, -20)
   analyzer.hear(samples)
   analyzer.analyze()
   analyzer.clusters()

@@ -2,7 +2,7 @@
 
 import math { pi }
 
-pub type BinCount = Int where 2 <= it <= 1 << 15
+pub type BinCount = Int where 2 <= it <= 1 << 16
 
 // The samples are packed in pairs into a complex transform of half their length. Real and imaginary
 // parts are kept in separate lists, so that the loops over them can be vectorized.

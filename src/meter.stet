@@ -22,7 +22,7 @@ pub type Meter {
 
 // The window has a weight for each sample of the stretch.
 pub fn Meter.new(take window: List<F64>) -> Meter {
-  require 1 <= window.size <= 1 << 16
+  require 1 <= window.size <= 1 << 17
 
   var bins: BinCount = 2
   while 2 * bins < window.size { bins *= 2 }

@@ -1,9 +1,10 @@
-// Finds the narrow peaks, and the clusters, in the latest stretch of a stream.
+// Finds the narrow peaks, the clusters and the loud tones in the latest stretch of a stream.
 
 import math { pi }
 import ./clusters { Cluster, find_clusters }
 import ./meter { Meter }
-import ./units { Hertz, SampleRate, hop_ms, hop_size, hops_per_window }
+import ./tones { Tone, find_tones, long_window }
+import ./units { Hertz, SampleRate, hop_ms, hop_size, hops_per_long_spectrum, hops_per_window }
 import ./wild { is_audio }
 
 // A sine wave at full scale has a level of 0 dB.
@@ -31,18 +32,26 @@ const faintest_power = 1e-12  // -120 dB
 pub type Analyzer {
   pub readonly rate: SampleRate,
   threshold_db: Int,
+  loud_db: Int,
   meter: Meter,
+  long_meter: Meter,
+  hops_to_long_spectrum: Size,
   found: List<Peak>,
   found_count: Size,
   found_clusters: List<Cluster>,
   cluster_count: Size,
+  found_tones: List<Tone>,
+  tone_count: Size,
 }
   where found.size == meter.powers.size
     and found_count <= found.size
     and found_clusters.size == found.size
     and cluster_count <= found_clusters.size
+    and found_tones.size == long_meter.powers.size
+    and tone_count <= found_tones.size
   claim every i in 0..@found_count { is_in_range(@found[i].hz, @rate) }
   claim every i in 0..@cluster_count { @found_clusters[i].is_in_range(@rate) }
+  claim every i in 0..@tone_count { is_in_range(@found_tones[i].peak.hz, @rate) }
 
 pub spec fn is_in_range(hz: Int, rate: Int) -> Bool { margin_hz <= hz <= rate / 2 - margin_hz }
 
@@ -53,17 +62,27 @@ pub fn to_pitch(hz: F64, rate: SampleRate) -> Hertz? {
   try hz.round().to_int(margin_hz, min(highest_audible_hz, rate / 2 - margin_hz))
 }
 
-pub fn Analyzer.new(rate: SampleRate, threshold_db: Int) -> Analyzer {
+pub fn Analyzer.new(rate: SampleRate, threshold_db: Int, loud_db: Int) -> Analyzer {
+  long_meter = Meter.new(long_window(rate))
+  long_bins = long_meter.powers.size
   meter = Meter.new(hann_window(hops_per_window * hop_size(rate)))
   bins = meter.powers.size
   Analyzer {
     rate,
     threshold_db,
+    loud_db,
     meter,
+    long_meter,
+    hops_to_long_spectrum: 0,
     found: List.filled(bins, Peak { hz: 0, level_db: 0.0 }),
     found_count: 0,
     found_clusters: List.filled(bins, Cluster.lone(Peak { hz: 0, level_db: 0.0 })),
     cluster_count: 0,
+    found_tones: List.filled(long_bins, Tone {
+      peak: Peak { hz: 0, level_db: 0.0 },
+      nearby_db: 0.0,
+    }),
+    tone_count: 0,
   }
 }
 
@@ -86,37 +105,54 @@ pub fn Analyzer.hear(edit self, samples: [F32]) {
   proved require every sample in samples { is_audio(sample) }
 
   @meter.hear(samples)
+  @long_meter.hear(samples)
 }
 
 pub fn Analyzer.max_peaks(self) -> Size { @found.size }
+pub fn Analyzer.max_tones(self) -> Size { @found_tones.size }
 
 // These return what the last call of `analyze` found, from low to high.
 pub fn Analyzer.peaks(self) -> [Peak] { @found[..@found_count] }
 pub fn Analyzer.clusters(self) -> [Cluster] { @found_clusters[..@cluster_count] }
+pub fn Analyzer.tones(self) -> [Tone] { @found_tones[..@tone_count] }
 
-// Finds the peaks and the clusters in the latest window of samples.
+// Finds the peaks, the clusters and the tones in the latest samples. Call it once a hop.
 pub fn Analyzer.analyze(edit self) {
   @meter.measure()
   powers = @meter.powers
-  bin_hz = F64(@rate) / F64(2 * powers.size)
   to_valley = (valley_hz * 2 * powers.size).ceil_div(@rate)
 
   var count = 0
   for bin in to_valley + 1..powers.size - to_valley - 1 {
     if not is_narrow_peak(powers, bin, to_valley) { continue }
 
-    (offset, level_db) = summit(powers[bin - 1], powers[bin], powers[bin + 1])
-
     // A peak can only be too high, since it has a valley below it. `continue` here is much slower.
-    hz = to_pitch((F64(bin) + offset) * bin_hz, @rate) else break
-    octave = 2 * bin + Int(offset > 0.25) - Int(offset < -0.25)
-    octave_db = if octave < powers.size { decibels(powers[octave]) } else { silence_db }
-    @found[count] = Peak { hz, level_db, octave_db }
+    @found[count] = peak_at(powers, bin, @rate) else break
     count += 1
   }
 
   @found_count = count
   @cluster_count = find_clusters(powers, @rate, @threshold_db, edit @found_clusters)
+
+  if @hops_to_long_spectrum == 0 {
+    @long_meter.measure()
+    @hops_to_long_spectrum = hops_per_long_spectrum
+  }
+
+  @hops_to_long_spectrum -= 1
+  @tone_count = find_tones(@long_meter.powers, powers, @rate, @loud_db, edit @found_tones)
+}
+
+// Returns the peak whose strongest bin is this one, unless howls aren't looked for there.
+pub fn peak_at(powers: [F64], bin: Size, rate: SampleRate) -> Peak? {
+  require 1 <= bin < powers.size - 1
+
+  (offset, level_db) = summit(powers[bin - 1], powers[bin], powers[bin + 1])
+  bin_hz = F64(rate) / F64(2 * powers.size)
+  hz = try to_pitch((F64(bin) + offset) * bin_hz, rate)
+  octave = 2 * bin + Int(offset > 0.25) - Int(offset < -0.25)
+  octave_db = if octave < powers.size { decibels(powers[octave]) } else { silence_db }
+  Peak { hz, level_db, octave_db }
 }
 
 fn is_narrow_peak(powers: [F64], bin: Size, to_valley: Size) -> Bool {

@@ -1,7 +1,7 @@
 import ./sounds { hiss, mix, partial, tone }
 
 fn peaks_of(rate: SampleRate, samples: [F32]) -> List<Peak> {
-  var analyzer = Analyzer.new(rate, -50)
+  var analyzer = Analyzer.new(rate, -50, -20)
   analyzer.hear(samples)
   analyzer.analyze()
   analyzer.peaks()

@@ -18,7 +18,7 @@ pub const harmonic_weight = 0.1
 pub const harmonic_share_of_a_voice = 0.4
 
 // A voice has overtones within this range of its strongest harmonic.
-const overtone_range_db = 25.0
+pub const overtone_range_db = 25.0
 
 // An overdriven loudspeaker can give a howl overtones in that range too. So once a peak has held
 // its pitch for longer than singers tend to, only stronger ones spare it.

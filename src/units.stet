@@ -13,6 +13,11 @@ pub const hop_ms = 10
 // harmonics would run together.
 pub const hops_per_window = 6
 
+// A second spectrum covers this many, to tell apart tones that are close in pitch. It costs more,
+// so it's only measured once in a few hops.
+pub const hops_per_long_window = 17
+pub const hops_per_long_spectrum = 3
+
 // Sound that's more than three octaves below a howl says nothing about it. That high up, every
 // pitch is near one of its harmonics.
 pub const far_below_ratio = 8

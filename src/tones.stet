@@ -1,0 +1,74 @@
+// Finds the loud tones in a window that's long enough to tell each from the sound beside it. In the
+// short window, howls that are close in pitch run together, and so do a low howl and a surdo.
+
+import math { tau }
+import ./clusters { greatest, tone_width_hz }
+import ./spectrum { Peak, decibels, is_in_range, peak_at }
+import ./units { Hertz, SampleRate, hop_size, hops_per_long_window }
+
+pub data Tone {
+  // As the long window has it.
+  peak: Peak,
+  // The level of all that the short window has near its pitch. This shows the gaps and the strokes
+  // that the long one blurs.
+  nearby_db: F64,
+}
+
+const nearby_hz = 35
+
+// The short window finds no peaks much lower than this.
+const lowest_hz = 50
+
+// A loud tone has to be followed through its dips, but looking at anything fainter would only cost
+// time.
+const below_loud_db = 10.0
+
+// The window gives each tone ripples on both sides, which are at least 58 dB below it.
+const below_loudest_power_ratio = 100_000.0  // 50 dB
+
+// Returns a Blackman window, in which a tone's skirt has died away 18 Hz from it. It's scaled so
+// that a sine wave at full scale has a power of 1.
+pub fn long_window(rate: SampleRate) -> List<F64> {
+  size = hops_per_long_window * hop_size(rate)
+  List.filled_by(size, at => {
+    angle = tau * F64(at) / F64(size)
+    (0.42 - 0.5 * angle.cos() + 0.08 * (2.0 * angle).cos()) * 2.0 / (0.42 * F64(size))
+  })
+}
+
+// Writes the tones from low to high, and returns how many there are.
+pub fn find_tones(
+  long_powers: [F64],
+  short_powers: [F64],
+  rate: SampleRate,
+  loud_db: Int,
+  edit found: [Tone],
+) -> Size {
+  require found.size >= long_powers.size
+
+  claim result <= found.size and every i in 0..result { is_in_range(found[i].peak.hz, rate) }
+
+  floor = max(
+    10.0.pow((F64(loud_db) - below_loud_db) / 10.0),
+    greatest(long_powers) / below_loudest_power_ratio,
+  )
+  var count = 0
+  for bin in 1..long_powers.size - 1 {
+    power = long_powers[bin]
+    if power < floor or power <= long_powers[bin - 1] or power < long_powers[bin + 1] { continue }
+
+    if peak_at(long_powers, bin, rate) is some(peak) and peak.hz >= lowest_hz {
+      found[count] = Tone { peak, nearby_db: level_near(peak.hz, short_powers, rate) }
+      count += 1
+    }
+  }
+
+  count
+}
+
+fn level_near(hz: Hertz, powers: [F64], rate: SampleRate) -> F64 {
+  bin_hz = F64(rate) / 2.0 / F64(powers.size)
+  first = (F64(hz - nearby_hz) / bin_hz).ceil().to_int_clamped(0, powers.size)
+  end = (F64(hz + nearby_hz) / bin_hz).ceil().to_int_clamped(first, powers.size)
+  decibels(powers[first..end].sum() * bin_hz / tone_width_hz)
+}
