@@ -1,44 +1,13 @@
 // Tests the built library as a mixer uses it, on more sound than the Stet tests can afford.
 #include <bit>
 #include <cstdio>
-#include <cstdlib>
-#include <cstring>
 #include <thread>
 
 #include "catcher.hpp"
+#include "checks.hpp"
 #include "school.hpp"
 
-#define EXPECT(condition) expect(condition, #condition, __func__, __LINE__)
-
 namespace {
-
-void expect(bool holds, const char* condition, const char* test, int line) {
-  if (holds) return;
-  std::fprintf(stderr, "tests.cpp:%d: %s: expected %s\n", line, test, condition);
-  std::exit(1);
-}
-
-const howl::Settings usual = howl::default_settings(rate);
-
-// Returns for how long the loudspeaker was near full power, which the music alone never is.
-double seconds_of_howl(std::span<const float> played) {
-  const size_t tenth = rate / 10;
-  int tenths = 0;
-  for (size_t at = 0; at + tenth <= played.size(); at += tenth) {
-    tenths += level_db(played.subspan(at, tenth)) > -4;
-  }
-  return tenths / 10.0;
-}
-
-Sound perform(const Hall& hall, const Sound& sound, howl::Catcher& catcher) {
-  return hall.perform(sound, [&](std::span<float> block) { catcher.process(block); });
-}
-
-bool passes_exactly(const Sound& sound, howl::Catcher& catcher) {
-  Sound output = sound;
-  catcher.process(output);
-  return std::memcmp(output.data(), sound.data(), sound.size() * sizeof(float)) == 0;
-}
 
 void a_howl_is_stopped_during_the_music() {
   for (unsigned seed = 1; seed <= 5; seed++) {
@@ -77,154 +46,6 @@ void two_howls_close_in_pitch_are_cut_during_the_music() {
     catcher.process(output);
     EXPECT(level_db(std::span(output).last(rate)) < level_db(std::span(input).last(rate)) - 6);
     for (const howl::Cut& cut : catcher.cuts()) EXPECT(1495 <= cut.hz && cut.hz <= 1505 + apart_hz);
-  }
-}
-
-struct Tone {
-  double hz, db;
-};
-
-// Adds howls that start at -45 dB, and grow by 80 dB a second up to their levels.
-Sound with_howls(Sound sound, const std::vector<Tone>& howls, int start_second = 0) {
-  const std::span<float> rest = std::span(sound).subspan(start_second * rate);
-  for (auto [hz, db] : howls) {
-    for (size_t at = 0; at < rest.size(); at++) {
-      const double time = double(at) / rate;
-      rest[at] += amplitude(std::min(80 * time - 45, db)) * std::sin(tau * hz * time);
-    }
-  }
-  return sound;
-}
-
-Sound steady(const std::vector<Tone>& tones, double seconds) {
-  Sound sound(seconds * rate);
-  for (auto [hz, db] : tones) {
-    for (size_t at = 0; at < sound.size(); at++) {
-      sound[at] += amplitude(db) * std::sin(tau * hz * at / rate);
-    }
-  }
-  return sound;
-}
-
-// Plays a sound through a catcher, a stretch at a time.
-struct Rehearsal {
-  Sound sound;
-  howl::Catcher catcher{usual};
-  size_t played = 0;
-
-  void play_until(double second) {
-    const size_t end = second * rate;
-    catcher.process(std::span(sound).subspan(played, end - played));
-    played = end;
-  }
-
-  bool has_cut(double hz, int least_db) const {
-    return std::ranges::any_of(catcher.cuts(), [&](const howl::Cut& cut) {
-      return std::abs(cut.hz - hz) <= 6 && cut.depth_db >= least_db;
-    });
-  }
-
-  bool fully_cuts_just(const std::vector<Tone>& howls) const {
-    return catcher.cuts().size() == howls.size() &&
-           std::ranges::all_of(howls, [&](Tone howl) { return has_cut(howl.hz, 18); });
-  }
-};
-
-void a_howl_over_a_bass_note_is_cut_promptly() {
-  for (const Sound& bass : {steady({{100, -22}}, 60),
-                            steady({{100, -22}, {200, -28}, {300, -32}}, 60)}) {
-    for (Tone howl : {Tone{3150, -25}, Tone{3100, -25}}) {
-      Rehearsal rehearsal{with_howls(bass, {howl}, 1)};
-      rehearsal.play_until(1.5);
-      EXPECT(rehearsal.has_cut(howl.hz, 1));
-      for (int second : {3, 60}) {
-        rehearsal.play_until(second);
-        EXPECT(rehearsal.fully_cuts_just({howl}));
-      }
-    }
-  }
-}
-
-const std::vector<Tone> evenly_spaced = {{1000, -12}, {1045, -12}, {1090, -12}};
-
-void howls_beside_each_other_are_each_cut() {
-  const std::vector<Tone> groups[] = {
-      evenly_spaced,
-      {{600, -16}, {640, -16}, {680, -16}, {720, -16}, {760, -16}},
-      {{1000, -6}, {1025, -12}},
-      {{404, -2}, {474, -16}},
-  };
-  for (const std::vector<Tone>& howls : groups) {
-    Rehearsal rehearsal{with_howls(Sound(60 * rate), howls)};
-    for (int second : {9, 60}) {
-      rehearsal.play_until(second);
-      EXPECT(rehearsal.fully_cuts_just(howls));
-    }
-  }
-}
-
-void a_howl_beside_a_louder_protected_one_is_cut() {
-  const howl::Band bands[] = {{.low_hz = 1000, .high_hz = 1000}};
-  Rehearsal rehearsal{with_howls(Sound(60 * rate), {{1000, -3}, {1040, -17}}),
-                      howl::Catcher(usual, bands)};
-  for (int second : {9, 60}) {
-    rehearsal.play_until(second);
-    EXPECT(rehearsal.fully_cuts_just({{1040, -17}}));
-  }
-}
-
-void the_limits_bind_evenly_spaced_howls() {
-  const Sound sound = with_howls(Sound(11 * rate), evenly_spaced);
-
-  const howl::Band bands[] = {{.low_hz = 1045, .high_hz = 1045}};
-  Rehearsal with_band{sound, howl::Catcher(usual, bands)};
-  with_band.play_until(9);
-  EXPECT(with_band.fully_cuts_just({{1000, -12}, {1090, -12}}));
-
-  howl::Settings few = usual;
-  few.max_cuts = 2;
-  Rehearsal with_two{sound, howl::Catcher(few)};
-  with_two.play_until(9);
-  EXPECT(with_two.catcher.cuts().size() == 2 && with_two.catcher.waiting_howl());
-
-  howl::Settings patient = usual;
-  patient.persistence_ms = 8000;
-  Rehearsal with_patience{sound, howl::Catcher(patient)};
-  with_patience.play_until(8);
-  EXPECT(with_patience.catcher.cuts().empty());
-  with_patience.play_until(11);
-  EXPECT(with_patience.fully_cuts_just(evenly_spaced));
-
-  howl::Catcher catcher(usual);
-  Sound burst = steady(evenly_spaced, 0.15);
-  burst.resize(rate);
-  EXPECT(passes_exactly(burst, catcher));
-}
-
-void a_room_with_one_strong_echo_gets_a_cut() {
-  howl::Settings settings = usual;
-  settings.max_cuts = 60;
-  howl::Catcher catcher(settings);
-  const Hall room = Hall::with_one_echo(0.025, 0.5);
-  EXPECT(seconds_of_howl(perform(room, School(1, 12).sound(), catcher)) > 1);
-  EXPECT(!catcher.cuts().empty());
-}
-
-void a_low_howl_among_surdos_is_cut_and_stays_cut() {
-  const Sound drums = School(4, 60).drum().sound();
-  for (Tone howl : {Tone{140, -6}, Tone{145, -6}, Tone{135, -8}, Tone{155, -8}}) {
-    Rehearsal rehearsal{with_howls(drums, {howl}, 1)};
-    for (int second = 10; second <= 60; second++) {
-      rehearsal.play_until(second);
-      EXPECT(rehearsal.fully_cuts_just({howl}));
-    }
-  }
-}
-
-void a_minute_of_drums_is_spared() {
-  for (unsigned seed = 1; seed <= 10; seed++) {
-    howl::Catcher catcher(usual);
-    EXPECT(passes_exactly(School(seed, 60).drum().sound(), catcher));
   }
 }
 
@@ -444,13 +265,6 @@ int main() {
   a_howl_is_stopped_during_the_music();
   a_howl_in_a_quiet_hall_is_stopped_early_and_its_cuts_are_released();
   two_howls_close_in_pitch_are_cut_during_the_music();
-  a_howl_over_a_bass_note_is_cut_promptly();
-  howls_beside_each_other_are_each_cut();
-  a_howl_beside_a_louder_protected_one_is_cut();
-  the_limits_bind_evenly_spaced_howls();
-  a_room_with_one_strong_echo_gets_a_cut();
-  a_low_howl_among_surdos_is_cut_and_stays_cut();
-  a_minute_of_drums_is_spared();
   singers_whistles_and_drums_are_spared();
   the_limits_hold_in_a_hall_that_is_far_too_loud();
   a_protected_howl_is_left_alone();
