@@ -35,7 +35,7 @@ None.
 - Once a cluster has been loud for rule 8's time, neither a voice nor a louder cluster spares it. A dip below `loud_db` starts that time again, unless it lasts 500 ms or less and the cluster is beating. It's beating if it has been more than 1 dB below its crest for over a third of its loud time.
 - For rule 8, loud tones are also followed in a 170 ms spectrum, as drones, from 50 Hz up and down to 50 dB below the loudest. That verdict comes about 300 ms after the 6 s. A drone's pitch has to keep within 4 Hz of its average, and within a span of 12 Hz. It's loud to within a quarter of a decibel.
 - A drone that has overtones 85% of the time starts again at any dip below `loud_db`. Any other stays loud through a dip of up to 500 ms, unless that's more than 9 dB below its average.
-- A drone is spared if it's mostly sinking, as a drum is, or if it rests for less than a quarter of the time. It's at rest once it has kept within 1 dB and 2 Hz for 100 ms.
+- A drone is spared if it's mostly sinking, as a drum is, or if it rests for less than a quarter of the time. It's at rest once it has kept within 1 dB and 1 Hz for 100 ms.
 - A drone of 200 Hz or less, without overtones, may have a surdo on it. So it needn't rest, its dips may last 1 s, and while it isn't at rest, it's loud to within 2 dB.
 - A peak below `threshold_db` is left alone even by rule 8, if the crew has set `loud_db` lower still.
 - A cluster starts again if it stays 10 dB below its crest for longer than it took to sink there, as a whistle's echo does between blasts.

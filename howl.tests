@@ -442,6 +442,25 @@ test "a loud howl that's 6 dB louder than a surdo's stroke stays cut, at any pit
   expect_each_to_stay_cut(mix(tone(rate, 9000, hz, level_db), surdo), [hz])
 }
 
+test "a loud drum isn't taken for a steady tone, however long it keeps the beat" {
+  (hz, period_ms) = (each(70, 91, 105, 385, 740), each(222, 321, 392, 429))
+  expect cuts_after(drum(8000, hz, -8.0, period_ms, 250)) == []
+}
+
+test "nor is a long rhythm of short blasts, by itself or beside a howl" {
+  (ms, gap_ms) = (each(90, 180), each(80, 150))
+  blasts = repeated(blast(1000, ms), ms + gap_ms, 8000)
+  expect cuts_after(in_a_hall(blasts)) == []
+  expect cuts_after(mix(blasts, howl(960, 8000))) is [hz] and (hz - 960).abs() <= 6
+}
+
+test "nor is a long whistle that wavers quickly" {
+  (wander_hz, per_second) = (each(8.0, 12.0, 25.0), each(3.0, 5.5, 7.0))
+  whistle =
+    partial(rate, 8000, time => 2000.0 + wander_hz * (tau * per_second * time).sin(), _ => -10.0)
+  expect cuts_after(whistle) == []
+}
+
 // A note at 220 Hz with six harmonics. The nth has 1/n of the first's amplitude.
 fn note_at_48k(ms: Int, first_db: fn(F64) -> F64) -> List<F32> {
   var note = List.filled(48 * ms, F32(0))

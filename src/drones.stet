@@ -30,7 +30,7 @@ const hops_of_a_surdo_dip = 100
 
 // A howl is at rest whenever other sound leaves it alone. Drums and vibrato keep moving.
 const rest_db = 1.0
-const rest_hz = 2
+const rest_hz = 1
 const hops_to_rest = 10
 const resting_share_of_a_howl = 0.25
 
