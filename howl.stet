@@ -9,11 +9,12 @@ import ./src/clusters { Cluster }
 import ./src/cuts {
   Bank, Cut, Outcome, are_close, count_moved, is_nothing_more, keeps_all_but_pitch, keeps_fixed,
 }
-import ./src/drones { DroneTracker }
+import ./src/drones { DroneTracker, has_persisted_as_tone }
 import ./src/loading { PresetLine, all_fit, is_cut_for, load_entries }
 import ./src/preset { BadPreset, Entry, fixed_by_pitch, parse, preset_of }
 import ./src/settings { BadSettings, Band, Settings, find_problem }
 import ./src/spectrum { Analyzer, Peak, is_in_range }
+import ./src/tones { Tone }
 import ./src/tracker { Tracker, has_persisted }
 import ./src/units { Hertz, hop_size }
 import ./src/wild { copy_audio, is_audio, replace_audio, silenced }
@@ -41,6 +42,7 @@ pub type Catcher {
   shifted_history: ProofOnly<List<List<Cut>>>,
 } where 1 <= left_in_hop <= hop_size and audio.size == hop_size
   claim @tracker.capacity == @analyzer.max_peaks() and @beats.capacity == @tracker.capacity
+  claim @drones.capacity == @analyzer.max_tones()
   claim @howls.size == most_howls(@tracker, @beats, @drones)
   claim @analyzer.rate == @bank.settings.sample_rate
   // What's heard is what's listed.
@@ -51,6 +53,7 @@ pub type Catcher {
   claim @bank.settings == @given_settings and @bank.protected_bands == @given_bands
   claim find_problem(@bank.settings, @bank.protected_bands) is none
   claim @beats.spectra.size == @tracker.spectra.size
+    and @drones.spectra.size == @tracker.spectra.size
   // Between spectra, a cut may be fixed, freed or shifted, but its depth stays as it is.
   claim @history.size == @tracker.spectra.size + 1
     and @shifted_history.size == @history.size
@@ -68,6 +71,7 @@ pub type Catcher {
       @shifted_history[k - 1],
       @tracker.spectra[..k],
       @beats.spectra[..k],
+      @drones.spectra[..k],
       @bank.settings.persistence_ms,
     )
   }
@@ -83,21 +87,32 @@ spec fn are_as_deep(cuts: [Cut], others: [Cut]) -> Bool {
 }
 
 // Says that each cut that's new, moved or deeper than in `earlier` is on a peak that has persisted,
-// either by itself or in a cluster.
+// by itself, in a cluster or as a tone.
 spec fn are_earned(
   cuts: [Cut],
   earlier: [Cut],
   peaks: [[Peak]],
   clusters: [[Cluster]],
+  tones: [[Tone]],
   persistence_ms: Int,
 ) -> Bool {
   every cut in cuts {
     is_nothing_more(cut, earlier) or any hz: Hertz {
-      are_close(cut.hz, hz)
-        and (has_persisted(peaks, hz, persistence_ms)
-          or has_persisted_in_cluster(clusters, hz, persistence_ms))
+      are_close(cut.hz, hz) and has_persisted_anywhere(peaks, clusters, tones, hz, persistence_ms)
     }
   }
+}
+
+spec fn has_persisted_anywhere(
+  peaks: [[Peak]],
+  clusters: [[Cluster]],
+  tones: [[Tone]],
+  hz: Hertz,
+  ms: Int,
+) -> Bool {
+  has_persisted(peaks, hz, ms)
+    or has_persisted_in_cluster(clusters, hz, ms)
+    or has_persisted_as_tone(tones, hz, ms)
 }
 
 // Returns settings for the crew to start from.
@@ -421,6 +436,7 @@ fn Catcher.process_within_hop(edit self, edit samples: [F32]) {
 fn Catcher.end_hop(edit self) {
   claim identical(@tracker.spectra, old @tracker.spectra + [@analyzer.peaks()])
   claim identical(@beats.spectra, old @beats.spectra + [@analyzer.clusters()])
+  claim identical(@drones.spectra, old @drones.spectra + [@analyzer.tones()])
   claim @history == old @history + [@cuts()]
   claim @shifted_history == old @shifted_history + [@cuts()]
 
@@ -437,10 +453,12 @@ fn Catcher.end_hop(edit self) {
   prove every k in 1..@history.size {
     identical(@tracker.spectra[..k], (old @tracker.spectra)[..k])
       and identical(@beats.spectra[..k], (old @beats.spectra)[..k])
+      and identical(@drones.spectra[..k], (old @drones.spectra)[..k])
   }
 
   prove identical(@tracker.spectra[..@history.size], @tracker.spectra)
   prove identical(@beats.spectra[..@history.size], @beats.spectra)
+  prove identical(@drones.spectra[..@history.size], @drones.spectra)
   @history = proof_only(@history + [@bank.cuts()])
   @shifted_history = proof_only(@shifted_history + [@bank.cuts()])
 }
@@ -458,12 +476,15 @@ fn update_cuts(
     and every peak in peaks { is_in_range(peak.hz, bank.settings.sample_rate) }
   proved require beats.spectra.last() is some(clusters)
     and every cluster in clusters { cluster.is_in_range(bank.settings.sample_rate) }
+  proved require drones.spectra.last() is some(tones)
+    and every tone in tones { is_in_range(tone.peak.hz, bank.settings.sample_rate) }
 
   claim are_earned(
     bank.cuts(),
     (old bank).cuts(),
     tracker.spectra,
     beats.spectra,
+    drones.spectra,
     bank.settings.persistence_ms,
   )
 
@@ -478,6 +499,10 @@ fn update_cuts(
     every howl in beats.howls(index, bank.settings) {
       if howl is some(peak) { Bank.suppress(_, peak.hz, _) called }
     }
+  }
+
+  claim every index in 0..drones.drone_count() {
+    if drones.howl(index, bank.settings) is some(peak) { Bank.suppress(_, peak.hz, _) called }
   }
 
   count = list_howls(tracker, beats, drones, bank.settings, edit howls)
@@ -500,6 +525,38 @@ fn list_howls(
   edit found: [Peak],
 ) -> Size {
   require found.size == most_howls(tracker, beats, drones)
+
+  claim result <= found.size
+  claim every i in 0..result {
+    has_persisted_anywhere(
+      tracker.spectra,
+      beats.spectra,
+      drones.spectra,
+      found[i].hz,
+      settings.persistence_ms,
+    )
+  }
+
+  // None is left out.
+  claim every index in 0..tracker.peak_count() {
+    if tracker.howl(index, settings) is some(peak) {
+      any i in 0..result { found[i].hz == peak.hz }
+    }
+  }
+
+  claim every index in 0..beats.cluster_count() {
+    every howl in beats.howls(index, settings) {
+      if howl is some(peak) {
+        any i in 0..result { found[i].hz == peak.hz }
+      }
+    }
+  }
+
+  claim every index in 0..drones.drone_count() {
+    if drones.howl(index, settings) is some(peak) {
+      any i in 0..result { found[i].hz == peak.hz }
+    }
+  }
 
   var count = 0
   for index in 0..tracker.peak_count() {

@@ -271,6 +271,20 @@ pub fn Bank.answer(edit self, edit howls: [Peak]) {
   // Those that have a cut go first, so that it isn't given up for another.
   var answered = 0
   for index in 0..howls.size {
+    invariant every howl in howls {
+      can_tune_to(howl.hz, @settings.sample_rate) and any was in old howls { was.hz == howl.hz }
+    }
+
+    invariant every was in old howls {
+      any howl in howls { howl.hz == was.hz }
+    }
+
+    invariant every i in 0..answered { Bank.suppress(_, howls[i].hz, _) called }
+    invariant every cut in @cuts() {
+      is_nothing_more(cut, (old self).cuts())
+        or any howl in old howls { are_close(cut.hz, howl.hz) }
+    }
+
     if @cuts().any(cut => are_close(cut.hz, howls[index].hz)) {
       howls.swap(answered, index)
       @suppress(howls[answered].hz, howls[answered].level_db)
@@ -279,6 +293,20 @@ pub fn Bank.answer(edit self, edit howls: [Peak]) {
   }
 
   for index in answered..howls.size {
+    invariant every howl in howls {
+      can_tune_to(howl.hz, @settings.sample_rate) and any was in old howls { was.hz == howl.hz }
+    }
+
+    invariant every was in old howls {
+      any howl in howls { howl.hz == was.hz }
+    }
+
+    invariant every i in 0..index { Bank.suppress(_, howls[i].hz, _) called }
+    invariant every cut in @cuts() {
+      is_nothing_more(cut, (old self).cuts())
+        or any howl in old howls { are_close(cut.hz, howl.hz) }
+    }
+
     // Once the list is full, their order makes no difference.
     if @count < @slots.size and find_first_in_line(howls[index..]) is some(offset) {
       howls.swap(index, index + offset)
