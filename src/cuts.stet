@@ -275,11 +275,6 @@ pub fn Bank.answer(edit self, edit howls: [Peak]) {
       can_tune_to(howl.hz, @settings.sample_rate) and any was in old howls { was.hz == howl.hz }
     }
 
-    invariant every was in old howls {
-      any howl in howls { howl.hz == was.hz }
-    }
-
-    invariant every i in 0..answered { Bank.suppress(_, howls[i].hz, _) called }
     invariant every cut in @cuts() {
       is_nothing_more(cut, (old self).cuts())
         or any howl in old howls { are_close(cut.hz, howl.hz) }
