@@ -2,7 +2,7 @@
 
 A library for a C++ mixer that detects loudspeaker howl in a live microphone stream and places narrow cuts on it, while trying to spare sung notes, whistles and drums.
 
-Every 10 ms, which is a hop, it examines the spectrum of the last 60 ms, looking for narrow peaks that hold their pitch and grow, without the overtones of a voice. A peak that holds its pitch and stays loud for 6 s is a howl whatever its overtones. Howls that are close in pitch beat, so it also follows each hump of the spectrum as a whole, which it calls a cluster. Each howl gets a cut, or shares one that's very near. A cut deepens while its howl lasts, and is slowly released once it's idle. The cuts from a sound check are kept, and can be shifted as the hall warms up, or saved for next week. The audio isn't delayed.
+Every 10 ms, which is a hop, it examines the spectrum of the last 60 ms, looking for narrow peaks that hold their pitch and grow, without the overtones of a voice. Howls that are close in pitch beat, so it also follows each hump of the spectrum as a whole, which it calls a cluster. A tone that holds its pitch and stays loud for 6 s is a howl whatever its overtones, and a long spectrum, of 170 ms, tells it from the sound beside it. Each howl gets a cut, or shares one that's very near. A cut deepens while its howl lasts, and is slowly released once it's idle. The cuts from a sound check are kept, and can be shifted as the hall warms up, or saved for next week. The audio isn't delayed.
 
 ## Using it
 
@@ -34,7 +34,9 @@ void on_audio(howl::Catcher& catcher, std::span<float> block) {
 }
 ```
 
-Use a catcher from one thread at a time, and copy its list of cuts if another thread shows them. To change the settings, make a new one. At 48 kHz, a catcher took under 1% of one core, or 12% with 410 cuts. At 768 kHz, 624 cuts took three times as long as the audio lasts, so keep `max_cuts` low there.
+Use a catcher from one thread at a time, and copy its list of cuts if another thread shows them. To change the settings, make a new one.
+
+At 48 kHz, a catcher took about 1.2% of one core, or 10% with a cut on each of 246 howls. Nearly all the work falls in the block that ends a hop. **The slowest block took about 0.3 ms,** or 2 ms with those 246 howls. A block of 32 samples lasts 0.67 ms, and catchers that start together are slow together, so give many of them longer blocks or more threads. At 768 kHz, the slowest block took about 5 ms, and 624 cuts took three times as long as the audio lasts, so keep `max_cuts` low there.
 
 Samples from -16 to 16 are audio. A NaN, or a sample above 16 or below -16, is wild. It comes out as it went in, and counts as silence in the spectra and the filters.
 
@@ -166,8 +168,8 @@ Saving writes only the cuts that are fixed now. So keep the old file if you want
 
 **Howls and their cuts**
 
-- Audio only places, moves or deepens a cut near a peak that has been in every spectrum for the persistence time, plus 60 ms. The peak counts however faint it was, and may be the middle of a cluster or one of its two tones. There's one spectrum for each 10 ms of samples.
-- A howl that's recognized gets or shares a cut, unless there's no room. The exception is a howl that's in a protected band, or so near that a cut on it would reach the band. That one is ignored, even if there's a cut beside it.
+- Audio only places, moves or deepens a cut near a peak that has been in every spectrum for the persistence time, plus 60 ms. The peak counts however faint it was, and may be the middle of a cluster or one of its two tones. Or it may be a tone that has been found in the long spectrum in every hop for that long. The spectra are examined once for each 10 ms of samples.
+- A howl that's recognized gets or shares a cut, unless there's no room. The exception is a howl that's in a protected band, or so near that a cut on it would reach the band. That one is ignored, even if there's a cut beside it. That the last cuts go to the loudest howls, and of equally loud ones to the lowest, is only tested.
 - If a howl shares a cut, the nearest one stops being idle. If that cut has been unchanged for 200 ms, it also deepens by 3 dB, up to the limit.
 - A cut is only given up for a howl that has no room, and never during a sound check. It has to be the live cut that has been idle longest, and for at least 2 s.
 - Otherwise a cut gets no shallower until its hold is over. It then gives back one decibel each time that its release time has passed, unless it's at its floor or a sound check is on.
@@ -175,7 +177,7 @@ Saving writes only the cuts that are fixed now. So keep the old file if you want
 
 These rules have two gaps:
 
-- **Nothing proves that a howl is recognized,** or that the spectra match the audio. A howl that's missed gets no cut, and isn't reported as waiting. [REVIEWS.md](REVIEWS.md) has loud ones that are missed.
+- **Nothing proves that a howl is recognized,** or that the spectra match the audio. A howl that's missed gets no cut, and isn't reported as waiting. See [Which howls are caught](#which-howls-are-caught).
 - **A cut's timing is only partly proved.** Each cut has two timers, for how long it has been idle and how long it has been unchanged. It's proved that a cut obeys them. That they show the right times is only tested, and so is the depth that a new cut starts at.
 
 **Fixed cuts**
@@ -199,27 +201,39 @@ The proofs are about the Stet source. They rely on the C++ caller to keep the ru
 
 ## What's only tested
 
-- That the peaks and clusters match the audio, and that a short *sound* earns no cut, even with an echo, or on the pitch of a faint, steady tone.
+- That the peaks, clusters and tones match the audio, and that a short *sound* earns no cut, even with an echo, or on the pitch of a faint, steady tone.
 - That a filter has the pitch, width and depth that it was given, doesn't overshoot as it glides, and makes no clicks. So the limit on depth is proved of the list, and measured in the sound of a lone cut. Where cuts overlap, their losses add up, and can pass the limit.
 - That a shift leaves a glide alone, and makes no burst. The filter jumps to its new pitch, so a tone at the old one comes back at once, and for a few hundredths of a second can be about 3 dB louder than it went in.
 - That a whole stream with wild samples gets the same cuts, and otherwise the same output, as one with zeros.
 - That even a NaN's bits pass through, and that the size of the blocks makes no difference.
-- That howls are caught from 60 Hz to 20 kHz, even if they waver by a few hertz or beat with each other, that a loud one is caught after 6 s whatever its overtones, that a shared cut is on the louder howl, and that music is spared.
+- That howls are caught from 60 Hz to 20 kHz, even if they waver by a few hertz or beat with each other, that a loud one is caught after 6 s whatever its overtones and beside other sound, that a shared cut is on the louder howl, and that music is spared.
 - The C++ class, and saving on other threads while the audio runs.
 
 All the test sounds are synthetic, so try the defaults at a sound check. Set `loud_db` below the level that a full howl reaches at this input, or one that grew unseen will never be cut.
 
-Telling howl from music is a judgment, and it errs both ways.
+### Which howls are caught
+
+A howl that holds its pitch for 6 s, at `loud_db` or louder, gets or shares a cut or is reported as waiting, unless it's protected. It then keeps its cut while it lasts. Beside other sound, the cut can take 6.3 s, and this is tested within these limits:
+
+- two howls that are 25 Hz apart or more,
+- more than two, each 35 Hz or more from the next, and
+- a howl that's 6 dB louder than a surdo's stroke, even on the surdo's own pitch.
+
+Sound that's more than three octaves below a lone howl doesn't, by itself, spare or delay it.
+
+Beyond these limits, telling howl from music is a guess, and it errs both ways.
 
 - A very steady note or whistle can earn a cut if it swells. So can a run of short blasts on one pitch, if the gaps are under about 50 ms or a strong echo or tone fills them. In simulated halls, 9 of 360 whistled rhythms were cut.
 - A loud, steady tone is cut once it outlasts the longest whistle, even if nobody saw it grow.
 - **A loud note that's held for 6 s is cut too.** Any peak that holds its pitch for that long, at `loud_db` or louder, is taken for a howl, so each loud harmonic of a keyboard's note or a buzz gets a cut. If `longest_whistle_ms` is over 6 s, that's the limit instead. A deep tremolo may be taken for a beat, whose dips don't start the time again.
+- The long spectrum can make a steady tone of loud music that keeps to one pitch for 6 s. It cut 11 of 3,600 synthetic parts that would otherwise have been spared, such as two low drums taking turns on every sixteenth, whistle blasts with gaps of 20 ms, and notes within a quarter of a decibel of `loud_db`.
 - Steady voices in unison, or a long whistle that wavers by 5 Hz or less, can be taken for howls that beat.
 - Time below `threshold_db` counts toward persistence. So a 20 ms blip can earn a cut, if it lands on a fainter tone that has already grown.
 - A howl that levels off below `loud_db` is cut only if it was seen to grow. Music can hide that, or make it forgotten, so such a howl may get no cut, or have its cut released.
-- A howl that has strong overtones, or another an octave away, may be missed until it has been loud for those 6 s. So may howls that beat, if another tone is over 8 dB louder. A beat that's barely loud, or slower than about one a second, may never count as loud for that long.
-- A howl that wavers by 6 Hz each way, or has a dropout every second, can be missed, however loud it is.
-- A howl can be missed if it's little louder than the music, or if three or more are within 60 Hz.
+- A howl that has strong overtones, or another an octave away, may be missed until it has been loud for those 6 s. So may howls that beat, if another tone is over 8 dB louder, and so may any of those that the limits above are about. A beat that's barely loud, or slower than about one a second, may never count as loud for that long.
+- A howl that wavers by 6 Hz each way, or has a dropout every second, can be missed, however loud it is. Right beside other howls, wavering by over 2 Hz can be enough.
+- A howl can be missed, or lose its cut, if music on its pitch is nearly as loud, or if three or more howls are under 35 Hz apart. So can one that's 40 dB or more below a howl right beside it, which takes a low `loud_db`.
+- A room with one strong echo has dozens of evenly spaced howls, and each cut lets another grow, which takes 6 s more to catch. With room for 60 cuts, one had its first by about 9 s, but was still near full power for 54 to 92 s of 120. Turn the gain down there.
 
 A cut may also take off more or less than you'd expect.
 

@@ -1,5 +1,7 @@
 # Reviews
 
+Bugs 1 to 4 below have been fixed, and a freed cut now goes to the loudest howl. The owner settled the other questions with no change.
+
 ## 2027-01-08, after shifting was added (7413f2b)
 
 I called the released library from C++, at 48 kHz with the default settings unless I say otherwise. A howl here is a sine wave that starts at -45 dB, and grows by 80 dB a second up to the level given. All the sound was synthetic.
