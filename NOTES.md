@@ -1,7 +1,7 @@
 # Notes
 
 ## Open questions
-None.
+- **Are a few more wrong cuts worth rule 8's reach?** Loud music that keeps to one pitch for 6 s can sound just like a howl beside other sound, as two low drums do if they take turns on every sixteenth. There, rule 8 is kept over sparing the music. README.md says how often that happened.
 
 ## Rules that must always hold
 1. There are never more cuts than the crew allows.
