@@ -1,15 +1,10 @@
 import math { tau }
-import ./src/sounds { hiss, level_of, mix, partial, tone }
+import ./src/sounds {
+  hiss, howl_level_db, howling, howls, level_of, mix, note, partial, silence, tone,
+}
 
 const rate = 8000
 const usual = Settings { sample_rate: rate }
-
-// A howl grows by 80 dB a second, until it's at -6 dB.
-fn howl_level_db(time: F64) -> F64 { min(80.0 * time - 45.0, -6.0) }
-
-fn howl(hz: Int, ms: Int) -> List<F32> { partial(rate, ms, _ => F64(hz), howl_level_db) }
-
-fn silence(ms: Int) -> List<F32> { List.filled(rate * ms / 1000, F32(0)) }
 
 fn Catcher.play(edit self, take samples: List<F32>) -> List<F32> {
   @process(edit samples)
@@ -31,7 +26,7 @@ fn loss_db(input: [F32], output: [F32], start: Int, size: Int) -> F64 {
 
 test "a howl that won't stop is cut as deeply as the crew allows" {
   var catcher = Catcher.new(usual, [])
-  output = catcher.play(howl(1234, 1500))
+  output = catcher.play(howling(rate, 1500, 1234))
   expect catcher.cuts() is [Cut { hz: 1234, depth_db: 18, .. }]
   expect (level_of(output.last_items(1000)) + 24.0).abs() < 0.1
 }
@@ -39,7 +34,7 @@ test "a howl that won't stop is cut as deeply as the crew allows" {
 test "the sound never loses more than the crew's limit, even a shallow one" {
   max_depth_db = each(1, 2, 3, 4, 5, 7)
   var catcher = Catcher.new(Settings { ..usual, max_depth_db }, [])
-  input = howl(1000, 900)
+  input = howling(rate, 900, 1000)
   output = catcher.play(input)
   losses = List.filled_by(input.size / 8, cycle => loss_db(input, output, 8 * cycle, 8))
   expect losses.all(loss => -0.01 < loss < F64(max_depth_db) + 0.01)
@@ -48,7 +43,7 @@ test "the sound never loses more than the crew's limit, even a shallow one" {
 
 test "a release is heard a decibel at a time, as the list says" {
   var catcher = Catcher.new(Settings { ..usual, hold_ms: 200, release_ms_per_db: 100 }, [])
-  _ = catcher.play(howl(2000, 600))
+  _ = catcher.play(howling(rate, 600, 2000))
 
   // This is too faint to count as a howl. It takes a while for the filter to forget the real one.
   probe = tone(rate, 10, 2000, -70.0)
@@ -83,7 +78,7 @@ test "a howl is cut anywhere from 60 Hz to 20 kHz, or to just below half the rat
   )
 
   var catcher = Catcher.new(Settings { sample_rate, max_depth_db: 6 }, [])
-  output = catcher.play(partial(sample_rate, 650, _ => F64(hz), howl_level_db))
+  output = catcher.play(howling(sample_rate, 650, hz))
   expect catcher.cuts() is [cut] and (cut.hz - hz).abs() <= 1
   expect (level_of(output.last_items(sample_rate / 10)) + 12.0).abs() < 0.1
 }
@@ -96,14 +91,18 @@ test "a howl that wavers as the singer moves is cut as soon as a steady one" {
 }
 
 test "two howls at once get a cut each, unless one is protected" {
-  both = mix(howl(630, 500), howl(1700, 500))
+  both = howls(rate, 500, [(630, -6.0), (1700, -6.0)])
   expect cuts_after(both) == [630, 1700]
   expect cuts_after(both, usual, [Band { low_hz: 600, high_hz: 660 }]) == [1700]
 }
 
 test "a howl that comes back between two cuts deepens the nearer one" {
   var catcher = Catcher.new(usual, [])
-  input = howl(3000, 400) + silence(100) + howl(3036, 400) + silence(100) + howl(3033, 1500)
+  input = howling(rate, 400, 3000)
+    + silence(rate, 100)
+    + howling(rate, 400, 3036)
+    + silence(rate, 100)
+    + howling(rate, 1500, 3033)
   output = catcher.play(input)
   expect loss_db(input, output, input.size - 1000, 1000) > 17.0
   expect catcher.cuts() is [Cut { hz: 3000, depth_db: 6, .. }, Cut { hz: 3036, depth_db: 18, .. }]
@@ -111,7 +110,7 @@ test "a howl that comes back between two cuts deepens the nearer one" {
 
 // Returns the cuts that two high howls get. The stronger is at -6 dB.
 fn cuts_for_high_pair(strong_hz: Int, weak_hz: Int, weaker_db: F64) -> List<Int> {
-  strong = partial(24_000, 1200, _ => F64(strong_hz), howl_level_db)
+  strong = howling(24_000, 1200, strong_hz)
   weak = partial(24_000, 1200, _ => F64(weak_hz), time => howl_level_db(time) - weaker_db)
   cuts_after(mix(strong, weak), Settings { sample_rate: 24_000 })
 }
@@ -134,18 +133,12 @@ test "the louder of two howls has a cut right on it, whichever side the other is
   }
 }
 
-// Two howls that grow by 80 dB a second, up to -10 dB and -12 dB.
-fn howl_pair(sample_rate: Int, ms: Int, strong_hz: Int, weak_hz: Int) -> List<F32> {
-  mix(
-    partial(sample_rate, ms, _ => F64(strong_hz), time => min(howl_level_db(time), -10.0)),
-    partial(sample_rate, ms, _ => F64(weak_hz), time => min(howl_level_db(time), -12.0)),
-  )
-}
-
 test "two howls that beat are cut as promptly as one" {
-  settings = Settings { sample_rate: 48_000 }
-  expect cuts_after(howl_pair(48_000, 350, 1500, 1507), settings) is [hz] and 1500 <= hz <= 1507
-  expect cuts_after(howl_pair(48_000, 350, 1500, 1530), settings) is [low, high]
+  close = howls(48_000, 350, [(1500, -10.0), (1507, -12.0)])
+  expect cuts_after(close, at_48k) is [hz] and 1500 <= hz <= 1507
+
+  apart = howls(48_000, 350, [(1500, -10.0), (1530, -12.0)])
+  expect cuts_after(apart, at_48k) is [low, high]
     and (low - 1500).abs() <= 3
     and (high - 1530).abs() <= 3
 }
@@ -153,26 +146,26 @@ test "two howls that beat are cut as promptly as one" {
 test "two howls are both made quieter, however close they are" {
   apart = each(1, 2, 3, 5, 7, 10, 14, 18, 22, 26, 30, 40, 50, 60, -7, -30, -45)
   var catcher = Catcher.new(usual, [])
-  input = howl_pair(rate, 2500, 1500, 1500 + apart)
+  input = howls(rate, 2500, [(1500, -10.0), (1500 + apart, -12.0)])
   output = catcher.play(input)
   expect catcher.cuts().size == if apart.abs() < 20 { 1 } else { 2 }
   expect loss_db(input, output, input.size - rate, rate) > 9.0
 }
 
 test "two pairs of howls at once are both cut" {
-  pairs = mix(howl_pair(rate, 500, 700, 707), howl_pair(rate, 500, 1900, 1907))
+  pairs = howls(rate, 500, [(700, -10.0), (707, -12.0), (1900, -10.0), (1907, -12.0)])
   expect cuts_after(pairs) is [low, high] and 700 <= low <= 707 and 1900 <= high <= 1907
 }
 
 test "faint howls that beat are cut if the crew lowers the threshold" {
-  pair = howl_pair(rate, 500, 1500, 1507).map(sample => sample / 10_000.0)
+  pair = howls(rate, 500, [(1500, -10.0), (1507, -12.0)]).map(sample => sample / 10_000.0)
   expect cuts_after(pair) == []
   expect cuts_after(pair, Settings { ..usual, threshold_db: -110 }).size == 1
 }
 
 test "a high howl is cut among hiss, even while a louder one is protected" {
-  quieter = howl(3500, 700).map(sample => sample / 10.0)
-  sound = mix(mix(howl(630, 700), quieter), hiss(rate, 700, -70.0))
+  quieter = howling(rate, 700, 3500).map(sample => sample / 10.0)
+  sound = mix(mix(howling(rate, 700, 630), quieter), hiss(rate, 700, -70.0))
   expect cuts_after(sound, usual, [Band { low_hz: 600, high_hz: 660 }]) == [3500]
 }
 
@@ -212,8 +205,8 @@ test "sound that's over three octaves below a lone howl doesn't delay its cut" (
 
   // If the howl is right at the threshold in one hop, even hiss at -100 dB can tip it into the
   // next.
-  expect hops_until_cut(silence(300) + lone, hz) is some(alone)
-    and hops_until_cut(mix(silence(300) + lone, bass), hz) is some(over_bass)
+  expect hops_until_cut(silence(rate, 300) + lone, hz) is some(alone)
+    and hops_until_cut(mix(silence(rate, 300) + lone, bass), hz) is some(over_bass)
     and over_bass <= alone + 1
 }
 
@@ -224,8 +217,7 @@ test "a clipped howl's overtones get no cuts, even those that are over three oct
 }
 
 test "a swelling note is spared even if its highest harmonic is its loudest" {
-  weak = mix(howl(1000, 700), howl(2000, 700)).map(sample => sample / 3.0)
-  expect cuts_after(mix(weak, howl(3000, 700))) == []
+  expect cuts_after(note(rate, 700, 1000, [3, 3, 1], howl_level_db)) == []
 }
 
 test "two howls that are loud from the start are cut once they outlast a whistle" {
@@ -248,24 +240,21 @@ test "no beats are taken for a rhythm, however slow, fast or deep they are" (
 }
 
 test "two howls that beat are left alone if they're protected, or shorter than the persistence" {
-  pair = howl_pair(rate, 600, 1500, each(1507, 1530))
+  pair = howls(rate, 600, [(1500, -10.0), (each(1507, 1530), -12.0)])
   expect cuts_after(pair, usual, [Band { low_hz: 1515, high_hz: 1515 }]) == []
-  expect cuts_after(pair + silence(100), Settings { ..usual, persistence_ms: 601 }) == []
+  expect cuts_after(pair + silence(rate, 100), Settings { ..usual, persistence_ms: 601 }) == []
 }
 
 test "a short tone beside a howl earns no cut of its own" {
-  burst = silence(1100) + tone(rate, 190, 300 + each(25, 40, 55), each(-6.0, -12.0, -18.0))
-  expect cuts_after(mix(howl(300, 1400), burst + silence(110))) is [hz] and (hz - 300).abs() <= 6
+  burst = silence(rate, 1100) + tone(rate, 190, 300 + each(25, 40, 55), each(-6.0, -12.0, -18.0))
+  expect cuts_after(mix(howling(rate, 1400, 300), burst + silence(rate, 110))) is [hz]
+    and (hz - 300).abs() <= 6
 }
 
 test "two voices that swell in unison are spared, and so is a long whistle that wanders" {
-  var voices = silence(700)
-  for number in 1..=4 {
-    harmonic = howl_pair(rate, 700, number * 440, number * 447)
-    voices = mix(voices, harmonic.map(sample => sample / F32(number * number)))
-  }
-
-  expect cuts_after(voices) == []
+  first = note(rate, 700, 440, [1, 4, 9, 16], time => min(howl_level_db(time), -10.0))
+  second = note(rate, 700, 447, [1, 4, 9, 16], time => min(howl_level_db(time), -12.0))
+  expect cuts_after(mix(first, second)) == []
 
   wander_hz = each(7.0, 12.0, 25.0)
   whistle =
@@ -275,12 +264,7 @@ test "two voices that swell in unison are spared, and so is a long whistle that 
 
 test "a swelling note is spared, even a bass's" {
   hz = each(82, 87, 110, 262, 880)
-  var note = silence(700)
-  for number in 1..=4 {
-    note = mix(note, howl(number * hz, 700).map(sample => sample / F32(number * number)))
-  }
-
-  expect cuts_after(note) == []
+  expect cuts_after(note(rate, 700, hz, [1, 4, 9, 16], howl_level_db)) == []
 }
 
 test "a distorted howl is cut in the end, but a long note with a full voice isn't" {
@@ -302,13 +286,7 @@ fn cuts_by_second(samples: [F32], settings: Settings, bands: [Band] = []) -> Lis
   lists
 }
 
-fn howl_at_48k(hz: Int, ms: Int, top_db: F64) -> List<F32> {
-  partial(48_000, ms, _ => F64(hz), time => min(80.0 * time - 45.0, top_db))
-}
-
-fn octave_howls(ms: Int) -> List<F32> {
-  mix(howl_at_48k(1000, ms, -10.0), howl_at_48k(2005, ms, -10.0))
-}
+fn octave_howls(ms: Int) -> List<F32> { howls(48_000, ms, [(1000, -10.0), (2005, -10.0)]) }
 
 fn is_on(cut: Cut, hz: Int) -> Bool { (cut.hz - hz).abs() <= 6 }
 
@@ -359,7 +337,7 @@ test "each loud harmonic of a steady sound is cut in the end, whatever the other
   (hz, ms) = (90 + 2 * Int(pitch), max(6000, settings.longest_whistle_ms) + 150)
   levels_db = faintness.map(step => -7.0 - 2.0 * F64(step % 16))
 
-  var sound = silence(ms)
+  var sound = silence(rate, ms)
   for index, level_db in levels_db {
     sound = mix(sound, tone(rate, ms, (index + 1) * hz, level_db))
   }
@@ -422,7 +400,7 @@ test "loud howls all stay cut, if two are 25 Hz apart or more, or more are 35 Hz
 fn drum(ms: Int, hz: Int, level_db: F64, period_ms: Int, decay_ms: Int) -> List<F32> {
   stroke =
     partial(rate, 8 * decay_ms, _ => F64(hz), time => level_db - 8686.0 * time / F64(decay_ms))
-  var sound = silence(ms)
+  var sound = silence(rate, ms)
   for start in 0..sound.size by rate * period_ms / 1000 {
     for at, sample in stroke.first_items(sound.size - start) { sound[start + at] += sample }
   }
@@ -451,7 +429,7 @@ test "nor is a long rhythm of short blasts, by itself or beside a howl" {
   (ms, gap_ms) = (each(90, 180), each(80, 150))
   blasts = repeated(blast(1000, ms), ms + gap_ms, 8000)
   expect cuts_after(in_a_hall(blasts)) == []
-  expect cuts_after(mix(blasts, howl(960, 8000))) is [hz] and (hz - 960).abs() <= 6
+  expect cuts_after(mix(blasts, howling(rate, 8000, 960))) is [hz] and (hz - 960).abs() <= 6
 }
 
 test "nor is a long whistle that wavers quickly" {
@@ -461,54 +439,46 @@ test "nor is a long whistle that wavers quickly" {
   expect cuts_after(whistle) == []
 }
 
-// A note at 220 Hz with six harmonics. The nth has 1/n of the first's amplitude.
-fn note_at_48k(ms: Int, first_db: fn(F64) -> F64) -> List<F32> {
-  var note = List.filled(48 * ms, F32(0))
-  for number in 1..=6 {
-    harmonic = partial(48_000, ms, _ => F64(220 * number), first_db)
-    note = mix(note, harmonic.map(sample => sample / F32(number)))
-  }
-
-  note
-}
-
 test "a swelling note is spared, even its harmonics that are over three octaves up" {
   hz = each(100, 150, 220)
-  var note = List.filled(48 * 2000, F32(0))
-  for number in 1..=12 {
-    harmonic = partial(48_000, 2000, _ => F64(hz * number), time => 10.0 * time - 36.0)
-    note = mix(note, harmonic.map(sample => sample / F32(number)))
-  }
-
-  expect cuts_after(note, at_48k) == []
+  swelling =
+    note(48_000, 2000, hz, List.filled_by(12, index => index + 1), time => 10.0 * time - 36.0)
+  expect cuts_after(swelling, at_48k) == []
 }
+
+const six_harmonics = [1, 2, 3, 4, 5, 6]
 
 test "a steady note is spared if it's loud for only 5 s, or long but not loud" {
   (level_db, ms) = each((-12.0, 5000), (-26.0, 10_000))
-  expect cuts_after(note_at_48k(ms, _ => level_db), at_48k) == []
+  expect cuts_after(note(48_000, ms, 220, six_harmonics, _ => level_db), at_48k) == []
 }
 
 test "a long note is spared if it eases off for a moment" {
   pause = each(0.1, 0.4)
-  eased = note_at_48k(8000, time => if 4.0 <= time < 4.0 + pause { -22.0 } else { -15.0 })
+  eased = note(48_000, 8000, 220, six_harmonics, time => {
+    if 4.0 <= time < 4.0 + pause { -22.0 } else { -15.0 }
+  })
+
   expect cuts_after(eased, at_48k) == []
 }
 
 test "a long note that trembles is spared if only its crests are loud" {
-  expect cuts_after(note_at_48k(8000, time => 3.0 * (tau * 5.0 * time).sin() - 21.0), at_48k) == []
+  trembling = note(48_000, 8000, 220, six_harmonics, time => 3.0 * (tau * 5.0 * time).sin() - 21.0)
+  expect cuts_after(trembling, at_48k) == []
 }
 
 test "a howl's side lobes get no cuts, however low the threshold is" {
   hz = each(500, 1000, 1125, 2003, 3210)
-  expect cuts_after(howl(hz, 600), Settings { ..usual, threshold_db: -200 }) == [hz]
+  expect cuts_after(howling(rate, 600, hz), Settings { ..usual, threshold_db: -200 }) == [hz]
 }
 
 test "a howl that's just shorter than the persistence time is never cut, wherever it starts" {
   persistence_ms = each(150, 200, 333)
   settings = Settings { ..usual, persistence_ms, longest_whistle_ms: 0, loud_db: -120 }
-  start = silence(each(0..10))
-  expect cuts_after(start + howl(1000, persistence_ms - 1) + silence(100), settings) == []
-  expect cuts_after(start + howl(1000, persistence_ms + 120), settings) == [1000]
+  start = silence(rate, each(0..10))
+  expect cuts_after(start + howling(rate, persistence_ms - 1, 1000) + silence(rate, 100), settings)
+    == []
+  expect cuts_after(start + howling(rate, persistence_ms + 120, 1000), settings) == [1000]
 }
 
 test "no burst that's shorter than the persistence time is cut, even among hiss" (
@@ -524,7 +494,8 @@ test "no burst that's shorter than the persistence time is cut, even among hiss"
     loud_db: -120,
   }
 
-  burst = silence(start % 16) + tone(rate, length, 90 + 15 * Int(pitch), 0.0) + silence(100)
+  burst =
+    silence(rate, start % 16) + tone(rate, length, 90 + 15 * Int(pitch), 0.0) + silence(rate, 100)
   expect cuts_after(mix(burst, hiss(rate, 400, -60.0, start)[..burst.size]), settings) == []
 }
 
@@ -541,13 +512,13 @@ fn blast(hz: Int, ms: Int, attack_ms: Int = 40) -> List<F32> {
 
 test "a short blast isn't cut for being on the pitch of a faint, steady tone" {
   (hum_db, hz, ms) = (each(-22.0, -30.0), each(1000, 1004, 1010), each(50, 150))
-  sound = mix(tone(rate, 2000, 1000, hum_db), silence(1700) + blast(hz, ms) + silence(300 - ms))
-  expect cuts_after(sound) == []
+  sound = silence(rate, 1700) + blast(hz, ms) + silence(rate, 300 - ms)
+  expect cuts_after(mix(tone(rate, 2000, 1000, hum_db), sound)) == []
 }
 
 test "a short blast that swells isn't cut for being on the pitch of a faint, steady tone" {
-  sound = mix(tone(rate, 1500, 2000, -40.0), silence(1000) + blast(2000, 150, 80) + silence(350))
-  expect cuts_after(sound) == []
+  sound = silence(rate, 1000) + blast(2000, 150, 80) + silence(rate, 350)
+  expect cuts_after(mix(tone(rate, 1500, 2000, -40.0), sound)) == []
 }
 
 test "no swell that's shorter than the persistence time is cut, however old the tone beneath it" (
@@ -560,23 +531,22 @@ test "no swell that's shorter than the persistence time is cut, however old the 
   swell = blast(2000 + Int(offset) % 16, ms, ms - ms * Int(attack) / 256)
 
   // The tone goes on for long enough that a cluster would forget the swell's crest.
-  sound = silence(1000) + swell + silence(5000)
+  sound = silence(rate, 1000) + swell + silence(rate, 5000)
   steady = tone(rate, 6000 + ms, 2000, -21.0 - F64(faintness) / 4.0)
   expect cuts_after(mix(sound, steady), Settings { ..usual, persistence_ms: ms + 1 }) == []
 }
 
 // Repeats a sound every `period_ms`, until `ms` have passed.
 fn repeated(sound: [F32], period_ms: Int, ms: Int) -> List<F32> {
-  bar = (sound + silence(period_ms))[..rate * period_ms / 1000]
+  bar = (sound + silence(rate, period_ms))[..rate * period_ms / 1000]
   List.filled_by(rate * ms / 1000, at => bar[at % bar.size])
 }
 
 // Adds an echo that comes back every 20 ms, and dies away by 60 dB in 1.3 s.
 fn in_a_hall(sound: [F32]) -> List<F32> {
-  delay = rate / 50
-  var echo = List.filled(sound.size, F32(0))
-  for at in delay..sound.size { echo[at] = 0.03 * sound[at - delay] + 0.9 * echo[at - delay] }
-  mix(sound, echo)
+  var echo = silence(rate, 20)
+  for at, sample in sound { echo.push(0.03 * sample + 0.9 * echo[at]) }
+  mix(sound, echo[..sound.size])
 }
 
 test "a whistle that marks the beat in a hall isn't cut" {
@@ -605,13 +575,13 @@ test "with no cuts, every bit passes through" (patterns: List<u32>) {
 test "a howl that gets no cut passes through exactly" {
   (max_cuts, protected_hz) = each((0, 3000), (12, 1000))
   bands = [Band { low_hz: protected_hz, high_hz: protected_hz }]
-  input = howl(1000, 600) + [F32.from_bits(0x7f80_0001), -0.0]
+  input = howling(rate, 600, 1000) + [F32.from_bits(0x7f80_0001), -0.0]
   var catcher = Catcher.new(Settings { ..usual, max_cuts }, bands)
   expect bits(catcher.play(input)) == bits(input)
 }
 
 test "every bit passes through until the first cut is listed" {
-  input = howl(1000, 600)
+  input = howling(rate, 600, 1000)
   var catcher = Catcher.new(usual, []), at = 0
   while catcher.cuts().is_empty() {
     expect bits(catcher.play(input[at..at + 1])) == bits(input[at..at + 1])
@@ -623,7 +593,7 @@ test "every bit passes through until the first cut is listed" {
 
 test "every bit passes through again once the last cut is released" {
   var catcher = Catcher.new(Settings { ..usual, hold_ms: 100, release_ms_per_db: 20 }, [])
-  _ = catcher.play(howl(1000, 400))
+  _ = catcher.play(howling(rate, 400, 1000))
   expect catcher.cuts().size == 1
 
   input = hiss(rate, 400, -20.0)
@@ -634,8 +604,8 @@ test "every bit passes through again once the last cut is released" {
 
 test "a cut isn't disturbed when an earlier one is released" {
   var catcher = Catcher.new(Settings { ..usual, hold_ms: 1500, release_ms_per_db: 10 }, [])
-  _ = catcher.play(howl(630, 400))
-  second = howl(1000, 2000)
+  _ = catcher.play(howling(rate, 400, 630))
+  second = howling(rate, 2000, 1000)
   _ = catcher.play(second[..rate * 14 / 10])
   expect catcher.cuts().size == 2
 
@@ -647,8 +617,8 @@ test "a cut isn't disturbed when an earlier one is released" {
 // Plays a howl at 300 Hz, then 1 s of silence, and returns the output from `sample` on.
 fn output_from(sample: F32) -> List<F32> {
   var catcher = Catcher.new(at_48k, [])
-  second = List.filled(48_000, F32(0))
-  _ = catcher.play(howl_at_48k(300, 1500, -6.0) + second)
+  second = silence(48_000, 1000)
+  _ = catcher.play(howling(48_000, 1500, 300) + second)
   expect catcher.cuts() is [Cut { hz: 300, depth_db: 18, .. }]
   catcher.play([sample] + second + second)
 }
@@ -671,7 +641,7 @@ test "wild samples change nothing else, wherever they are and however many" (
   bursts: List<(u16, u8, Bool)>,
   length: u8,
 ) {
-  var wild = mix(howl(630, 800), howl(1700, 800)), zeroed = copy wild
+  var wild = howls(rate, 800, [(630, -6.0), (1700, -6.0)]), zeroed = copy wild
   for (start, wildness, is_negative) in bursts {
     for offset in 0..=Int(length) {
       at = (37 * Int(start) + offset) % wild.size
@@ -701,7 +671,7 @@ test "a sample of exactly 16 is filtered" {
 
 test "a sample that one cut takes past 16 is still audio to the next" {
   var full = Catcher.new(usual, [])
-  _ = full.play(mix(howl(630, 500), howl(1700, 500)) + silence(4000))
+  _ = full.play(howls(rate, 500, [(630, -6.0), (1700, -6.0)]) + silence(rate, 4000))
   expect full.cuts().size == 2
 
   var small = copy full
@@ -712,7 +682,7 @@ test "a sample that one cut takes past 16 is still audio to the next" {
 }
 
 test "a sample that isn't finite doesn't hide a howl, or stop its cut from working" {
-  var input = howl(1000, 1500), catcher = Catcher.new(usual, [])
+  var input = howling(rate, 1500, 1000), catcher = Catcher.new(usual, [])
   odd = each(F32.nan(), F32.infinity())
   (input[rate / 5], input[rate]) = (odd, odd)
   expect cuts_after(input[..rate * 35 / 100]) == [1000]
@@ -723,7 +693,7 @@ test "a sample that isn't finite doesn't hide a howl, or stop its cut from worki
 }
 
 test "the size of the blocks makes no difference" (sizes: List<u8>) {
-  input = mix(howl(1000, 600), hiss(rate, 600, -60.0))
+  input = mix(howling(rate, 600, 1000), hiss(rate, 600, -60.0))
   var whole = Catcher.new(usual, []), divided = Catcher.new(usual, []), output = List<F32>()
   while output.size < input.size {
     for size in sizes + [1] {
@@ -737,7 +707,7 @@ test "the size of the blocks makes no difference" (sizes: List<u8>) {
 
 test "the most extreme settings work" {
   most = Int.max_value()
-  expect cuts_after(howl(1000, 600), Settings { ..usual, persistence_ms: most }) == []
+  expect cuts_after(howling(rate, 600, 1000), Settings { ..usual, persistence_ms: most }) == []
 
   settings = Settings {
     ..usual,
@@ -750,7 +720,7 @@ test "the most extreme settings work" {
     release_ms_per_db: most,
   }
 
-  expect cuts_after(howl(1000, 600), settings) == [1000]
+  expect cuts_after(howling(rate, 600, 1000), settings) == [1000]
 }
 
 test "bad settings are refused, with a reason" {
@@ -758,9 +728,9 @@ test "bad settings are refused, with a reason" {
   expect explain(:max_depth) == "the greatest depth has to be at least 1 dB"
 }
 
-fn Catcher.play_howl_at_48k(edit self, hz: Int) { _ = @play(howl_at_48k(hz, 1500, -6.0)) }
+fn Catcher.play_howl_at_48k(edit self, hz: Int) { _ = @play(howling(48_000, 1500, hz)) }
 
-fn Catcher.rest_at_48k(edit self, ms: Int) { _ = @play(List.filled(48 * ms, F32(0))) }
+fn Catcher.rest_at_48k(edit self, ms: Int) { _ = @play(silence(48_000, ms)) }
 
 // Returns each cut's pitch, depth and floor, from low to high.
 fn Catcher.summary(self) -> List<(Int, Int, Int)> {
@@ -833,8 +803,7 @@ test "a loaded cut glides in during the first hop" {
 
 test "a howl that can take a live cut doesn't wait, and leaves a loaded one alone" {
   var catcher = Catcher.load(Settings { ..at_48k, max_cuts: 2 }, [], "1000 12")
-  sound =
-    howl_at_48k(2500, 1500, -6.0) + List.filled(48 * 3000, F32(0)) + howl_at_48k(3100, 1500, -6.0)
+  sound = howling(48_000, 1500, 2500) + silence(48_000, 3000) + howling(48_000, 1500, 3100)
   for hop in sound.chunks(480) {
     _ = catcher.play(hop)
     expect catcher.waiting_howl() is none
@@ -845,7 +814,7 @@ test "a howl that can take a live cut doesn't wait, and leaves a loaded one alon
 
 test "a freed cut goes to the louder of two waiting howls" {
   (low_db, high_db, loud_hz, faint_hz) = each((-30.0, -6.0, 3130, 700), (-6.0, -30.0, 700, 3130))
-  sound = mix(howl_at_48k(700, 7000, low_db), howl_at_48k(3130, 7000, high_db))
+  sound = howls(48_000, 7000, [(700, low_db), (3130, high_db)])
   var catcher = Catcher.load(Settings { ..at_48k, max_cuts: 1 }, [], "5000 18")
   _ = catcher.play(sound[..48 * 3000])
   expect catcher.waiting_howl() == loud_hz
@@ -872,7 +841,7 @@ test "if cuts are short, the loudest howls get them, and of equally loud ones, t
     ),
   )
 
-  var sound = silence(4000)
+  var sound = silence(rate, 4000)
   for (hz, level_db) in howls { sound = mix(sound, tone(rate, 4000, hz, level_db)) }
 
   // Fixed cuts fill the list, so there's no room until all the howls are being heard.
@@ -978,7 +947,7 @@ test "a shifted cut has its full depth at its new pitch" {
 
 test "a shifted cut is heard at its new pitch from the next sample, even as it glides in" {
   var shifted = Catcher.load(at_48k, [], "1000 18"), twin = Catcher.load(at_48k, [], "1050 18")
-  before = List.filled(each(0, 1, 200, 479, 480, 5000), F32(0))
+  before = silence(48_000, 200).first_items(each(0, 1, 200, 479, 480, 5000))
   expect shifted.play(before) == twin.play(before)
 
   expect shifted.shift_fixed_cuts(50) == 1

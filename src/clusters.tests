@@ -1,4 +1,4 @@
-import ./sounds { hiss, mix, partial, tone }
+import ./sounds { hiss, mix, partial, silence, tone }
 import ./spectrum { Analyzer }
 import ./units { SampleRate }
 
@@ -51,7 +51,7 @@ test "a cluster knows the loudest sound an octave above any part of it" {
 }
 
 test "silence, hiss and a fast sweep have no cluster" {
-  expect clusters_of(8000, List.filled(480, F32(0))) == []
+  expect clusters_of(8000, silence(8000, 60)) == []
   expect clusters_of(8000, hiss(8000, 60, -10.0)) == []
   expect clusters_of(8000, partial(8000, 60, time => 500.0 + 8000.0 * time, _ => -6.0)) == []
 }

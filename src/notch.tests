@@ -1,4 +1,4 @@
-import ./sounds { level_of, tone }
+import ./sounds { level_of, silence, tone }
 
 fn filtered(
   rate: SampleRate,
@@ -76,11 +76,11 @@ test "a cut comes and goes without a click" {
 }
 
 test "a filter that's retuned in mid-glide goes on as if it had always had that pitch" {
-  var retuned = Notch.new(), twin = Notch.new(), silence = List.filled(200, F32(0))
+  var retuned = Notch.new(), twin = Notch.new(), start_of_hop = copy silence(48_000, 10)[..200]
   retuned.aim(each(950, 1050), 18, 48_000)
   twin.aim(1000, 18, 48_000)
-  retuned.apply(edit silence)
-  twin.apply(edit silence)
+  retuned.apply(edit start_of_hop)
+  twin.apply(edit start_of_hop)
 
   retuned.retune(1000, 48_000)
   rest_of_hop = tone(48_000, 10, 1000, 0.0)[200..]

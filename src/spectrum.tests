@@ -1,4 +1,4 @@
-import ./sounds { hiss, mix, partial, tone }
+import ./sounds { hiss, mix, partial, silence, tone }
 
 fn peaks_of(rate: SampleRate, samples: [F32]) -> List<Peak> {
   var analyzer = Analyzer.new(rate, -50, -20)
@@ -48,7 +48,7 @@ test "a tone has no side lobes until its skirt ends, just over 33 Hz away" {
 }
 
 test "silence, a click and a fast sweep have no narrow peak" {
-  var samples = List.filled(960, F32(0))
+  var samples = silence(16_000, 60)
   expect peaks_of(16_000, samples) == []
 
   samples[480] = 1.0

@@ -1,4 +1,4 @@
-import ./sounds { mix, tone }
+import ./sounds { mix, silence, tone }
 import ./spectrum { Analyzer }
 
 fn tones_of(rate: SampleRate, samples: [F32], loud_db: Int = -20) -> List<Tone> {
@@ -35,6 +35,6 @@ test "a tone's side lobes aren't tones, however little counts as loud" {
 }
 
 test "the short window shows a gap that the long one blurs" {
-  sound = tone(8000, 110, 1000, -6.0) + List.filled(480, F32(0))
+  sound = tone(8000, 110, 1000, -6.0) + silence(8000, 60)
   expect tones_of(8000, sound).any(found => found.peak.level_db > -9.0 and found.nearby_db < -99.0)
 }
