@@ -1,32 +1,16 @@
 import math { tau }
 import ./src/sounds {
-  hiss, howl_level_db, howling, howls, level_of, mix, note, partial, silence, tone,
+  blast, drum, hiss, howl_level_db, howling, howls, in_a_hall, level_of, mix, note, partial,
+  repeated, silence, tone,
 }
-
-const rate = 8000
-const usual = Settings { sample_rate: rate }
-
-fn Catcher.play(edit self, take samples: List<F32>) -> List<F32> {
-  @process(edit samples)
-  samples
-}
-
-fn cuts_after(samples: [F32], settings: Settings = usual, bands: [Band] = []) -> List<Int> {
-  var catcher = Catcher.new(settings, bands)
-  _ = catcher.play(samples)
-  catcher.cuts().map(cut => Int(cut.hz)).sorted()
-}
-
-fn bits(samples: [F32]) -> List<u32> { samples.map(sample => sample.bits()) }
-
-// Returns how much quieter a stretch of the output is than the same stretch of the input.
-fn loss_db(input: [F32], output: [F32], start: Int, size: Int) -> F64 {
-  level_of(input[start..start + size]) - level_of(output[start..start + size])
+import ./test/helpers {
+  at_48k, bits, cuts_after, is_on, loss_db, outcomes, play, play_howl_at_48k, rate, rest_at_48k,
+  summary, usual,
 }
 
 test "a howl that won't stop is cut as deeply as the crew allows" {
   var catcher = Catcher.new(usual, [])
-  output = catcher.play(howling(rate, 1500, 1234))
+  output = play(edit catcher, howling(rate, 1500, 1234))
   expect catcher.cuts() is [Cut { hz: 1234, depth_db: 18, .. }]
   expect (level_of(output.last_items(1000)) + 24.0).abs() < 0.1
 }
@@ -35,7 +19,7 @@ test "the sound never loses more than the crew's limit, even a shallow one" {
   max_depth_db = each(1, 2, 3, 4, 5, 7)
   var catcher = Catcher.new(Settings { ..usual, max_depth_db }, [])
   input = howling(rate, 900, 1000)
-  output = catcher.play(input)
+  output = play(edit catcher, input)
   losses = List.filled_by(input.size / 8, cycle => loss_db(input, output, 8 * cycle, 8))
   expect losses.all(loss => -0.01 < loss < F64(max_depth_db) + 0.01)
   expect losses[losses.size - 1] > F64(max_depth_db) - 0.01
@@ -43,16 +27,16 @@ test "the sound never loses more than the crew's limit, even a shallow one" {
 
 test "a release is heard a decibel at a time, as the list says" {
   var catcher = Catcher.new(Settings { ..usual, hold_ms: 200, release_ms_per_db: 100 }, [])
-  _ = catcher.play(howling(rate, 600, 2000))
+  _ = play(edit catcher, howling(rate, 600, 2000))
 
   // This is too faint to count as a howl. It takes a while for the filter to forget the real one.
   probe = tone(rate, 10, 2000, -70.0)
-  for _ in 0..15 { _ = catcher.play(probe) }
+  for _ in 0..15 { _ = play(edit catcher, probe) }
 
   var heard = List<Int>()
   while catcher.cuts() is [cut] {
     (depth_db, is_gliding) = (cut.depth_db, cut.unchanged_ms == 0)
-    loss = loss_db(probe, catcher.play(probe), 0, probe.size)
+    loss = loss_db(probe, play(edit catcher, probe), 0, probe.size)
     if not is_gliding {
       expect (loss - F64(depth_db)).abs() < 0.01
       heard.push_unique(depth_db)
@@ -78,7 +62,7 @@ test "a howl is cut anywhere from 60 Hz to 20 kHz, or to just below half the rat
   )
 
   var catcher = Catcher.new(Settings { sample_rate, max_depth_db: 6 }, [])
-  output = catcher.play(howling(sample_rate, 650, hz))
+  output = play(edit catcher, howling(sample_rate, 650, hz))
   expect catcher.cuts() is [cut] and (cut.hz - hz).abs() <= 1
   expect (level_of(output.last_items(sample_rate / 10)) + 12.0).abs() < 0.1
 }
@@ -103,7 +87,7 @@ test "a howl that comes back between two cuts deepens the nearer one" {
     + howling(rate, 400, 3036)
     + silence(rate, 100)
     + howling(rate, 1500, 3033)
-  output = catcher.play(input)
+  output = play(edit catcher, input)
   expect loss_db(input, output, input.size - 1000, 1000) > 17.0
   expect catcher.cuts() is [Cut { hz: 3000, depth_db: 6, .. }, Cut { hz: 3036, depth_db: 18, .. }]
 }
@@ -147,7 +131,7 @@ test "two howls are both made quieter, however close they are" {
   apart = each(1, 2, 3, 5, 7, 10, 14, 18, 22, 26, 30, 40, 50, 60, -7, -30, -45)
   var catcher = Catcher.new(usual, [])
   input = howls(rate, 2500, [(1500, -10.0), (1500 + apart, -12.0)])
-  output = catcher.play(input)
+  output = play(edit catcher, input)
   expect catcher.cuts().size == if apart.abs() < 20 { 1 } else { 2 }
   expect loss_db(input, output, input.size - rate, rate) > 9.0
 }
@@ -173,7 +157,7 @@ test "a high howl is cut among hiss, even while a louder one is protected" {
 fn hops_until_cut(samples: [F32], hz: Int) -> Int? {
   var catcher = Catcher.new(usual, [])
   for hop in 0..samples.size / 80 {
-    _ = catcher.play(samples[80 * hop..][..80])
+    _ = play(edit catcher, samples[80 * hop..][..80])
     if catcher.cuts().any(cut => is_on(cut, hz)) { return hop }
   }
 
@@ -273,13 +257,11 @@ test "a distorted howl is cut in the end, but a long note with a full voice isn'
   expect cuts_after(mix(fundamental, tone(rate, 3300, 1400, -15.0))) == []
 }
 
-const at_48k = Settings { sample_rate: 48_000 }
-
 // Returns the cuts that there are after 0, 1, 2 and more whole seconds, from low to high.
 fn cuts_by_second(samples: [F32], settings: Settings, bands: [Band] = []) -> List<List<Cut>> {
   var catcher = Catcher.new(settings, bands), lists: List<List<Cut>> = [[]]
   for second in samples.chunks(settings.sample_rate) {
-    _ = catcher.play(second)
+    _ = play(edit catcher, second)
     lists.push(catcher.cuts().sorted_by(cut => cut.hz))
   }
 
@@ -287,8 +269,6 @@ fn cuts_by_second(samples: [F32], settings: Settings, bands: [Band] = []) -> Lis
 }
 
 fn octave_howls(ms: Int) -> List<F32> { howls(48_000, ms, [(1000, -10.0), (2005, -10.0)]) }
-
-fn is_on(cut: Cut, hz: Int) -> Bool { (cut.hz - hz).abs() <= 6 }
 
 test "two loud howls an octave apart are both cut" {
   cuts = cuts_by_second(octave_howls(8000), at_48k)
@@ -367,9 +347,9 @@ test "loud howls that beat are cut in the end, whatever sounds an octave from th
 // Expects that from 7 s to the end, each howl has a cut on it or shares one, which is never idle.
 fn expect_each_to_stay_cut(sound: [F32], pitches: [Int], settings: Settings = usual) {
   var catcher = Catcher.new(settings, [])
-  _ = catcher.play(sound[..7 * rate])
+  _ = play(edit catcher, sound[..7 * rate])
   for tenth in sound[7 * rate..].chunks(rate / 10) {
-    _ = catcher.play(tenth)
+    _ = play(edit catcher, tenth)
     for hz in pitches {
       expect catcher.cuts().any(cut => (cut.hz - hz).abs() <= max(hz / 90, 6) and cut.idle_ms == 0)
     }
@@ -396,18 +376,6 @@ test "loud howls all stay cut, if two are 25 Hz apart or more, or more are 35 Hz
   expect_each_to_stay_cut(sound, pitches)
 }
 
-// A drum that's struck every `period_ms`. Each stroke takes `decay_ms` to lose 8.7 dB.
-fn drum(ms: Int, hz: Int, level_db: F64, period_ms: Int, decay_ms: Int) -> List<F32> {
-  stroke =
-    partial(rate, 8 * decay_ms, _ => F64(hz), time => level_db - 8686.0 * time / F64(decay_ms))
-  var sound = silence(rate, ms)
-  for start in 0..sound.size by rate * period_ms / 1000 {
-    for at, sample in stroke.first_items(sound.size - start) { sound[start + at] += sample }
-  }
-
-  sound
-}
-
 test "a loud howl that's 6 dB louder than a surdo's stroke stays cut, at any pitch" (
   pitch: u8,
   loudness: u8,
@@ -416,23 +384,23 @@ test "a loud howl that's 6 dB louder than a surdo's stroke stays cut, at any pit
 ) {
   set_time_limit(120s)
   (hz, level_db) = (60 + Int(pitch) / 2, F64(loudness % 17) - 20.0)
-  surdo = drum(9000, 55 + Int(tuning) / 4, level_db - 6.0, 700 + 2 * Int(tempo), 250)
+  surdo = drum(rate, 9000, 55 + Int(tuning) / 4, level_db - 6.0, 700 + 2 * Int(tempo), 250)
   expect_each_to_stay_cut(mix(tone(rate, 9000, hz, level_db), surdo), [hz])
 }
 
 test "a loud drum isn't taken for a steady tone, however long it keeps the beat" {
   (hz, period_ms) = (each(70, 91, 105, 385, 740), each(222, 321, 392, 429))
-  expect cuts_after(drum(8000, hz, -8.0, period_ms, 250)) == []
+  expect cuts_after(drum(rate, 8000, hz, -8.0, period_ms, 250)) == []
 }
 
-test "nor is a long rhythm of short blasts, by itself or beside a howl" {
+test "a long rhythm of short blasts isn't taken for a steady tone, by itself or beside a howl" {
   (ms, gap_ms) = (each(90, 180), each(80, 150))
-  blasts = repeated(blast(1000, ms), ms + gap_ms, 8000)
-  expect cuts_after(in_a_hall(blasts)) == []
+  blasts = repeated(rate, blast(rate, ms, 1000), ms + gap_ms, 8000)
+  expect cuts_after(in_a_hall(rate, blasts)) == []
   expect cuts_after(mix(blasts, howling(rate, 8000, 960))) is [hz] and (hz - 960).abs() <= 6
 }
 
-test "nor is a long whistle that wavers quickly" {
+test "a long whistle that wavers quickly isn't taken for a steady tone" {
   (wander_hz, per_second) = (each(8.0, 12.0, 25.0), each(3.0, 5.5, 7.0))
   whistle =
     partial(rate, 8000, time => 2000.0 + wander_hz * (tau * per_second * time).sin(), _ => -10.0)
@@ -499,25 +467,14 @@ test "no burst that's shorter than the persistence time is cut, even among hiss"
   expect cuts_after(mix(burst, hiss(rate, 400, -60.0, start)[..burst.size]), settings) == []
 }
 
-// A tone at -10 dB that takes a while to come, and 40 ms to go, as a whistle does.
-fn blast(hz: Int, ms: Int, attack_ms: Int = 40) -> List<F32> {
-  (attack, end) = (F64(attack_ms) / 1000.0, F64(ms) / 1000.0)
-  partial(
-    rate,
-    ms,
-    _ => F64(hz),
-    time => 20.0 * min(min(time / attack, (end - time) / 0.04), 1.0).log10() - 10.0,
-  )
-}
-
 test "a short blast isn't cut for being on the pitch of a faint, steady tone" {
   (hum_db, hz, ms) = (each(-22.0, -30.0), each(1000, 1004, 1010), each(50, 150))
-  sound = silence(rate, 1700) + blast(hz, ms) + silence(rate, 300 - ms)
+  sound = silence(rate, 1700) + blast(rate, ms, hz) + silence(rate, 300 - ms)
   expect cuts_after(mix(tone(rate, 2000, 1000, hum_db), sound)) == []
 }
 
 test "a short blast that swells isn't cut for being on the pitch of a faint, steady tone" {
-  sound = silence(rate, 1000) + blast(2000, 150, 80) + silence(rate, 350)
+  sound = silence(rate, 1000) + blast(rate, 150, 2000, 80) + silence(rate, 350)
   expect cuts_after(mix(tone(rate, 1500, 2000, -40.0), sound)) == []
 }
 
@@ -528,7 +485,7 @@ test "no swell that's shorter than the persistence time is cut, however old the 
   faintness: u8,
 ) {
   ms = 150 + 2 * Int(length)
-  swell = blast(2000 + Int(offset) % 16, ms, ms - ms * Int(attack) / 256)
+  swell = blast(rate, ms, 2000 + Int(offset) % 16, ms - ms * Int(attack) / 256)
 
   // The tone goes on for long enough that a cluster would forget the swell's crest.
   sound = silence(rate, 1000) + swell + silence(rate, 5000)
@@ -536,21 +493,8 @@ test "no swell that's shorter than the persistence time is cut, however old the 
   expect cuts_after(mix(sound, steady), Settings { ..usual, persistence_ms: ms + 1 }) == []
 }
 
-// Repeats a sound every `period_ms`, until `ms` have passed.
-fn repeated(sound: [F32], period_ms: Int, ms: Int) -> List<F32> {
-  bar = (sound + silence(rate, period_ms))[..rate * period_ms / 1000]
-  List.filled_by(rate * ms / 1000, at => bar[at % bar.size])
-}
-
-// Adds an echo that comes back every 20 ms, and dies away by 60 dB in 1.3 s.
-fn in_a_hall(sound: [F32]) -> List<F32> {
-  var echo = silence(rate, 20)
-  for at, sample in sound { echo.push(0.03 * sample + 0.9 * echo[at]) }
-  mix(sound, echo[..sound.size])
-}
-
 test "a whistle that marks the beat in a hall isn't cut" {
-  expect cuts_after(in_a_hall(repeated(blast(2000, 180), 300, 3000))) == []
+  expect cuts_after(in_a_hall(rate, repeated(rate, blast(rate, 180, 2000), 300, 3000))) == []
 }
 
 test "no rhythm of short blasts is cut, whether an echo or a faint tone fills its gaps" (
@@ -560,8 +504,8 @@ test "no rhythm of short blasts is cut, whether an echo or a faint tone fills it
   faintness: u8,
 ) {
   (hz, ms) = (700 + 10 * Int(pitch), 199 - Int(length) / 2)
-  blasts = repeated(blast(hz, ms), ms + 80 + 2 * Int(gap), 2400)
-  expect cuts_after(in_a_hall(blasts)) == []
+  blasts = repeated(rate, blast(rate, ms, hz), ms + 80 + 2 * Int(gap), 2400)
+  expect cuts_after(in_a_hall(rate, blasts)) == []
   expect cuts_after(mix(blasts, tone(rate, 2400, hz, -30.0 - F64(faintness) / 10.0))) == []
 }
 
@@ -569,7 +513,7 @@ test "with no cuts, every bit passes through" (patterns: List<u32>) {
   odd = [F32.nan(), F32.from_bits(0x7f80_0001), F32.infinity(), -0.0, F32.from_bits(1)]
   input = hiss(rate, 50, -20.0) + odd + patterns.map(pattern => F32.from_bits(pattern))
   var catcher = Catcher.new(usual, [])
-  expect bits(catcher.play(input)) == bits(input)
+  expect bits(play(edit catcher, input)) == bits(input)
 }
 
 test "a howl that gets no cut passes through exactly" {
@@ -577,39 +521,39 @@ test "a howl that gets no cut passes through exactly" {
   bands = [Band { low_hz: protected_hz, high_hz: protected_hz }]
   input = howling(rate, 600, 1000) + [F32.from_bits(0x7f80_0001), -0.0]
   var catcher = Catcher.new(Settings { ..usual, max_cuts }, bands)
-  expect bits(catcher.play(input)) == bits(input)
+  expect bits(play(edit catcher, input)) == bits(input)
 }
 
 test "every bit passes through until the first cut is listed" {
   input = howling(rate, 600, 1000)
   var catcher = Catcher.new(usual, []), at = 0
   while catcher.cuts().is_empty() {
-    expect bits(catcher.play(input[at..at + 1])) == bits(input[at..at + 1])
+    expect bits(play(edit catcher, input[at..at + 1])) == bits(input[at..at + 1])
     at += 1
   }
 
-  expect bits(catcher.play(input[at..at + 80])) != bits(input[at..at + 80])
+  expect bits(play(edit catcher, input[at..at + 80])) != bits(input[at..at + 80])
 }
 
 test "every bit passes through again once the last cut is released" {
   var catcher = Catcher.new(Settings { ..usual, hold_ms: 100, release_ms_per_db: 20 }, [])
-  _ = catcher.play(howling(rate, 400, 1000))
+  _ = play(edit catcher, howling(rate, 400, 1000))
   expect catcher.cuts().size == 1
 
   input = hiss(rate, 400, -20.0)
-  expect bits(catcher.play(input)) != bits(input)
+  expect bits(play(edit catcher, input)) != bits(input)
   expect catcher.cuts().is_empty()
-  expect bits(catcher.play(input)) == bits(input)
+  expect bits(play(edit catcher, input)) == bits(input)
 }
 
 test "a cut isn't disturbed when an earlier one is released" {
   var catcher = Catcher.new(Settings { ..usual, hold_ms: 1500, release_ms_per_db: 10 }, [])
-  _ = catcher.play(howling(rate, 400, 630))
+  _ = play(edit catcher, howling(rate, 400, 630))
   second = howling(rate, 2000, 1000)
-  _ = catcher.play(second[..rate * 14 / 10])
+  _ = play(edit catcher, second[..rate * 14 / 10])
   expect catcher.cuts().size == 2
 
-  output = catcher.play(second[rate * 14 / 10..])
+  output = play(edit catcher, second[rate * 14 / 10..])
   expect catcher.cuts().size == 1
   for cycle in output.chunks(8) { expect (level_of(cycle) + 24.0).abs() < 0.1 }
 }
@@ -618,9 +562,9 @@ test "a cut isn't disturbed when an earlier one is released" {
 fn output_from(sample: F32) -> List<F32> {
   var catcher = Catcher.new(at_48k, [])
   second = silence(48_000, 1000)
-  _ = catcher.play(howling(48_000, 1500, 300) + second)
+  _ = play(edit catcher, howling(48_000, 1500, 300) + second)
   expect catcher.cuts() is [Cut { hz: 300, depth_db: 18, .. }]
-  catcher.play([sample] + second + second)
+  play(edit catcher, [sample] + second + second)
 }
 
 test "a wild sample comes out as it went in, and doesn't make a cut ring" {
@@ -652,12 +596,12 @@ test "wild samples change nothing else, wherever they are and however many" (
   var catcher = Catcher.new(usual, []), twin = Catcher.new(usual, [])
   for start in 0..wild.size by 100 {
     (block, zeroed_block) = (wild[start..start + 100], zeroed[start..start + 100])
-    var expected = twin.play(zeroed_block)
+    var expected = play(edit twin, zeroed_block)
     for at, sample in block {
       if sample != zeroed_block[at] { expected[at] = sample }
     }
 
-    expect bits(catcher.play(block)) == bits(expected)
+    expect bits(play(edit catcher, block)) == bits(expected)
     expect catcher.cuts() == twin.cuts()
   }
 }
@@ -671,14 +615,14 @@ test "a sample of exactly 16 is filtered" {
 
 test "a sample that one cut takes past 16 is still audio to the next" {
   var full = Catcher.new(usual, [])
-  _ = full.play(howls(rate, 500, [(630, -6.0), (1700, -6.0)]) + silence(rate, 4000))
+  _ = play(edit full, howls(rate, 500, [(630, -6.0), (1700, -6.0)]) + silence(rate, 4000))
   expect full.cuts().size == 2
 
   var small = copy full
   square = tone(rate, 100, 610, 0.0).map(sample => F32(if sample < 0.0 { -1 } else { 1 }))
-  output = full.play(square.map(sample => 16.0 * sample))
+  output = play(edit full, square.map(sample => 16.0 * sample))
   expect output.any(sample => sample > 16.0)
-  expect output == small.play(square).map(sample => 16.0 * sample)
+  expect output == play(edit small, square).map(sample => 16.0 * sample)
 }
 
 test "a sample that isn't finite doesn't hide a howl, or stop its cut from working" {
@@ -687,7 +631,7 @@ test "a sample that isn't finite doesn't hide a howl, or stop its cut from worki
   (input[rate / 5], input[rate]) = (odd, odd)
   expect cuts_after(input[..rate * 35 / 100]) == [1000]
 
-  output = catcher.play(input)
+  output = play(edit catcher, input)
   expect output.count(sample => not sample.is_finite()) == 2
   expect (level_of(output.last_items(800)) + 24.0).abs() < 0.01
 }
@@ -697,11 +641,11 @@ test "the size of the blocks makes no difference" (sizes: List<u8>) {
   var whole = Catcher.new(usual, []), divided = Catcher.new(usual, []), output = List<F32>()
   while output.size < input.size {
     for size in sizes + [1] {
-      output += divided.play(input[output.size..].first_items(size))
+      output += play(edit divided, input[output.size..].first_items(size))
     }
   }
 
-  expect bits(output) == bits(whole.play(input))
+  expect bits(output) == bits(play(edit whole, input))
   expect divided.cuts() == whole.cuts() and whole.cuts().size == 1
 }
 
@@ -728,39 +672,30 @@ test "bad settings are refused, with a reason" {
   expect explain(:max_depth) == "the greatest depth has to be at least 1 dB"
 }
 
-fn Catcher.play_howl_at_48k(edit self, hz: Int) { _ = @play(howling(48_000, 1500, hz)) }
-
-fn Catcher.rest_at_48k(edit self, ms: Int) { _ = @play(silence(48_000, ms)) }
-
-// Returns each cut's pitch, depth and floor, from low to high.
-fn Catcher.summary(self) -> List<(Int, Int, Int)> {
-  @cuts().map(cut => (Int(cut.hz), cut.depth_db, cut.floor_db)).sorted()
-}
-
 test "a sound check's cuts are kept, and a later howl gets a live one" {
   set_time_limit(120s)
   var catcher = Catcher.new(at_48k, [])
   catcher.start_sound_check()
-  catcher.play_howl_at_48k(2500)
-  catcher.rest_at_48k(40_000)
-  catcher.play_howl_at_48k(1000)
+  play_howl_at_48k(edit catcher, 2500)
+  rest_at_48k(edit catcher, 40_000)
+  play_howl_at_48k(edit catcher, 1000)
   catcher.end_sound_check()
-  catcher.rest_at_48k(60_000)
-  expect catcher.summary() == [(1000, 18, 18), (2500, 18, 18)]
+  rest_at_48k(edit catcher, 60_000)
+  expect summary(catcher) == [(1000, 18, 18), (2500, 18, 18)]
 
-  catcher.play_howl_at_48k(3100)
-  expect catcher.summary() == [(1000, 18, 18), (2500, 18, 18), (3100, 18, 0)]
+  play_howl_at_48k(edit catcher, 3100)
+  expect summary(catcher) == [(1000, 18, 18), (2500, 18, 18), (3100, 18, 0)]
   expect preset_of(catcher.cuts()) == "1000 18\n2500 18\n"
 }
 
 fn expect_second_howl_to_wait(edit catcher: Catcher) {
-  catcher.play_howl_at_48k(1000)
-  catcher.rest_at_48k(3000)
-  catcher.play_howl_at_48k(3100)
+  play_howl_at_48k(edit catcher, 1000)
+  rest_at_48k(edit catcher, 3000)
+  play_howl_at_48k(edit catcher, 3100)
   expect catcher.cuts() is [Cut { hz: 1000, .. }] and catcher.waiting_howl() == 3100
-  catcher.rest_at_48k(800)
+  rest_at_48k(edit catcher, 800)
   expect catcher.waiting_howl() == 3100
-  catcher.rest_at_48k(400)
+  rest_at_48k(edit catcher, 400)
   expect catcher.waiting_howl() is none
 }
 
@@ -778,24 +713,24 @@ test "a howl waits if fixed cuts fill the list" {
 test "a loaded cut is heard, deepened by a howl, and released down to its floor" {
   set_time_limit(120s)
   var catcher = Catcher.load(at_48k, [], "1000 6")
-  expect catcher.summary() == [(1000, 6, 6)]
+  expect summary(catcher) == [(1000, 6, 6)]
 
-  output = catcher.play(tone(48_000, 1000, 1000, -30.0))
+  output = play(edit catcher, tone(48_000, 1000, 1000, -30.0))
   for cycle in output[48 * 200..].chunks(48) { expect (level_of(cycle) + 36.0).abs() < 0.1 }
 
-  catcher.rest_at_48k(1000)
-  catcher.play_howl_at_48k(1008)
-  expect catcher.summary() == [(1000, 18, 6)] and preset_of(catcher.cuts()) == "1000 6\n"
-  catcher.rest_at_48k(15_500)
-  expect catcher.summary() == [(1000, 12, 6)]
-  catcher.rest_at_48k(44_500)
-  expect catcher.summary() == [(1000, 6, 6)]
+  rest_at_48k(edit catcher, 1000)
+  play_howl_at_48k(edit catcher, 1008)
+  expect summary(catcher) == [(1000, 18, 6)] and preset_of(catcher.cuts()) == "1000 6\n"
+  rest_at_48k(edit catcher, 15_500)
+  expect summary(catcher) == [(1000, 12, 6)]
+  rest_at_48k(edit catcher, 44_500)
+  expect summary(catcher) == [(1000, 6, 6)]
 }
 
 test "a loaded cut glides in during the first hop" {
   var catcher = Catcher.load(at_48k, [], "12000 6")
   input = tone(48_000, 20, 12_000, -30.0)
-  output = catcher.play(input)
+  output = play(edit catcher, input)
   losses = List.filled_by(20, ms => loss_db(input, output, 48 * ms, 48))
   expect losses[0] < 0.5 and 2.0 < losses[5] < 4.0 and losses[..=10].is_sorted()
   expect losses[10..].all(loss => (loss - 6.0).abs() < 0.01)
@@ -805,23 +740,23 @@ test "a howl that can take a live cut doesn't wait, and leaves a loaded one alon
   var catcher = Catcher.load(Settings { ..at_48k, max_cuts: 2 }, [], "1000 12")
   sound = howling(48_000, 1500, 2500) + silence(48_000, 3000) + howling(48_000, 1500, 3100)
   for hop in sound.chunks(480) {
-    _ = catcher.play(hop)
+    _ = play(edit catcher, hop)
     expect catcher.waiting_howl() is none
   }
 
-  expect catcher.summary() == [(1000, 12, 12), (3100, 18, 0)]
+  expect summary(catcher) == [(1000, 12, 12), (3100, 18, 0)]
 }
 
 test "a freed cut goes to the louder of two waiting howls" {
   (low_db, high_db, loud_hz, faint_hz) = each((-30.0, -6.0, 3130, 700), (-6.0, -30.0, 700, 3130))
   sound = howls(48_000, 7000, [(700, low_db), (3130, high_db)])
   var catcher = Catcher.load(Settings { ..at_48k, max_cuts: 1 }, [], "5000 18")
-  _ = catcher.play(sound[..48 * 3000])
+  _ = play(edit catcher, sound[..48 * 3000])
   expect catcher.waiting_howl() == loud_hz
 
   expect catcher.free_cut(5000)
-  _ = catcher.play(sound[48 * 3000..])
-  expect catcher.summary() == [(loud_hz, 18, 0)] and catcher.waiting_howl() == faint_hz
+  _ = play(edit catcher, sound[48 * 3000..])
+  expect summary(catcher) == [(loud_hz, 18, 0)] and catcher.waiting_howl() == faint_hz
 }
 
 // There are few levels, so that howls are often equally loud.
@@ -847,19 +782,14 @@ test "if cuts are short, the loudest howls get them, and of equally loud ones, t
   // Fixed cuts fill the list, so there's no room until all the howls are being heard.
   max_cuts = 1 + Int(room) % 3
   var catcher = Catcher.load(Settings { ..usual, max_cuts }, [], "300 6\n400 6\n500 6\n")
-  _ = catcher.play(sound[..rate])
+  _ = play(edit catcher, sound[..rate])
   for hz in [300, 400, 500] { _ = catcher.free_cut(hz) }
-  _ = catcher.play(sound[rate..])
+  _ = play(edit catcher, sound[rate..])
 
   expect catcher.cuts().size == max_cuts
   for (hz, _) in howls.sorted_by(((hz, level_db)) => (-level_db, hz))[..max_cuts] {
     expect catcher.cuts().any(cut => is_on(cut, hz))
   }
-}
-
-// Returns each line's number, pitch and outcome.
-fn Catcher.outcomes(self) -> List<(Int, Int, Outcome)> {
-  @preset_report().map(line => (line.line_number, line.hz, line.outcome))
 }
 
 test "a preset is fitted to the settings" {
@@ -869,7 +799,7 @@ test "a preset is fitted to the settings" {
     "500 9\n1005 15\n1000 15\n2840 18\n24000 18\n300 9\n",
   )
 
-  expect catcher.outcomes() == [
+  expect outcomes(catcher) == [
     (1, 500, :no_room),
     (2, 1005, :too_close),
     (3, 1000, :loaded_at_limit),
@@ -882,7 +812,7 @@ test "a preset is fitted to the settings" {
 
 test "a preset that was edited by hand is saved in the plain form" {
   catcher = Catcher.load(at_48k, [], "# main hall\r\n\r\n 2500\t9 \r\n1000 18")
-  expect catcher.outcomes() == [(3, 2500, :loaded), (4, 1000, :loaded)]
+  expect outcomes(catcher) == [(3, 2500, :loaded), (4, 1000, :loaded)]
   expect preset_of(catcher.cuts()) == "1000 18\n2500 9\n"
 }
 
@@ -890,7 +820,7 @@ test "an empty preset loads no cuts, and every bit passes through" {
   var catcher = Catcher.load(at_48k, [], "")
   expect catcher.cuts().is_empty() and catcher.preset_report().is_empty()
   input = hiss(48_000, 100, -20.0) + [-0.0]
-  expect bits(catcher.play(input)) == bits(input)
+  expect bits(play(edit catcher, input)) == bits(input)
 }
 
 test "a bad preset is refused, but bad settings are reported first" {
@@ -902,29 +832,29 @@ test "a bad preset is refused, but bad settings are reported first" {
 test "a freed cut is held afresh, and then released" {
   set_time_limit(120s)
   var catcher = Catcher.load(at_48k, [], "1000 18\n2500 9\n")
-  catcher.rest_at_48k(60_000)
+  rest_at_48k(edit catcher, 60_000)
   before = copy catcher.cuts()
   expect not catcher.free_cut(1001)
   expect catcher.cuts() == before
 
   expect catcher.free_cut(1000)
   expect not catcher.free_cut(1000)
-  catcher.rest_at_48k(9500)
-  expect catcher.summary() == [(1000, 18, 0), (2500, 9, 9)]
-  catcher.rest_at_48k(20_500)
-  expect catcher.summary() == [(2500, 9, 9)]
+  rest_at_48k(edit catcher, 9500)
+  expect summary(catcher) == [(1000, 18, 0), (2500, 9, 9)]
+  rest_at_48k(edit catcher, 20_500)
+  expect summary(catcher) == [(2500, 9, 9)]
 
   expect catcher.free_cut(2500)
-  catcher.rest_at_48k(30_000)
+  rest_at_48k(edit catcher, 30_000)
   input = hiss(48_000, 100, -20.0) + [-0.0]
-  expect bits(catcher.play(input)) == bits(input)
+  expect bits(play(edit catcher, input)) == bits(input)
 }
 
 test "a loaded cut has its depth even where no howl is looked for" {
   hz = each(1, 20, 3990, 3999)
   var catcher = Catcher.load(usual, [], "{hz} 12")
   input = tone(rate, 10_000, hz, -60.0)
-  expect (loss_db(input, catcher.play(input), 9 * rate, rate) - 12.0).abs() < 0.1
+  expect (loss_db(input, play(edit catcher, input), 9 * rate, rate) - 12.0).abs() < 0.1
 }
 
 test "a preset is shifted up and back before any audio" {
@@ -937,22 +867,22 @@ test "a preset is shifted up and back before any audio" {
 
 test "a shifted cut has its full depth at its new pitch" {
   var catcher = Catcher.load(at_48k, [], "1000 18")
-  catcher.rest_at_48k(1000)
+  rest_at_48k(edit catcher, 1000)
   expect catcher.shift_fixed_cuts(11) == 1
 
   // A tenth of a second has enough cycles for its level to be exact to 0.01 dB.
-  output = catcher.play(tone(48_000, 1000, 1011, -30.0))
+  output = play(edit catcher, tone(48_000, 1000, 1011, -30.0))
   for tenth in output[48 * 200..].chunks(4800) { expect (level_of(tenth) + 48.0).abs() < 0.1 }
 }
 
 test "a shifted cut is heard at its new pitch from the next sample, even as it glides in" {
   var shifted = Catcher.load(at_48k, [], "1000 18"), twin = Catcher.load(at_48k, [], "1050 18")
   before = silence(48_000, 200).first_items(each(0, 1, 200, 479, 480, 5000))
-  expect shifted.play(before) == twin.play(before)
+  expect play(edit shifted, before) == play(edit twin, before)
 
   expect shifted.shift_fixed_cuts(50) == 1
   input = hiss(48_000, 30, -30.0)
-  expect bits(shifted.play(input)) == bits(twin.play(input))
+  expect bits(play(edit shifted, input)) == bits(play(edit twin, input))
 }
 
 test "a shifted pitch is rounded to the nearest hertz, with halves going up" {
@@ -966,15 +896,15 @@ test "a shifted pitch is rounded to the nearest hertz, with halves going up" {
 test "a shifted cut keeps its depth, its floor and its hold, and a live one isn't moved" {
   set_time_limit(120s)
   var catcher = Catcher.load(at_48k, [], "1000 6")
-  catcher.play_howl_at_48k(1000)
-  catcher.play_howl_at_48k(3100)
+  play_howl_at_48k(edit catcher, 1000)
+  play_howl_at_48k(edit catcher, 3100)
   expect catcher.shift_fixed_cuts(20) == 1
-  expect catcher.summary() == [(1020, 18, 6), (3100, 18, 0)]
+  expect summary(catcher) == [(1020, 18, 6), (3100, 18, 0)]
 
-  catcher.rest_at_48k(14_000)
-  expect catcher.summary()[0] == (1020, 12, 6)
-  catcher.rest_at_48k(46_000)
-  expect catcher.summary() == [(1020, 6, 6)]
+  rest_at_48k(edit catcher, 14_000)
+  expect summary(catcher)[0] == (1020, 12, 6)
+  rest_at_48k(edit catcher, 46_000)
+  expect summary(catcher) == [(1020, 6, 6)]
   expect not catcher.free_cut(1000)
   expect catcher.free_cut(1020)
 }
@@ -988,16 +918,16 @@ test "a shift has to be from -50 to 50" {
   }
 
   expect catcher.shift_fixed_cuts(50) == 1
-  expect catcher.summary() == [(1050, 18, 18)]
+  expect summary(catcher) == [(1050, 18, 18)]
   expect catcher.shift_fixed_cuts(-50) == 1
-  expect catcher.summary() == [(998, 18, 18)]
+  expect summary(catcher) == [(998, 18, 18)]
 }
 
 test "with no cuts, a shift moves none, and every bit passes through" {
   var catcher = Catcher.new(at_48k, [])
   expect catcher.shift_fixed_cuts(10) == 0
   input = hiss(48_000, 100, -20.0) + [-0.0]
-  expect bits(catcher.play(input)) == bits(input)
+  expect bits(play(edit catcher, input)) == bits(input)
 }
 
 test "a cut isn't shifted to half the sample rate or beyond" {
@@ -1009,11 +939,11 @@ test "a cut isn't shifted to half the sample rate or beyond" {
 test "a shift works in a sound check, and the preset's report keeps its pitches" {
   var catcher = Catcher.load(at_48k, [], "1000 12")
   catcher.start_sound_check()
-  catcher.play_howl_at_48k(2500)
+  play_howl_at_48k(edit catcher, 2500)
   expect catcher.shift_fixed_cuts(10) == 1
   catcher.end_sound_check()
   expect preset_of(catcher.cuts()) == "1010 12\n2500 18\n"
-  expect catcher.outcomes() == [(1, 1000, :loaded)]
+  expect outcomes(catcher) == [(1, 1000, :loaded)]
 }
 
 test "a cut isn't shifted onto a protected band, though it may pass over one" {
@@ -1026,9 +956,9 @@ test "a cut isn't shifted onto a protected band, though it may pass over one" {
 test "a cut isn't shifted onto a live one, so a sound check's preset still loads whole" {
   var catcher = Catcher.load(at_48k, [], "1000 6\n2500 6\n")
   catcher.start_sound_check()
-  catcher.play_howl_at_48k(1020)
+  play_howl_at_48k(edit catcher, 1020)
   expect catcher.shift_fixed_cuts(20) == 1
   catcher.end_sound_check()
-  expect catcher.summary() == [(1000, 6, 6), (1020, 18, 18), (2550, 6, 6)]
-  expect Catcher.load(at_48k, [], preset_of(catcher.cuts())).summary() == catcher.summary()
+  expect summary(catcher) == [(1000, 6, 6), (1020, 18, 18), (2550, 6, 6)]
+  expect summary(Catcher.load(at_48k, [], preset_of(catcher.cuts()))) == summary(catcher)
 }

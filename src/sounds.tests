@@ -52,6 +52,49 @@ pub fn note(rate: Int, ms: Int, hz: Int, divisors: [Int], level_db: fn(F64) -> F
   sound
 }
 
+// A drum that's struck every `period_ms`. Each stroke takes `decay_ms` to lose 8.7 dB.
+pub fn drum(
+  rate: Int,
+  ms: Int,
+  hz: Int,
+  level_db: F64,
+  period_ms: Int,
+  decay_ms: Int,
+) -> List<F32> {
+  stroke =
+    partial(rate, 8 * decay_ms, _ => F64(hz), time => level_db - 8686.0 * time / F64(decay_ms))
+  var sound = silence(rate, ms)
+  for start in 0..sound.size by rate * period_ms / 1000 {
+    for at, sample in stroke.first_items(sound.size - start) { sound[start + at] += sample }
+  }
+
+  sound
+}
+
+// A tone at -10 dB that takes a while to come, and 40 ms to go, as a whistle does.
+pub fn blast(rate: Int, ms: Int, hz: Int, attack_ms: Int = 40) -> List<F32> {
+  (attack, end) = (F64(attack_ms) / 1000.0, F64(ms) / 1000.0)
+  partial(
+    rate,
+    ms,
+    _ => F64(hz),
+    time => 20.0 * min(min(time / attack, (end - time) / 0.04), 1.0).log10() - 10.0,
+  )
+}
+
+// Repeats a sound every `period_ms`, until `ms` have passed.
+pub fn repeated(rate: Int, sound: [F32], period_ms: Int, ms: Int) -> List<F32> {
+  bar = (sound + silence(rate, period_ms))[..rate * period_ms / 1000]
+  List.filled_by(rate * ms / 1000, at => bar[at % bar.size])
+}
+
+// Adds an echo that comes back every 20 ms, and dies away by 60 dB in 1.3 s.
+pub fn in_a_hall(rate: Int, sound: [F32]) -> List<F32> {
+  var echo = silence(rate, 20)
+  for at, sample in sound { echo.push(0.03 * sample + 0.9 * echo[at]) }
+  mix(sound, echo[..sound.size])
+}
+
 pub fn hiss(rate: Int, ms: Int, level_db: F64, seed: Int = 1) -> List<F32> {
   var rng = random.new(seed)
   gain = amplitude(level_db)
