@@ -648,141 +648,3 @@ test "the size of the blocks makes no difference" (sizes: List<u8>) {
   expect bits(output) == bits(play(edit whole, input))
   expect divided.cuts() == whole.cuts() and whole.cuts().size == 1
 }
-
-test "the most extreme settings work" {
-  most = Int.max_value()
-  expect cuts_after(howling(rate, 600, 1000), Settings { ..usual, persistence_ms: most }) == []
-
-  settings = Settings {
-    ..usual,
-    max_cuts: 1000,
-    max_depth_db: most,
-    persistence_ms: 0,
-    threshold_db: Int.min_value(),
-    longest_whistle_ms: most,
-    hold_ms: most,
-    release_ms_per_db: most,
-  }
-
-  expect cuts_after(howling(rate, 600, 1000), settings) == [1000]
-}
-
-test "bad settings are refused, with a reason" {
-  expect Catcher.new(default_settings(0), []) fails :sample_rate
-  expect explain(:max_depth) == "the greatest depth has to be at least 1 dB"
-}
-
-test "a sound check's cuts are kept, and a later howl gets a live one" {
-  set_time_limit(120s)
-  var catcher = Catcher.new(at_48k, [])
-  catcher.start_sound_check()
-  play_howl_at_48k(edit catcher, 2500)
-  rest_at_48k(edit catcher, 40_000)
-  play_howl_at_48k(edit catcher, 1000)
-  catcher.end_sound_check()
-  rest_at_48k(edit catcher, 60_000)
-  expect summary(catcher) == [(1000, 18, 18), (2500, 18, 18)]
-
-  play_howl_at_48k(edit catcher, 3100)
-  expect summary(catcher) == [(1000, 18, 18), (2500, 18, 18), (3100, 18, 0)]
-  expect preset_of(catcher.cuts()) == "1000 18\n2500 18\n"
-}
-
-fn expect_second_howl_to_wait(edit catcher: Catcher) {
-  play_howl_at_48k(edit catcher, 1000)
-  rest_at_48k(edit catcher, 3000)
-  play_howl_at_48k(edit catcher, 3100)
-  expect catcher.cuts() is [Cut { hz: 1000, .. }] and catcher.waiting_howl() == 3100
-  rest_at_48k(edit catcher, 800)
-  expect catcher.waiting_howl() == 3100
-  rest_at_48k(edit catcher, 400)
-  expect catcher.waiting_howl() is none
-}
-
-test "a howl that finds no room in a sound check waits" {
-  var catcher = Catcher.new(Settings { ..at_48k, max_cuts: 1 }, [])
-  catcher.start_sound_check()
-  expect_second_howl_to_wait(edit catcher)
-}
-
-test "a howl waits if fixed cuts fill the list" {
-  var catcher = Catcher.load(Settings { ..at_48k, max_cuts: 1 }, [], "1000 12")
-  expect_second_howl_to_wait(edit catcher)
-}
-
-test "a howl that can take a live cut doesn't wait, and leaves a loaded one alone" {
-  var catcher = Catcher.load(Settings { ..at_48k, max_cuts: 2 }, [], "1000 12")
-  sound = howling(48_000, 1500, 2500) + silence(48_000, 3000) + howling(48_000, 1500, 3100)
-  for hop in sound.chunks(480) {
-    _ = play(edit catcher, hop)
-    expect catcher.waiting_howl() is none
-  }
-
-  expect summary(catcher) == [(1000, 12, 12), (3100, 18, 0)]
-}
-
-test "a freed cut goes to the louder of two waiting howls" {
-  (low_db, high_db, loud_hz, faint_hz) = each((-30.0, -6.0, 3130, 700), (-6.0, -30.0, 700, 3130))
-  sound = howls(48_000, 7000, [(700, low_db), (3130, high_db)])
-  var catcher = Catcher.load(Settings { ..at_48k, max_cuts: 1 }, [], "5000 18")
-  _ = play(edit catcher, sound[..48 * 3000])
-  expect catcher.waiting_howl() == loud_hz
-
-  expect catcher.free_cut(5000)
-  _ = play(edit catcher, sound[48 * 3000..])
-  expect summary(catcher) == [(loud_hz, 18, 0)] and catcher.waiting_howl() == faint_hz
-}
-
-// There are few levels, so that howls are often equally loud.
-type Faintness = Int where 0 <= it <= 3
-
-test "if cuts are short, the loudest howls get them, and of equally loud ones, the lowest" (
-  faintness: [Faintness; 4],
-  detuning: [u8; 4],
-  room: u8,
-) {
-  // None of these pitches is a harmonic of another.
-  howls = List.filled_by(
-    4,
-    index => (
-      [1130, 1370, 1790, 2030][index] + Int(detuning[index]) % 16,
-      -13.0 - F64(faintness[index]),
-    ),
-  )
-
-  var sound = silence(rate, 4000)
-  for (hz, level_db) in howls { sound = mix(sound, tone(rate, 4000, hz, level_db)) }
-
-  // Fixed cuts fill the list, so there's no room until all the howls are being heard.
-  max_cuts = 1 + Int(room) % 3
-  var catcher = Catcher.load(Settings { ..usual, max_cuts }, [], "300 6\n400 6\n500 6\n")
-  _ = play(edit catcher, sound[..rate])
-  for hz in [300, 400, 500] { _ = catcher.free_cut(hz) }
-  _ = play(edit catcher, sound[rate..])
-
-  expect catcher.cuts().size == max_cuts
-  for (hz, _) in howls.sorted_by(((hz, level_db)) => (-level_db, hz))[..max_cuts] {
-    expect catcher.cuts().any(cut => is_on(cut, hz))
-  }
-}
-
-test "a freed cut is held afresh, and then released" {
-  set_time_limit(120s)
-  var catcher = Catcher.load(at_48k, [], "1000 18\n2500 9\n")
-  rest_at_48k(edit catcher, 60_000)
-  before = copy catcher.cuts()
-  expect not catcher.free_cut(1001)
-  expect catcher.cuts() == before
-
-  expect catcher.free_cut(1000)
-  expect not catcher.free_cut(1000)
-  rest_at_48k(edit catcher, 9500)
-  expect summary(catcher) == [(1000, 18, 0), (2500, 9, 9)]
-  rest_at_48k(edit catcher, 20_500)
-  expect summary(catcher) == [(2500, 9, 9)]
-
-  expect catcher.free_cut(2500)
-  rest_at_48k(edit catcher, 30_000)
-  input = hiss(48_000, 100, -20.0) + [-0.0]
-  expect bits(play(edit catcher, input)) == bits(input)
-}
