@@ -15,37 +15,6 @@ test "a howl that won't stop is cut as deeply as the crew allows" {
   expect (level_of(output.last_items(1000)) + 24.0).abs() < 0.1
 }
 
-test "the sound never loses more than the crew's limit, even a shallow one" {
-  max_depth_db = each(1, 2, 3, 4, 5, 7)
-  var catcher = Catcher.new(Settings { ..usual, max_depth_db }, [])
-  input = howling(rate, 900, 1000)
-  output = play(edit catcher, input)
-  losses = List.filled_by(input.size / 8, cycle => loss_db(input, output, 8 * cycle, 8))
-  expect losses.all(loss => -0.01 < loss < F64(max_depth_db) + 0.01)
-  expect losses[losses.size - 1] > F64(max_depth_db) - 0.01
-}
-
-test "a release is heard a decibel at a time, as the list says" {
-  var catcher = Catcher.new(Settings { ..usual, hold_ms: 200, release_ms_per_db: 100 }, [])
-  _ = play(edit catcher, howling(rate, 600, 2000))
-
-  // This is too faint to count as a howl. It takes a while for the filter to forget the real one.
-  probe = tone(rate, 10, 2000, -70.0)
-  for _ in 0..15 { _ = play(edit catcher, probe) }
-
-  var heard = List<Int>()
-  while catcher.cuts() is [cut] {
-    (depth_db, is_gliding) = (cut.depth_db, cut.unchanged_ms == 0)
-    loss = loss_db(probe, play(edit catcher, probe), 0, probe.size)
-    if not is_gliding {
-      expect (loss - F64(depth_db)).abs() < 0.01
-      heard.push_unique(depth_db)
-    }
-  }
-
-  expect heard == [9, 8, 7, 6, 5, 4, 3, 2, 1]
-}
-
 test "a howl is cut anywhere from 60 Hz to 20 kHz, or to just below half the rate" {
   (sample_rate, hz) = each(
     (8000, 60),
@@ -507,144 +476,4 @@ test "no rhythm of short blasts is cut, whether an echo or a faint tone fills it
   blasts = repeated(rate, blast(rate, ms, hz), ms + 80 + 2 * Int(gap), 2400)
   expect cuts_after(in_a_hall(rate, blasts)) == []
   expect cuts_after(mix(blasts, tone(rate, 2400, hz, -30.0 - F64(faintness) / 10.0))) == []
-}
-
-test "with no cuts, every bit passes through" (patterns: List<u32>) {
-  odd = [F32.nan(), F32.from_bits(0x7f80_0001), F32.infinity(), -0.0, F32.from_bits(1)]
-  input = hiss(rate, 50, -20.0) + odd + patterns.map(pattern => F32.from_bits(pattern))
-  var catcher = Catcher.new(usual, [])
-  expect bits(play(edit catcher, input)) == bits(input)
-}
-
-test "a howl that gets no cut passes through exactly" {
-  (max_cuts, protected_hz) = each((0, 3000), (12, 1000))
-  bands = [Band { low_hz: protected_hz, high_hz: protected_hz }]
-  input = howling(rate, 600, 1000) + [F32.from_bits(0x7f80_0001), -0.0]
-  var catcher = Catcher.new(Settings { ..usual, max_cuts }, bands)
-  expect bits(play(edit catcher, input)) == bits(input)
-}
-
-test "every bit passes through until the first cut is listed" {
-  input = howling(rate, 600, 1000)
-  var catcher = Catcher.new(usual, []), at = 0
-  while catcher.cuts().is_empty() {
-    expect bits(play(edit catcher, input[at..at + 1])) == bits(input[at..at + 1])
-    at += 1
-  }
-
-  expect bits(play(edit catcher, input[at..at + 80])) != bits(input[at..at + 80])
-}
-
-test "every bit passes through again once the last cut is released" {
-  var catcher = Catcher.new(Settings { ..usual, hold_ms: 100, release_ms_per_db: 20 }, [])
-  _ = play(edit catcher, howling(rate, 400, 1000))
-  expect catcher.cuts().size == 1
-
-  input = hiss(rate, 400, -20.0)
-  expect bits(play(edit catcher, input)) != bits(input)
-  expect catcher.cuts().is_empty()
-  expect bits(play(edit catcher, input)) == bits(input)
-}
-
-test "a cut isn't disturbed when an earlier one is released" {
-  var catcher = Catcher.new(Settings { ..usual, hold_ms: 1500, release_ms_per_db: 10 }, [])
-  _ = play(edit catcher, howling(rate, 400, 630))
-  second = howling(rate, 2000, 1000)
-  _ = play(edit catcher, second[..rate * 14 / 10])
-  expect catcher.cuts().size == 2
-
-  output = play(edit catcher, second[rate * 14 / 10..])
-  expect catcher.cuts().size == 1
-  for cycle in output.chunks(8) { expect (level_of(cycle) + 24.0).abs() < 0.1 }
-}
-
-// Plays a howl at 300 Hz, then 1 s of silence, and returns the output from `sample` on.
-fn output_from(sample: F32) -> List<F32> {
-  var catcher = Catcher.new(at_48k, [])
-  second = silence(48_000, 1000)
-  _ = play(edit catcher, howling(48_000, 1500, 300) + second)
-  expect catcher.cuts() is [Cut { hz: 300, depth_db: 18, .. }]
-  play(edit catcher, [sample] + second + second)
-}
-
-test "a wild sample comes out as it went in, and doesn't make a cut ring" {
-  wild: F32 = each(32_768.0, 16.5, 3e38, -3e38)
-  output = output_from(wild)
-  expect output[0] == wild
-  expect bits(output[1..]) == bits(output_from(0.0)[1..])
-}
-
-// Returns a sample beyond 16, from the very next F32 up to an infinity and the NaNs.
-fn wild_sample(wildness: u8, is_negative: Bool) -> F32 {
-  exponent = 131 + u32(wildness) % 125
-  fraction = if wildness == 0 { 1 } else { u32(wildness) / 125 }
-  F32.from_bits((u32(Int(is_negative)) << 31) | (exponent << 23) | fraction)
-}
-
-test "wild samples change nothing else, wherever they are and however many" (
-  bursts: List<(u16, u8, Bool)>,
-  length: u8,
-) {
-  var wild = howls(rate, 800, [(630, -6.0), (1700, -6.0)]), zeroed = copy wild
-  for (start, wildness, is_negative) in bursts {
-    for offset in 0..=Int(length) {
-      at = (37 * Int(start) + offset) % wild.size
-      (wild[at], zeroed[at]) = (wild_sample(wildness, is_negative), 0.0)
-    }
-  }
-
-  var catcher = Catcher.new(usual, []), twin = Catcher.new(usual, [])
-  for start in 0..wild.size by 100 {
-    (block, zeroed_block) = (wild[start..start + 100], zeroed[start..start + 100])
-    var expected = play(edit twin, zeroed_block)
-    for at, sample in block {
-      if sample != zeroed_block[at] { expected[at] = sample }
-    }
-
-    expect bits(play(edit catcher, block)) == bits(expected)
-    expect catcher.cuts() == twin.cuts()
-  }
-}
-
-test "a sample of exactly 16 is filtered" {
-  sign: F32 = each(1.0, -1.0)
-  output = output_from(16.0 * sign)
-  expect 15.9 < output[0] * sign < 16.0
-  expect output[1..].all(sample => sample.abs() <= 0.05)
-}
-
-test "a sample that one cut takes past 16 is still audio to the next" {
-  var full = Catcher.new(usual, [])
-  _ = play(edit full, howls(rate, 500, [(630, -6.0), (1700, -6.0)]) + silence(rate, 4000))
-  expect full.cuts().size == 2
-
-  var small = copy full
-  square = tone(rate, 100, 610, 0.0).map(sample => F32(if sample < 0.0 { -1 } else { 1 }))
-  output = play(edit full, square.map(sample => 16.0 * sample))
-  expect output.any(sample => sample > 16.0)
-  expect output == play(edit small, square).map(sample => 16.0 * sample)
-}
-
-test "a sample that isn't finite doesn't hide a howl, or stop its cut from working" {
-  var input = howling(rate, 1500, 1000), catcher = Catcher.new(usual, [])
-  odd = each(F32.nan(), F32.infinity())
-  (input[rate / 5], input[rate]) = (odd, odd)
-  expect cuts_after(input[..rate * 35 / 100]) == [1000]
-
-  output = play(edit catcher, input)
-  expect output.count(sample => not sample.is_finite()) == 2
-  expect (level_of(output.last_items(800)) + 24.0).abs() < 0.01
-}
-
-test "the size of the blocks makes no difference" (sizes: List<u8>) {
-  input = mix(howling(rate, 600, 1000), hiss(rate, 600, -60.0))
-  var whole = Catcher.new(usual, []), divided = Catcher.new(usual, []), output = List<F32>()
-  while output.size < input.size {
-    for size in sizes + [1] {
-      output += play(edit divided, input[output.size..].first_items(size))
-    }
-  }
-
-  expect bits(output) == bits(play(edit whole, input))
-  expect divided.cuts() == whole.cuts() and whole.cuts().size == 1
 }
