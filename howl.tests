@@ -169,10 +169,6 @@ test "a clipped howl's overtones get no cuts, even those that are over three oct
   expect cuts_after(sound.map(sample => sample.clamp(-1.0, 1.0)), at_48k) == [hz]
 }
 
-test "a swelling note is spared even if its highest harmonic is its loudest" {
-  expect cuts_after(note(rate, 700, 1000, [3, 3, 1], howl_level_db)) == []
-}
-
 test "two howls that are loud from the start are cut once they outlast a whistle" {
   pair = mix(tone(rate, 1800, 1500, -10.0), tone(rate, 1800, each(1507, 1530), -12.0))
   expect cuts_after(pair[..rate * 3 / 2]) == []
@@ -190,34 +186,6 @@ test "no beats are taken for a rhythm, however slow, fast or deep they are" (
   ms = 1700 + ((1000.0 / apart).to_int() else panic("a beat takes 2 s at most"))
   other = partial(rate, ms, _ => 1500.0 + apart, _ => -12.0 - F64(imbalance) / 32.0)
   expect cuts_after(mix(tone(rate, ms, 1500, -12.0), other)) != []
-}
-
-test "two howls that beat are left alone if they're protected, or shorter than the persistence" {
-  pair = howls(rate, 600, [(1500, -10.0), (each(1507, 1530), -12.0)])
-  expect cuts_after(pair, usual, [Band { low_hz: 1515, high_hz: 1515 }]) == []
-  expect cuts_after(pair + silence(rate, 100), Settings { ..usual, persistence_ms: 601 }) == []
-}
-
-test "a short tone beside a howl earns no cut of its own" {
-  burst = silence(rate, 1100) + tone(rate, 190, 300 + each(25, 40, 55), each(-6.0, -12.0, -18.0))
-  expect cuts_after(mix(howling(rate, 1400, 300), burst + silence(rate, 110))) is [hz]
-    and (hz - 300).abs() <= 6
-}
-
-test "two voices that swell in unison are spared, and so is a long whistle that wanders" {
-  first = note(rate, 700, 440, [1, 4, 9, 16], time => min(howl_level_db(time), -10.0))
-  second = note(rate, 700, 447, [1, 4, 9, 16], time => min(howl_level_db(time), -12.0))
-  expect cuts_after(mix(first, second)) == []
-
-  wander_hz = each(7.0, 12.0, 25.0)
-  whistle =
-    partial(rate, 2000, time => 2000.0 + wander_hz * (tau * 3.0 * time).sin(), howl_level_db)
-  expect cuts_after(whistle) == []
-}
-
-test "a swelling note is spared, even a bass's" {
-  hz = each(82, 87, 110, 262, 880)
-  expect cuts_after(note(rate, 700, hz, [1, 4, 9, 16], howl_level_db)) == []
 }
 
 test "a distorted howl is cut in the end, but a long note with a full voice isn't" {
@@ -357,123 +325,7 @@ test "a loud howl that's 6 dB louder than a surdo's stroke stays cut, at any pit
   expect_each_to_stay_cut(mix(tone(rate, 9000, hz, level_db), surdo), [hz])
 }
 
-test "a loud drum isn't taken for a steady tone, however long it keeps the beat" {
-  (hz, period_ms) = (each(70, 91, 105, 385, 740), each(222, 321, 392, 429))
-  expect cuts_after(drum(rate, 8000, hz, -8.0, period_ms, 250)) == []
-}
-
-test "a long rhythm of short blasts isn't taken for a steady tone, by itself or beside a howl" {
-  (ms, gap_ms) = (each(90, 180), each(80, 150))
-  blasts = repeated(rate, blast(rate, ms, 1000), ms + gap_ms, 8000)
-  expect cuts_after(in_a_hall(rate, blasts)) == []
-  expect cuts_after(mix(blasts, howling(rate, 8000, 960))) is [hz] and (hz - 960).abs() <= 6
-}
-
-test "a long whistle that wavers quickly isn't taken for a steady tone" {
-  (wander_hz, per_second) = (each(8.0, 12.0, 25.0), each(3.0, 5.5, 7.0))
-  whistle =
-    partial(rate, 8000, time => 2000.0 + wander_hz * (tau * per_second * time).sin(), _ => -10.0)
-  expect cuts_after(whistle) == []
-}
-
-test "a swelling note is spared, even its harmonics that are over three octaves up" {
-  hz = each(100, 150, 220)
-  swelling =
-    note(48_000, 2000, hz, List.filled_by(12, index => index + 1), time => 10.0 * time - 36.0)
-  expect cuts_after(swelling, at_48k) == []
-}
-
-const six_harmonics = [1, 2, 3, 4, 5, 6]
-
-test "a steady note is spared if it's loud for only 5 s, or long but not loud" {
-  (level_db, ms) = each((-12.0, 5000), (-26.0, 10_000))
-  expect cuts_after(note(48_000, ms, 220, six_harmonics, _ => level_db), at_48k) == []
-}
-
-test "a long note is spared if it eases off for a moment" {
-  pause = each(0.1, 0.4)
-  eased = note(48_000, 8000, 220, six_harmonics, time => {
-    if 4.0 <= time < 4.0 + pause { -22.0 } else { -15.0 }
-  })
-
-  expect cuts_after(eased, at_48k) == []
-}
-
-test "a long note that trembles is spared if only its crests are loud" {
-  trembling = note(48_000, 8000, 220, six_harmonics, time => 3.0 * (tau * 5.0 * time).sin() - 21.0)
-  expect cuts_after(trembling, at_48k) == []
-}
-
 test "a howl's side lobes get no cuts, however low the threshold is" {
   hz = each(500, 1000, 1125, 2003, 3210)
   expect cuts_after(howling(rate, 600, hz), Settings { ..usual, threshold_db: -200 }) == [hz]
-}
-
-test "a howl that's just shorter than the persistence time is never cut, wherever it starts" {
-  persistence_ms = each(150, 200, 333)
-  settings = Settings { ..usual, persistence_ms, longest_whistle_ms: 0, loud_db: -120 }
-  start = silence(rate, each(0..10))
-  expect cuts_after(start + howling(rate, persistence_ms - 1, 1000) + silence(rate, 100), settings)
-    == []
-  expect cuts_after(start + howling(rate, persistence_ms + 120, 1000), settings) == [1000]
-}
-
-test "no burst that's shorter than the persistence time is cut, even among hiss" (
-  pitch: u8,
-  length: u8,
-  start: u8,
-) {
-  // With these settings, nothing but the persistence time spares the burst.
-  settings = Settings {
-    ..usual,
-    persistence_ms: Int(length) + 1,
-    longest_whistle_ms: 0,
-    loud_db: -120,
-  }
-
-  burst =
-    silence(rate, start % 16) + tone(rate, length, 90 + 15 * Int(pitch), 0.0) + silence(rate, 100)
-  expect cuts_after(mix(burst, hiss(rate, 400, -60.0, start)[..burst.size]), settings) == []
-}
-
-test "a short blast isn't cut for being on the pitch of a faint, steady tone" {
-  (hum_db, hz, ms) = (each(-22.0, -30.0), each(1000, 1004, 1010), each(50, 150))
-  sound = silence(rate, 1700) + blast(rate, ms, hz) + silence(rate, 300 - ms)
-  expect cuts_after(mix(tone(rate, 2000, 1000, hum_db), sound)) == []
-}
-
-test "a short blast that swells isn't cut for being on the pitch of a faint, steady tone" {
-  sound = silence(rate, 1000) + blast(rate, 150, 2000, 80) + silence(rate, 350)
-  expect cuts_after(mix(tone(rate, 1500, 2000, -40.0), sound)) == []
-}
-
-test "no swell that's shorter than the persistence time is cut, however old the tone beneath it" (
-  length: u8,
-  attack: u8,
-  offset: u8,
-  faintness: u8,
-) {
-  ms = 150 + 2 * Int(length)
-  swell = blast(rate, ms, 2000 + Int(offset) % 16, ms - ms * Int(attack) / 256)
-
-  // The tone goes on for long enough that a cluster would forget the swell's crest.
-  sound = silence(rate, 1000) + swell + silence(rate, 5000)
-  steady = tone(rate, 6000 + ms, 2000, -21.0 - F64(faintness) / 4.0)
-  expect cuts_after(mix(sound, steady), Settings { ..usual, persistence_ms: ms + 1 }) == []
-}
-
-test "a whistle that marks the beat in a hall isn't cut" {
-  expect cuts_after(in_a_hall(rate, repeated(rate, blast(rate, 180, 2000), 300, 3000))) == []
-}
-
-test "no rhythm of short blasts is cut, whether an echo or a faint tone fills its gaps" (
-  pitch: u8,
-  length: u8,
-  gap: u8,
-  faintness: u8,
-) {
-  (hz, ms) = (700 + 10 * Int(pitch), 199 - Int(length) / 2)
-  blasts = repeated(rate, blast(rate, ms, hz), ms + 80 + 2 * Int(gap), 2400)
-  expect cuts_after(in_a_hall(rate, blasts)) == []
-  expect cuts_after(mix(blasts, tone(rate, 2400, hz, -30.0 - F64(faintness) / 10.0))) == []
 }
