@@ -2,12 +2,17 @@ import ./sounds { level_of, tone }
 
 const usual = Settings { sample_rate: 48_000 }
 
-// Lets some time pass, with the same howls in every hop.
+// Lets a hop pass, with a howl at each of these pitches and levels.
+fn Bank.hear(edit self, heard: [(Hertz, F64)]) {
+  var howls = heard.map(((hz, level_db)) => Peak { hz, level_db })
+  @age()
+  @answer(edit howls)
+}
+
+// Lets some time pass, with the same, equally loud howls in every hop.
 fn Bank.run(edit self, ms: Int, howls: [Hertz] = []) {
-  for _ in 0..ms / 10 {
-    @age()
-    for hz in howls { @suppress(hz, -6.0) }
-  }
+  heard = howls.map(hz => (hz, -6.0))
+  for _ in 0..ms / 10 { @hear(heard) }
 }
 
 // Returns each cut's pitch and depth.
@@ -85,13 +90,23 @@ test "every cut in a long list is released" {
   expect bank.summary() == []
 }
 
-test "a cut that's fading out is kept if its howl comes back" {
+test "an idle cut isn't given up in the hop that its howl comes back, even to a lower howl" {
   var bank = Bank.new(Settings { ..usual, max_cuts: 1 }, [])
   bank.run(10, [1000])
   bank.run(2000)
   bank.run(10, [500, 1000])
   bank.run(10)
-  expect bank.summary() == [(1000, 3)]
+  expect bank.summary() == [(1000, 9)] and bank.waiting_howl() == 500
+}
+
+test "a cut that's been given up is gone a hop later, even if its howl comes back then" {
+  var bank = Bank.new(Settings { ..usual, max_cuts: 1 }, [])
+  bank.run(10, [1000])
+  bank.run(2000)
+  bank.run(10, [500])
+  expect bank.summary() == [(1000, 0)]
+  bank.run(10, [500, 1000])
+  expect bank.summary() == [(500, 6)] and bank.waiting_howl() == 1000
 }
 
 test "a howl that's back just as its cut has been released gets a new one" {
@@ -270,10 +285,7 @@ test "a cut that's freed during a sound check is fixed again at its end" {
 
 test "the waiting howl is the latest, and of several at once, the loudest that isn't protected" {
   var bank = Bank.new(Settings { ..usual, max_cuts: 0 }, [Band { low_hz: 440, high_hz: 440 }])
-  bank.suppress(500, -20.0)
-  bank.suppress(1000, -3.0)
-  bank.suppress(2000, -10.0)
-  bank.suppress(440, 0.0)
+  bank.hear([(500, -20.0), (1000, -3.0), (2000, -10.0), (440, 0.0)])
   expect bank.waiting_howl() == 1000
 
   bank.run(10, [3000])
@@ -281,13 +293,6 @@ test "the waiting howl is the latest, and of several at once, the loudest that i
   expect bank.waiting_howl() == 3000
   bank.run(10)
   expect bank.waiting_howl() is none
-}
-
-// Lets a hop pass, with a howl at each of these pitches and levels.
-fn Bank.hear(edit self, heard: [(Hertz, F64)]) {
-  var howls = heard.map(((hz, level_db)) => Peak { hz, level_db })
-  @age()
-  @answer(edit howls)
 }
 
 test "the last cuts go to the loudest howls that need one" {

@@ -1,5 +1,4 @@
-// Three evenly spaced howls, which only the 6 s rule catches, put through the catcher's other
-// rules.
+// Three evenly spaced howls, put through the catcher's other rules.
 
 import ../howl { Catcher }
 import ../src/preset { preset_of }
