@@ -6,6 +6,7 @@
 #include "catcher.hpp"
 #include "checks.hpp"
 #include "school.hpp"
+#include "tones.hpp"
 
 namespace {
 
@@ -34,13 +35,8 @@ void a_howl_in_a_quiet_hall_is_stopped_early_and_its_cuts_are_released() {
 
 void two_howls_close_in_pitch_are_cut_during_the_music() {
   for (double apart_hz : {3, 7, 15, 30, 45}) {
-    Sound input = School(1, 5).sing(165).whistle().drum().sound();
-    for (size_t at = 0; at < input.size(); at++) {
-      const double time = double(at) / rate, db = 80 * time - 45;
-      input[at] += amplitude(std::min(db, -4.0)) * std::sin(tau * 1500 * time);
-      input[at] += amplitude(std::min(db, -6.0)) * std::sin(tau * (1500 + apart_hz) * time);
-    }
-
+    const Sound music = School(1, 5).sing(165).whistle().drum().sound();
+    const Sound input = with_howls(music, {{1500, -4}, {1500 + apart_hz, -6}});
     Sound output = input;
     howl::Catcher catcher(usual);
     catcher.process(output);
