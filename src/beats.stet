@@ -2,12 +2,11 @@
 // The tracker loses those, since each beat looks to it like a fall or a change of pitch.
 
 import ./clusters { Cluster }
-import ./growth { Growth, climb_db }
+import ./growth { Growth, climb_db, has_sunk }
+import ./overtones { harmonic_share_of_a_voice, harmonic_weight, seems_sung }
 import ./settings { Settings }
 import ./spectrum { Peak }
-import ./tracker {
-  Age, harmonic_share_of_a_voice, harmonic_weight, has_lasted, outlasts_music, seems_sung,
-}
+import ./timing { Age, has_lasted, hops_of_a_loud_dip, outlasts_music }
 import ./units { Hertz, hop_ms, hops_per_window, is_far_below }
 
 // A cluster's pitch has to keep within this span, apart from dips.
@@ -21,16 +20,12 @@ const max_miss_hz = 12
 const near_crest_db = 1.0
 const crest_leak_db_per_hop = 0.02
 
-// A cluster stays loud through a dip of up to this long.
-pub const hops_of_a_loud_dip = 50
-
 // Two tones are in a beat's trough for less time than they took to sink into it. A whistle drops
 // quickly, and then rests at the level of its echo. The slack allows for counting in whole hops.
 const trough_db = 10.0
 const trough_slack_hops = 2
 
 // Beats rise for as long as they sink. A bell that's struck again and again is mostly sinking.
-const sinking_db = 0.05
 const sinking_weight = 0.02
 const sinking_share_of_a_bell = 0.58
 
@@ -156,7 +151,7 @@ fn Track.extend(edit self, cluster: Cluster, settings: Settings) {
   @time_trough(middle.level_db)
   @follow_growth(middle.level_db, settings)
 
-  vote = if middle.level_db < @cluster.middle.level_db - sinking_db { 1.0 } else { 0.0 }
+  vote = if has_sunk(middle.level_db, @cluster.middle.level_db) { 1.0 } else { 0.0 }
   @sinking_share += (vote - @sinking_share) * max(sinking_weight, 1.0 / F64(@middle.age))
   @cluster = cluster
 }

@@ -1,12 +1,12 @@
 // Follows drones, which are tones that hold their pitch and stay loud. One that outlasts any music
 // is a howl. The other trackers say so too, but they lose a howl that has other sound beside it.
 
-import ./beats { hops_of_a_loud_dip }
-import ./overtones { is_harmonic }
+import ./growth { has_sunk }
+import ./overtones { is_harmonic, overtone_range_db }
 import ./settings { Settings }
 import ./spectrum { Peak }
+import ./timing { Age, has_lasted, hops_of_a_loud_dip, outlasts_music }
 import ./tones { Tone }
-import ./tracker { Age, has_lasted, outlasts_music, overtone_range_db }
 import ./units { Hertz, hop_ms, hops_per_long_spectrum, hops_per_long_window, hops_per_window }
 
 // A drone's pitch has to keep this near to its average, and within this span.
@@ -36,7 +36,6 @@ const resting_share_of_a_howl = 0.25
 
 // A drum is mostly sinking, even in a roll that the long window hears as level. Howls that are 25
 // Hz apart beat too quickly to sink for a whole slope.
-const sinking_db = 0.05
 const hops_of_a_slope = 3
 const sinking_share_of_a_drum = 0.58
 
@@ -91,7 +90,7 @@ fn Drone.leads_to(self, hz: Hertz) -> Bool {
 
 fn Drone.extend(edit self, tone: Tone, peaks: [Peak], settings: Settings) {
   peak = tone.peak
-  is_sinking = tone.nearby_db < @tone.nearby_db - sinking_db
+  is_sinking = has_sunk(tone.nearby_db, @tone.nearby_db)
   is_sung = is_harmonic(peak, peaks, overtone_range_db)
 
   @tone = tone

@@ -1,6 +1,6 @@
-// Decides whether a peak or a cluster has grown as a howl does.
+// Decides whether a sound has grown as a howl does, or is sinking as a bell or a drum does.
 
-import ./tracker { Age, has_lasted }
+import ./timing { Age, has_lasted }
 
 // A howl climbs in many small steps. A drum or a whistle gets to its full level in a few hops.
 pub const climb_db = 0.5
@@ -8,6 +8,11 @@ const climbs_of_a_howl = 12
 
 // A swell is a run of climbs, with no longer pause than this between them.
 const longest_pause_hops = 25
+
+// A level that loses no more than this in a hop is holding.
+const sinking_db = 0.05
+
+pub fn has_sunk(level_db: F64, hop_before_db: F64) -> Bool { level_db < hop_before_db - sinking_db }
 
 pub type Growth {
   climbs: Int = 0,

@@ -1,12 +1,31 @@
 // Tells a lone peak from one that belongs to a voice's series of harmonics.
 
 import ./spectrum { Peak }
+import ./timing { Age, has_lasted }
 import ./units { is_far_below }
+
+// A howl lines up with a singer's harmonics now and then, so each spectrum has only this much say.
+pub const harmonic_weight = 0.1
+pub const harmonic_share_of_a_voice = 0.4
+
+// A voice has overtones within this range of its strongest harmonic.
+pub const overtone_range_db = 25.0
+
+// An overdriven loudspeaker can give a howl overtones in that range too. So once a peak has held
+// its pitch for longer than singers tend to, only stronger ones spare it.
+const long_note_ms = 3000
+const long_note_overtone_range_db = 12.0
 
 const lowest_voice_hz = 80
 
 // A high overtone has a neighbor in its series that's within this range of it.
 const neighbor_range_db = 12.0
+
+// Returns true if a peak that has been in `age` spectra seems part of a voice in the latest one.
+pub fn seems_sung(peak: Peak, age: Age, peaks: [Peak]) -> Bool {
+  is_long = has_lasted(age, long_note_ms)
+  is_harmonic(peak, peaks, if is_long { long_note_overtone_range_db } else { overtone_range_db })
+}
 
 // Returns true if `peak` seems to be a harmonic of a note. The peaks have to be in order of pitch.
 // Sound that's more than `range_db` weaker than it doesn't count.

@@ -1,9 +1,10 @@
 // Follows peaks from one spectrum to the next, and decides which of them are howls.
 
 import ./growth { Growth, climb_db }
-import ./overtones { is_harmonic }
+import ./overtones { harmonic_share_of_a_voice, harmonic_weight, seems_sung }
 import ./settings { Settings }
 import ./spectrum { Peak }
+import ./timing { Age, has_lasted, outlasts_music }
 import ./units { Hertz, hop_ms, hops_per_window }
 
 // The room fixes a howl's pitch, while breath makes a voice or a whistle wander further than this.
@@ -12,24 +13,6 @@ const max_drift_hz = 6
 // A peak that has fallen this far is dying away, unless it then holds its level for a while.
 const fall_db = 3.0
 const hops_to_recover = 25
-
-// A howl lines up with a singer's harmonics now and then, so each spectrum has only this much say.
-pub const harmonic_weight = 0.1
-pub const harmonic_share_of_a_voice = 0.4
-
-// A voice has overtones within this range of its strongest harmonic.
-pub const overtone_range_db = 25.0
-
-// An overdriven loudspeaker can give a howl overtones in that range too. So once a peak has held
-// its pitch for longer than singers tend to, only stronger ones spare it.
-const long_note_ms = 3000
-const long_note_overtone_range_db = 12.0
-
-// A peak that has held its pitch and been loud for this long is a howl, whatever it sounds like.
-const longest_note_ms = 6000
-
-// How many spectra in a row something has been in.
-pub type Age = Int where it >= 1
 
 // A peak that has been in every spectrum since it appeared.
 type Track {
@@ -68,21 +51,6 @@ fn Track.extend(edit self, peak: Peak, settings: Settings) {
 fn Track.weigh_harmonics(edit self, peaks: [Peak]) {
   vote = if seems_sung(@peak, @age, peaks) { 1.0 } else { 0.0 }
   @harmonic_share += (vote - @harmonic_share) * max(harmonic_weight, 1.0 / F64(@age))
-}
-
-// Returns true if a peak that has been in `age` spectra seems part of a voice in the latest one.
-pub fn seems_sung(peak: Peak, age: Age, peaks: [Peak]) -> Bool {
-  is_long = has_lasted(age, long_note_ms)
-  is_harmonic(peak, peaks, if is_long { long_note_overtone_range_db } else { overtone_range_db })
-}
-
-// Even an instant of sound is in several overlapping windows. So only the time from the end of the
-// peak's first window to the start of its latest one counts.
-pub fn has_lasted(age: Age, ms: Int) -> Bool { age - 1 - hops_per_window >= ms.ceil_div(hop_ms) }
-
-// Returns true if something has been loud for too long to be spared as a note or a whistle.
-pub fn outlasts_music(hops_loud: Int, settings: Settings) -> Bool {
-  hops_loud > 0 and has_lasted(hops_loud, max(longest_note_ms, settings.longest_whistle_ms))
 }
 
 fn Track.is_howl(self, settings: Settings) -> Bool {
