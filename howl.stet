@@ -4,25 +4,25 @@
 // A panic would take the whole mixer down.
 must not panic
 
-import ./src/beats { BeatTracker, has_persisted_in_cluster }
+import ./src/beat_tracker { BeatTracker, has_persisted_in_cluster }
 import ./src/clusters { Cluster }
 import ./src/cuts {
   Bank, Cut, Outcome, are_close, count_moved, is_nothing_more, keeps_all_but_pitch, keeps_fixed,
 }
-import ./src/drones { DroneTracker, has_persisted_as_tone }
+import ./src/drone_tracker { DroneTracker, has_persisted_as_tone }
 import ./src/loading { PresetLine, all_fit, is_cut_for, load_entries }
 import ./src/preset { BadPreset, Entry, fixed_by_pitch, parse, preset_of }
 import ./src/settings { BadSettings, Band, Settings, find_problem }
 import ./src/spectrum { Analyzer, Peak, is_in_range }
 import ./src/tones { Tone }
-import ./src/tracker { Tracker, has_persisted }
+import ./src/peak_tracker { PeakTracker, has_persisted_as_peak }
 import ./src/units { Hertz, hop_size }
 import ./src/wild { copy_audio, is_audio, replace_audio, silenced }
 
 // Looks after one channel.
 pub type Catcher {
   analyzer: Analyzer,
-  tracker: Tracker,
+  tracker: PeakTracker,
   beats: BeatTracker,
   drones: DroneTracker,
   bank: Bank,
@@ -110,7 +110,7 @@ spec fn has_persisted_anywhere(
   hz: Hertz,
   ms: Int,
 ) -> Bool {
-  has_persisted(peaks, hz, ms)
+  has_persisted_as_peak(peaks, hz, ms)
     or has_persisted_in_cluster(clusters, hz, ms)
     or has_persisted_as_tone(tones, hz, ms)
 }
@@ -175,7 +175,7 @@ fn Catcher.starting_with(settings: Settings, protected_bands: [Band], entries: [
   bank.aim()
 
   analyzer = Analyzer.new(settings.sample_rate, settings.threshold_db, settings.loud_db)
-  tracker = Tracker.new(analyzer.max_peaks())
+  tracker = PeakTracker.new(analyzer.max_peaks())
   beats = BeatTracker.new(analyzer.max_peaks())
   drones = DroneTracker.new(analyzer.max_tones())
   howls = List.filled(most_howls(tracker, beats, drones), Peak { hz: 0, level_db: 0.0 })
@@ -466,7 +466,7 @@ fn Catcher.end_hop(edit self) {
 // Lets a hop's time pass for the cuts, and answers the howls in the latest spectrum.
 fn update_cuts(
   edit bank: Bank,
-  tracker: Tracker,
+  tracker: PeakTracker,
   beats: BeatTracker,
   drones: DroneTracker,
   edit howls: [Peak],
@@ -512,13 +512,13 @@ fn update_cuts(
 }
 
 // A cluster may be two howls.
-fn most_howls(tracker: Tracker, beats: BeatTracker, drones: DroneTracker) -> Int {
+fn most_howls(tracker: PeakTracker, beats: BeatTracker, drones: DroneTracker) -> Int {
   tracker.capacity + 2 * beats.capacity + drones.capacity
 }
 
 // Writes the howls in the latest spectrum, and returns how many there are.
 fn list_howls(
-  tracker: Tracker,
+  tracker: PeakTracker,
   beats: BeatTracker,
   drones: DroneTracker,
   settings: Settings,

@@ -181,7 +181,7 @@ spec fn is_in_latest(spectra: [[Tone]], count: Int, low_hz: Int, high_hz: Int) -
   }
 }
 
-// Says of tones what the tracker's `has_persisted` says of peaks.
+// Says of tones what `has_persisted_as_peak` says of peaks.
 pub spec fn has_persisted_as_tone(spectra: [[Tone]], hz: Int, ms: Int) -> Bool {
   hops = ms.ceil_div(hop_ms) + hops_per_long_window + hops_per_long_spectrum
   is_in_latest(spectra, hops, hz - 12, hz + 12)

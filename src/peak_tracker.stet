@@ -1,4 +1,4 @@
-// Follows peaks from one spectrum to the next, and decides which of them are howls.
+// Follows narrow peaks from one short spectrum to the next, and decides which of them are howls.
 
 import ./growth { Growth, climb_db }
 import ./overtones { harmonic_share_of_a_voice, harmonic_weight, seems_sung }
@@ -68,7 +68,7 @@ fn Track.is_howl(self, settings: Settings) -> Bool {
 }
 
 // The lists are made at their full size, so that following a spectrum needs no memory.
-pub type Tracker {
+pub type PeakTracker {
   pub readonly capacity: Size,
   tracks: List<Track>,
   count: Size = 0,
@@ -93,20 +93,20 @@ spec fn is_in_latest(spectra: [[Peak]], count: Int, hz: Int, tolerance: Int) -> 
 
 // Says that there has been a peak within 12 Hz of `hz` in every spectrum, from one whose window
 // ended at least `ms` before the latest one's began.
-pub spec fn has_persisted(spectra: [[Peak]], hz: Int, ms: Int) -> Bool {
+pub spec fn has_persisted_as_peak(spectra: [[Peak]], hz: Int, ms: Int) -> Bool {
   is_in_latest(spectra, ms.ceil_div(hop_ms) + hops_per_window + 1, hz, 12)
 }
 
 // `capacity` is the most peaks that a spectrum can have.
-pub fn Tracker.new(capacity: Size) -> Tracker {
+pub fn PeakTracker.new(capacity: Size) -> PeakTracker {
   claim result.capacity == capacity and result.spectra.is_empty()
 
   unused = List.filled(capacity, Track.new(Peak { hz: 0, level_db: 0.0 }))
-  Tracker { capacity, tracks: unused, spare: unused }
+  PeakTracker { capacity, tracks: unused, spare: unused }
 }
 
 // Takes the peaks of the next spectrum, in order of pitch. A track ends if it isn't among them.
-pub fn Tracker.follow(edit self, peaks: [Peak], settings: Settings) {
+pub fn PeakTracker.follow(edit self, peaks: [Peak], settings: Settings) {
   require peaks.size <= @capacity
 
   claim identical(@spectra, old @spectra + [peaks])
@@ -135,13 +135,15 @@ fn next_track(tracks: [Track], peak: Peak, peaks: [Peak], settings: Settings) ->
 }
 
 // Returns how many peaks the latest spectrum had.
-pub fn Tracker.peak_count(self) -> Size { @count }
+pub fn PeakTracker.peak_count(self) -> Size { @count }
 
 // Returns one of the latest peaks, if it's howling.
-pub fn Tracker.howl(self, index: Size, settings: Settings) -> Peak? {
+pub fn PeakTracker.howl(self, index: Size, settings: Settings) -> Peak? {
   require index < @peak_count()
 
-  claim if result is some(peak) { has_persisted(@spectra, peak.hz, settings.persistence_ms) }
+  claim if result is some(peak) {
+    has_persisted_as_peak(@spectra, peak.hz, settings.persistence_ms)
+  }
 
   track = @tracks[index]
   if not track.is_howl(settings) { return none }

@@ -6,7 +6,7 @@ fn howling_hops(
   spectrum_at: fn(Int) -> List<Peak>,
   settings: Settings = usual,
 ) -> List<Int> {
-  var tracker = Tracker.new(4), found = List<Int>()
+  var tracker = PeakTracker.new(4), found = List<Int>()
   for hop in 0..hops {
     tracker.follow(spectrum_at(hop), settings)
     for index in 0..tracker.peak_count() {
@@ -126,7 +126,7 @@ test "a voice whose octave drops out for a moment is still spared, but a howl un
 
 test "a faint peak beside a howl is taken for its side lobe, but a strong one isn't" {
   (below_db, expected) = each((43.0, none), (42.0, some(1075)))
-  var tracker = Tracker.new(2)
+  var tracker = PeakTracker.new(2)
   for hop in 0..50 {
     source = growing(1000, hop)
     tracker.follow([source, Peak { hz: 1075, level_db: source.level_db - below_db }], usual)

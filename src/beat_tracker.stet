@@ -1,5 +1,5 @@
-// Follows clusters from one spectrum to the next, and decides which of them are howls that beat.
-// The tracker loses those, since each beat looks to it like a fall or a change of pitch.
+// Follows clusters from one short spectrum to the next, and decides which of them are howls that
+// beat. The peak tracker loses those, since each beat looks to it like a fall or a change of pitch.
 
 import ./clusters { Cluster }
 import ./growth { Growth, climb_db, has_sunk }
@@ -261,7 +261,7 @@ spec fn is_in_latest(spectra: [[Cluster]], count: Int, low_hz: Int, high_hz: Int
   }
 }
 
-// Says of clusters what the tracker's `has_persisted` says of peaks.
+// Says of clusters what `has_persisted_as_peak` says of peaks.
 pub spec fn has_persisted_in_cluster(spectra: [[Cluster]], hz: Int, ms: Int) -> Bool {
   is_in_latest(spectra, ms.ceil_div(hop_ms) + hops_per_window + 1, hz - 12, hz + 12)
 }
