@@ -11,11 +11,11 @@ import ./src/cuts {
 }
 import ./src/drone_tracker { DroneTracker, has_persisted_as_tone }
 import ./src/loading { PresetLine, all_fit, is_cut_for, load_entries }
+import ./src/peak_tracker { PeakTracker, has_persisted_as_peak }
 import ./src/preset { BadPreset, Entry, fixed_by_pitch, parse, preset_of }
 import ./src/settings { BadSettings, Band, Settings, find_problem }
 import ./src/spectrum { Analyzer, Peak, is_in_range }
 import ./src/tones { Tone }
-import ./src/peak_tracker { PeakTracker, has_persisted_as_peak }
 import ./src/units { Hertz, hop_size }
 import ./src/wild { copy_audio, is_audio, replace_audio, silenced }
 

@@ -1,6 +1,7 @@
 // Follows clusters from one short spectrum to the next, and decides which of them are howls that
 // beat. The peak tracker loses those, since each beat looks to it like a fall or a change of pitch.
 
+import ./average { update_average }
 import ./clusters { Cluster }
 import ./growth { Growth, climb_db, has_sunk }
 import ./overtones { harmonic_share_of_a_voice, harmonic_weight, seems_sung }
@@ -152,7 +153,7 @@ fn Track.extend(edit self, cluster: Cluster, settings: Settings) {
   @follow_growth(middle.level_db, settings)
 
   vote = if has_sunk(middle.level_db, @cluster.middle.level_db) { 1.0 } else { 0.0 }
-  @sinking_share += (vote - @sinking_share) * max(sinking_weight, 1.0 / F64(@middle.age))
+  update_average(edit @sinking_share, vote, @middle.age, sinking_weight)
   @cluster = cluster
 }
 
@@ -208,8 +209,7 @@ fn Track.weigh_harmonics(edit self, peaks: [Peak], clusters: [Cluster]) {
   })
 
   vote = if is_outshone or seems_sung(middle, @middle.age, peaks) { 1.0 } else { 0.0 }
-  weight = max(harmonic_weight, 1.0 / F64(@middle_outside_dips.age))
-  @harmonic_share += (vote - @harmonic_share) * weight
+  update_average(edit @harmonic_share, vote, @middle_outside_dips.age, harmonic_weight)
 }
 
 fn Track.is_howl(self, settings: Settings) -> Bool {

@@ -1,6 +1,7 @@
 // Follows drones, which are tones that hold their pitch and stay loud. One that outlasts any music
 // is a howl. The other trackers say so too, but they lose a howl that has other sound beside it.
 
+import ./average { update_average }
 import ./growth { has_sunk }
 import ./overtones { is_harmonic, overtone_range_db }
 import ./settings { Settings }
@@ -111,12 +112,11 @@ fn Drone.extend(edit self, tone: Tone, peaks: [Peak], settings: Settings) {
     Int(@hops_sinking > hops_of_a_slope)
   }
 
-  weight = max(average_weight, 1.0 / F64(@age))
-  @average_hz += (F64(peak.hz) - @average_hz) * weight
-  @average_db += (peak.level_db - @average_db) * weight
-  @resting_share += (F64(Int(@is_at_rest())) - @resting_share) * weight
-  @sinking_share += (F64(hops_sunk) - @sinking_share) * weight
-  @harmonic_share += (F64(Int(is_sung)) - @harmonic_share) * weight
+  update_average(edit @average_hz, F64(peak.hz), @age, average_weight)
+  update_average(edit @average_db, peak.level_db, @age, average_weight)
+  update_average(edit @resting_share, F64(Int(@is_at_rest())), @age, average_weight)
+  update_average(edit @sinking_share, F64(hops_sunk), @age, average_weight)
+  update_average(edit @harmonic_share, F64(Int(is_sung)), @age, average_weight)
 
   @hops_quiet = if @is_loud(settings) { 0 } else { @hops_quiet.saturating_add(1) }
 }

@@ -1,5 +1,6 @@
 // Follows narrow peaks from one short spectrum to the next, and decides which of them are howls.
 
+import ./average { update_average }
 import ./growth { Growth, climb_db }
 import ./overtones { harmonic_share_of_a_voice, harmonic_weight, seems_sung }
 import ./settings { Settings }
@@ -50,7 +51,7 @@ fn Track.extend(edit self, peak: Peak, settings: Settings) {
 
 fn Track.weigh_harmonics(edit self, peaks: [Peak]) {
   vote = if seems_sung(@peak, @age, peaks) { 1.0 } else { 0.0 }
-  @harmonic_share += (vote - @harmonic_share) * max(harmonic_weight, 1.0 / F64(@age))
+  update_average(edit @harmonic_share, vote, @age, harmonic_weight)
 }
 
 fn Track.is_howl(self, settings: Settings) -> Bool {
