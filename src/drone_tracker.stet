@@ -90,34 +90,54 @@ fn Drone.leads_to(self, hz: Hertz) -> Bool {
 }
 
 fn Drone.extend(edit self, tone: Tone, peaks: [Peak], settings: Settings) {
-  peak = tone.peak
   is_sinking = has_sunk(tone.nearby_db, @tone.nearby_db)
-  is_sung = is_harmonic(peak, peaks, overtone_range_db)
-
   @tone = tone
   @age = @age.saturating_add(1)
-  (@lowest_hz, @highest_hz) = (min(@lowest_hz, peak.hz), max(@highest_hz, peak.hz))
 
+  @follow_pitch_and_level(tone.peak)
+  @time_rest(tone.peak)
+  @time_sinking(is_sinking)
+  @weigh_harmonics(peaks)
+
+  // This comes last, since what counts as loud depends on the drone's rest and its harmonics.
+  @time_quiet(settings)
+}
+
+fn Drone.follow_pitch_and_level(edit self, peak: Peak) {
+  (@lowest_hz, @highest_hz) = (min(@lowest_hz, peak.hz), max(@highest_hz, peak.hz))
+  update_average(edit @average_hz, F64(peak.hz), @age, average_weight)
+  update_average(edit @average_db, peak.level_db, @age, average_weight)
+}
+
+fn Drone.time_rest(edit self, peak: Peak) {
   if (peak.level_db - @mark.level_db).abs() <= rest_db and (peak.hz - @mark.hz).abs() <= rest_hz {
     @hops_unmoved = @hops_unmoved.saturating_add(1)
   } else {
     (@mark, @hops_unmoved) = (peak, 0)
   }
 
-  // A slope counts in full once it's known to be one.
+  update_average(edit @resting_share, F64(Int(@is_at_rest())), @age, average_weight)
+}
+
+fn Drone.time_sinking(edit self, is_sinking: Bool) {
   @hops_sinking = if is_sinking { @hops_sinking.saturating_add(1) } else { 0 }
+
+  // A slope counts in full once it's known to be one.
   hops_sunk = if @hops_sinking == hops_of_a_slope {
     hops_of_a_slope
   } else {
     Int(@hops_sinking > hops_of_a_slope)
   }
 
-  update_average(edit @average_hz, F64(peak.hz), @age, average_weight)
-  update_average(edit @average_db, peak.level_db, @age, average_weight)
-  update_average(edit @resting_share, F64(Int(@is_at_rest())), @age, average_weight)
   update_average(edit @sinking_share, F64(hops_sunk), @age, average_weight)
-  update_average(edit @harmonic_share, F64(Int(is_sung)), @age, average_weight)
+}
 
+fn Drone.weigh_harmonics(edit self, peaks: [Peak]) {
+  is_sung = is_harmonic(@tone.peak, peaks, overtone_range_db)
+  update_average(edit @harmonic_share, F64(Int(is_sung)), @age, average_weight)
+}
+
+fn Drone.time_quiet(edit self, settings: Settings) {
   @hops_quiet = if @is_loud(settings) { 0 } else { @hops_quiet.saturating_add(1) }
 }
 
