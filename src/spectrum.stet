@@ -36,20 +36,20 @@ pub type Analyzer {
   meter: Meter,
   long_meter: Meter,
   hops_to_long_spectrum: Size,
-  found: List<Peak>,
-  found_count: Size,
+  found_peaks: List<Peak>,
+  peak_count: Size,
   found_clusters: List<Cluster>,
   cluster_count: Size,
   found_tones: List<Tone>,
   tone_count: Size,
 }
-  where found.size == meter.powers.size
-    and found_count <= found.size
-    and found_clusters.size == found.size
+  where found_peaks.size == meter.powers.size
+    and peak_count <= found_peaks.size
+    and found_clusters.size == found_peaks.size
     and cluster_count <= found_clusters.size
     and found_tones.size == long_meter.powers.size
     and tone_count <= found_tones.size
-  claim every i in 0..@found_count { is_in_range(@found[i].hz, @rate) }
+  claim every i in 0..@peak_count { is_in_range(@found_peaks[i].hz, @rate) }
   claim every i in 0..@cluster_count { @found_clusters[i].is_in_range(@rate) }
   claim every i in 0..@tone_count { is_in_range(@found_tones[i].peak.hz, @rate) }
 
@@ -74,8 +74,8 @@ pub fn Analyzer.new(rate: SampleRate, threshold_db: Int, loud_db: Int) -> Analyz
     meter,
     long_meter,
     hops_to_long_spectrum: 0,
-    found: List.filled(bins, Peak { hz: 0, level_db: 0.0 }),
-    found_count: 0,
+    found_peaks: List.filled(bins, Peak { hz: 0, level_db: 0.0 }),
+    peak_count: 0,
     found_clusters: List.filled(bins, Cluster.lone(Peak { hz: 0, level_db: 0.0 })),
     cluster_count: 0,
     found_tones: List.filled(long_bins, Tone {
@@ -108,11 +108,11 @@ pub fn Analyzer.hear(edit self, samples: [F32]) {
   @long_meter.hear(samples)
 }
 
-pub fn Analyzer.max_peaks(self) -> Size { @found.size }
+pub fn Analyzer.max_peaks(self) -> Size { @found_peaks.size }
 pub fn Analyzer.max_tones(self) -> Size { @found_tones.size }
 
 // These return what the last call of `analyze` found, from low to high.
-pub fn Analyzer.peaks(self) -> [Peak] { @found[..@found_count] }
+pub fn Analyzer.peaks(self) -> [Peak] { @found_peaks[..@peak_count] }
 pub fn Analyzer.clusters(self) -> [Cluster] { @found_clusters[..@cluster_count] }
 pub fn Analyzer.tones(self) -> [Tone] { @found_tones[..@tone_count] }
 
@@ -120,18 +120,7 @@ pub fn Analyzer.tones(self) -> [Tone] { @found_tones[..@tone_count] }
 pub fn Analyzer.analyze(edit self) {
   @meter.measure()
   powers = @meter.powers
-  to_valley = (valley_hz * 2 * powers.size).ceil_div(@rate)
-
-  var count = 0
-  for bin in to_valley + 1..powers.size - to_valley - 1 {
-    if not is_narrow_peak(powers, bin, to_valley) { continue }
-
-    // A peak can only be too high, since it has a valley below it. `continue` here is much slower.
-    @found[count] = peak_at(powers, bin, @rate) else break
-    count += 1
-  }
-
-  @found_count = count
+  @peak_count = find_peaks(powers, @rate, edit @found_peaks)
   @cluster_count = find_clusters(powers, @rate, @threshold_db, edit @found_clusters)
 
   if @hops_to_long_spectrum == 0 {
@@ -141,6 +130,26 @@ pub fn Analyzer.analyze(edit self) {
 
   @hops_to_long_spectrum -= 1
   @tone_count = find_tones(@long_meter.powers, powers, @rate, @loud_db, edit @found_tones)
+}
+
+// Writes the short spectrum's narrow peaks from low to high, and returns how many there are.
+pub fn find_peaks(powers: [F64], rate: SampleRate, edit found: [Peak]) -> Size {
+  require found.size >= powers.size
+
+  claim result <= found.size and every i in 0..result { is_in_range(found[i].hz, rate) }
+
+  to_valley = (valley_hz * 2 * powers.size).ceil_div(rate)
+
+  var count = 0
+  for bin in to_valley + 1..powers.size - to_valley - 1 {
+    if not is_narrow_peak(powers, bin, to_valley) { continue }
+
+    // A peak can only be too high, since it has a valley below it. `continue` here is much slower.
+    found[count] = peak_at(powers, bin, rate) else break
+    count += 1
+  }
+
+  count
 }
 
 // Returns the peak whose strongest bin is this one, unless howls aren't looked for there.
