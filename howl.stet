@@ -4,6 +4,7 @@
 // A panic would take the whole mixer down.
 must not panic
 
+import ./src/analyzer { Analyzer }
 import ./src/beat_tracker { BeatTracker, has_persisted_in_cluster }
 import ./src/clusters { Cluster }
 import ./src/cuts {
@@ -12,9 +13,10 @@ import ./src/cuts {
 import ./src/drone_tracker { DroneTracker, has_persisted_as_tone }
 import ./src/loading { PresetLine, all_fit, is_cut_for, load_entries }
 import ./src/peak_tracker { PeakTracker, has_persisted_as_peak }
+import ./src/peaks { Peak }
 import ./src/preset { BadPreset, Entry, fixed_by_pitch, parse, preset_of }
 import ./src/settings { BadSettings, Band, Settings, find_problem }
-import ./src/spectrum { Analyzer, Peak, is_in_range }
+import ./src/spectrum { is_in_range }
 import ./src/tones { Tone }
 import ./src/units { Hertz, hop_size }
 import ./src/wild { copy_audio, is_audio, replace_audio, silenced }

@@ -5,8 +5,8 @@ import ./average { update_average }
 import ./clusters { Cluster }
 import ./growth { Growth, climb_db, has_sunk }
 import ./overtones { harmonic_share_of_a_voice, harmonic_weight, seems_sung }
+import ./peaks { Peak }
 import ./settings { Settings }
-import ./spectrum { Peak }
 import ./timing { Age, has_lasted, hops_of_a_loud_dip, outlasts_music }
 import ./units { Hertz, hop_ms, hops_per_window, is_far_below }
 

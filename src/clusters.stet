@@ -3,7 +3,8 @@
 // Two such tones beat, and their peak swells, splits and shifts. But the middle of their power
 // hardly moves, and the way that it's spread about that middle shows where each of them is.
 
-import ./spectrum { Peak, decibels, is_in_range, silence_db, to_pitch }
+import ./peaks { Peak }
+import ./spectrum { decibels, greatest, is_in_range, silence_db, to_pitch }
 import ./units { SampleRate, far_below_ratio, hop_ms, hops_per_window }
 
 // A hump in the spectrum that has a deep valley on each side. It may be one tone, or several.
@@ -69,15 +70,6 @@ pub fn find_clusters(
 
   found[..count].reverse()
   count
-}
-
-pub fn greatest(powers: [F64]) -> F64 {
-  var most = 0.0
-  for power in powers {
-    if power > most { most = power }
-  }
-
-  most
 }
 
 // Returns the cluster whose strongest bin is `top`, if there is one.

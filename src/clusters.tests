@@ -1,5 +1,5 @@
+import ./analyzer { Analyzer }
 import ./sounds { hiss, mix, partial, silence, tone }
-import ./spectrum { Analyzer }
 import ./units { SampleRate }
 
 fn clusters_of(rate: SampleRate, samples: [F32]) -> List<Cluster> {

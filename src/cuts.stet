@@ -1,8 +1,8 @@
 // Places, deepens, shifts and releases cuts, within the crew's limits.
 
 import ./notch { Notch, can_tune_to, width_hz }
+import ./peaks { Peak }
 import ./settings { Band, Settings, find_problem }
-import ./spectrum { Peak }
 import ./units { Hertz, SampleRate, hop_ms }
 import ./wild { is_audio }
 

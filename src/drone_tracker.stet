@@ -4,8 +4,8 @@
 import ./average { update_average }
 import ./growth { has_sunk }
 import ./overtones { is_harmonic, overtone_range_db }
+import ./peaks { Peak }
 import ./settings { Settings }
-import ./spectrum { Peak }
 import ./timing { Age, has_lasted, hops_of_a_loud_dip, outlasts_music }
 import ./tones { Tone }
 import ./units { Hertz, hop_ms, hops_per_long_spectrum, hops_per_long_window, hops_per_window }

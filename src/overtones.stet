@@ -1,6 +1,6 @@
 // Tells a lone peak from one that belongs to a voice's series of harmonics.
 
-import ./spectrum { Peak }
+import ./peaks { Peak }
 import ./timing { Age, has_lasted }
 import ./units { is_far_below }
 

@@ -3,8 +3,8 @@
 import ./average { update_average }
 import ./growth { Growth, climb_db }
 import ./overtones { harmonic_share_of_a_voice, harmonic_weight, seems_sung }
+import ./peaks { Peak }
 import ./settings { Settings }
-import ./spectrum { Peak }
 import ./timing { Age, has_lasted, outlasts_music }
 import ./units { Hertz, hop_ms, hops_per_window }
 

@@ -2,8 +2,9 @@
 // short window, howls that are close in pitch run together, and so do a low howl and a surdo.
 
 import math { tau }
-import ./clusters { greatest, tone_width_hz }
-import ./spectrum { Peak, decibels, is_in_range, peak_at }
+import ./clusters { tone_width_hz }
+import ./peaks { Peak, peak_at }
+import ./spectrum { decibels, greatest, is_in_range }
 import ./units { Hertz, SampleRate, hop_size, hops_per_long_window }
 
 pub data Tone {

@@ -1,5 +1,5 @@
+import ./analyzer { Analyzer }
 import ./sounds { mix, silence, tone }
-import ./spectrum { Analyzer }
 
 fn tones_of(rate: SampleRate, samples: [F32], loud_db: Int = -20) -> List<Tone> {
   var analyzer = Analyzer.new(rate, -50, loud_db)

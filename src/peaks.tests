@@ -1,3 +1,4 @@
+import ./analyzer { Analyzer }
 import ./sounds { hiss, mix, partial, silence, tone }
 
 fn peaks_of(rate: SampleRate, samples: [F32]) -> List<Peak> {

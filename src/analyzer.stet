@@ -1,0 +1,96 @@
+// Measures the short and the long spectrum of a stream, and keeps what's found in them each hop.
+
+import math { pi }
+import ./clusters { Cluster, find_clusters }
+import ./meter { Meter }
+import ./peaks { Peak, find_peaks }
+import ./spectrum { is_in_range }
+import ./tones { Tone, find_tones, long_window }
+import ./units { SampleRate, hop_size, hops_per_long_spectrum, hops_per_window }
+import ./wild { is_audio }
+
+pub type Analyzer {
+  pub readonly rate: SampleRate,
+  threshold_db: Int,
+  loud_db: Int,
+  meter: Meter,
+  long_meter: Meter,
+  hops_to_long_spectrum: Size,
+  found_peaks: List<Peak>,
+  peak_count: Size,
+  found_clusters: List<Cluster>,
+  cluster_count: Size,
+  found_tones: List<Tone>,
+  tone_count: Size,
+}
+  where found_peaks.size == meter.powers.size
+    and peak_count <= found_peaks.size
+    and found_clusters.size == found_peaks.size
+    and cluster_count <= found_clusters.size
+    and found_tones.size == long_meter.powers.size
+    and tone_count <= found_tones.size
+  claim every i in 0..@peak_count { is_in_range(@found_peaks[i].hz, @rate) }
+  claim every i in 0..@cluster_count { @found_clusters[i].is_in_range(@rate) }
+  claim every i in 0..@tone_count { is_in_range(@found_tones[i].peak.hz, @rate) }
+
+pub fn Analyzer.new(rate: SampleRate, threshold_db: Int, loud_db: Int) -> Analyzer {
+  long_meter = Meter.new(long_window(rate))
+  long_bins = long_meter.powers.size
+  meter = Meter.new(hann_window(hops_per_window * hop_size(rate)))
+  bins = meter.powers.size
+  Analyzer {
+    rate,
+    threshold_db,
+    loud_db,
+    meter,
+    long_meter,
+    hops_to_long_spectrum: 0,
+    found_peaks: List.filled(bins, Peak { hz: 0, level_db: 0.0 }),
+    peak_count: 0,
+    found_clusters: List.filled(bins, Cluster.lone(Peak { hz: 0, level_db: 0.0 })),
+    cluster_count: 0,
+    found_tones: List.filled(long_bins, Tone {
+      peak: Peak { hz: 0, level_db: 0.0 },
+      nearby_db: 0.0,
+    }),
+    tone_count: 0,
+  }
+}
+
+// The window is scaled so that a sine wave at full scale has a power of 1.
+fn hann_window(size: Size) -> List<F64> {
+  claim result.size == size
+
+  List.filled_by(size, at => (pi * F64(at) / F64(size)).sin().powi(2) * 4.0 / F64(size))
+}
+
+pub fn Analyzer.hear(edit self, samples: [F32]) {
+  proved require every sample in samples { is_audio(sample) }
+
+  @meter.hear(samples)
+  @long_meter.hear(samples)
+}
+
+pub fn Analyzer.max_peaks(self) -> Size { @found_peaks.size }
+pub fn Analyzer.max_tones(self) -> Size { @found_tones.size }
+
+// These return what the last call of `analyze` found, from low to high.
+pub fn Analyzer.peaks(self) -> [Peak] { @found_peaks[..@peak_count] }
+pub fn Analyzer.clusters(self) -> [Cluster] { @found_clusters[..@cluster_count] }
+pub fn Analyzer.tones(self) -> [Tone] { @found_tones[..@tone_count] }
+
+// Finds the peaks, the clusters and the tones in the latest samples. Call it once a hop.
+pub fn Analyzer.analyze(edit self) {
+  @meter.measure()
+  powers = @meter.powers
+  @peak_count = find_peaks(powers, @rate, edit @found_peaks)
+  @cluster_count = find_clusters(powers, @rate, @threshold_db, edit @found_clusters)
+
+  if @hops_to_long_spectrum == 0 {
+    @long_meter.measure()
+    @hops_to_long_spectrum = hops_per_long_spectrum
+  }
+
+  @hops_to_long_spectrum -= 1
+  @tone_count = find_tones(@long_meter.powers, powers, @rate, @loud_db, edit @found_tones)
+}
