@@ -1,19 +1,19 @@
 // Measures the short and the long spectrum of a stream, and keeps what's found in them each hop.
 
-import math { pi }
 import ./clusters { Cluster, find_clusters }
 import ./meter { Meter }
 import ./peaks { Peak, find_peaks }
 import ./spectrum { is_in_range }
-import ./tones { Tone, find_tones, long_window }
-import ./units { SampleRate, hop_size, hops_per_long_spectrum, hops_per_window }
+import ./tones { Tone, find_tones }
+import ./units { SampleRate, hops_per_long_spectrum }
 import ./wild { is_audio }
+import ./windows { long_window, short_window }
 
 pub type Analyzer {
   pub readonly rate: SampleRate,
   threshold_db: Int,
   loud_db: Int,
-  meter: Meter,
+  short_meter: Meter,
   long_meter: Meter,
   hops_to_long_spectrum: Size,
   found_peaks: List<Peak>,
@@ -23,7 +23,7 @@ pub type Analyzer {
   found_tones: List<Tone>,
   tone_count: Size,
 }
-  where found_peaks.size == meter.powers.size
+  where found_peaks.size == short_meter.powers.size
     and peak_count <= found_peaks.size
     and found_clusters.size == found_peaks.size
     and cluster_count <= found_clusters.size
@@ -36,13 +36,13 @@ pub type Analyzer {
 pub fn Analyzer.new(rate: SampleRate, threshold_db: Int, loud_db: Int) -> Analyzer {
   long_meter = Meter.new(long_window(rate))
   long_bins = long_meter.powers.size
-  meter = Meter.new(hann_window(hops_per_window * hop_size(rate)))
-  bins = meter.powers.size
+  short_meter = Meter.new(short_window(rate))
+  bins = short_meter.powers.size
   Analyzer {
     rate,
     threshold_db,
     loud_db,
-    meter,
+    short_meter,
     long_meter,
     hops_to_long_spectrum: 0,
     found_peaks: List.filled(bins, Peak { hz: 0, level_db: 0.0 }),
@@ -57,17 +57,10 @@ pub fn Analyzer.new(rate: SampleRate, threshold_db: Int, loud_db: Int) -> Analyz
   }
 }
 
-// The window is scaled so that a sine wave at full scale has a power of 1.
-fn hann_window(size: Size) -> List<F64> {
-  claim result.size == size
-
-  List.filled_by(size, at => (pi * F64(at) / F64(size)).sin().powi(2) * 4.0 / F64(size))
-}
-
 pub fn Analyzer.hear(edit self, samples: [F32]) {
   proved require every sample in samples { is_audio(sample) }
 
-  @meter.hear(samples)
+  @short_meter.hear(samples)
   @long_meter.hear(samples)
 }
 
@@ -81,8 +74,8 @@ pub fn Analyzer.tones(self) -> [Tone] { @found_tones[..@tone_count] }
 
 // Finds the peaks, the clusters and the tones in the latest samples. Call it once a hop.
 pub fn Analyzer.analyze(edit self) {
-  @meter.measure()
-  powers = @meter.powers
+  @short_meter.measure()
+  powers = @short_meter.powers
   @peak_count = find_peaks(powers, @rate, edit @found_peaks)
   @cluster_count = find_clusters(powers, @rate, @threshold_db, edit @found_clusters)
 

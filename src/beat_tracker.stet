@@ -8,7 +8,7 @@ import ./overtones { harmonic_share_of_a_voice, harmonic_weight, seems_sung }
 import ./peaks { Peak }
 import ./settings { Settings }
 import ./timing { Age, has_lasted, hops_of_a_loud_dip, outlasts_music }
-import ./units { Hertz, hop_ms, hops_per_window, is_far_below }
+import ./units { Hertz, hop_ms, hops_per_short_window, is_far_below }
 
 // A cluster's pitch has to keep within this span, apart from dips.
 const span_hz = 11
@@ -173,7 +173,7 @@ fn Track.follow_growth(edit self, level_db: F64, settings: Settings) {
     @record_db = level_db
 
     // Any sound climbs while it fills its first window.
-    if @middle.age > hops_per_window { @growth.climb() }
+    if @middle.age > hops_per_short_window { @growth.climb() }
   }
 
   if level_db >= @record_db - dip_db { @growth.confirm(settings.persistence_ms) }
@@ -263,7 +263,7 @@ spec fn is_in_latest(spectra: [[Cluster]], count: Int, low_hz: Int, high_hz: Int
 
 // Says of clusters what `has_persisted_as_peak` says of peaks.
 pub spec fn has_persisted_in_cluster(spectra: [[Cluster]], hz: Int, ms: Int) -> Bool {
-  is_in_latest(spectra, ms.ceil_div(hop_ms) + hops_per_window + 1, hz - 12, hz + 12)
+  is_in_latest(spectra, ms.ceil_div(hop_ms) + hops_per_short_window + 1, hz - 12, hz + 12)
 }
 
 // `capacity` is the most clusters that a spectrum can have.

@@ -5,7 +5,8 @@
 
 import ./peaks { Peak }
 import ./spectrum { decibels, greatest, is_in_range, silence_db, to_pitch }
-import ./units { SampleRate, far_below_ratio, hop_ms, hops_per_window }
+import ./units { SampleRate, far_below_ratio }
+import ./windows { tone_variance, tone_width_hz }
 
 // A hump in the spectrum that has a deep valley on each side. It may be one tone, or several.
 pub data Cluster {
@@ -35,12 +36,7 @@ const below_loudest_power_ratio = 10_000.0  // 40 dB
 // A second tone with less of the power than this can't be told from noise.
 const least_share = 0.03
 
-// The Hann window gives even a lone tone this width, and this variance.
-const window_hz = 1000.0 / F64(hops_per_window * hop_ms)
-pub const tone_width_hz = 1.5 * window_hz
-const tone_variance = window_hz * window_hz / 3.0
-
-// Writes a spectrum's clusters from low to high, and returns how many there are.
+// Writes the short spectrum's clusters from low to high, and returns how many there are.
 pub fn find_clusters(
   powers: [F64],
   rate: SampleRate,

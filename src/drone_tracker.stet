@@ -8,7 +8,9 @@ import ./peaks { Peak }
 import ./settings { Settings }
 import ./timing { Age, has_lasted, hops_of_a_loud_dip, outlasts_music }
 import ./tones { Tone }
-import ./units { Hertz, hop_ms, hops_per_long_spectrum, hops_per_long_window, hops_per_window }
+import ./units {
+  Hertz, hop_ms, hops_per_long_spectrum, hops_per_long_window, hops_per_short_window,
+}
 
 // A drone's pitch has to keep this near to its average, and within this span.
 const max_stray_hz = 4.0
@@ -47,7 +49,7 @@ const harmonic_share_of_a_note = 0.85
 const average_weight = 0.005
 
 // The long window ends up to two hops ago, and reaches this much further back than the short one.
-const extra_hops = hops_per_long_window + hops_per_long_spectrum - 1 - hops_per_window
+const extra_hops = hops_per_long_window + hops_per_long_spectrum - 1 - hops_per_short_window
 
 // Returns the tone's level, or that of a dip which is too short for the long window to show.
 fn level_of(tone: Tone) -> F64 {

@@ -6,7 +6,7 @@ import ./overtones { harmonic_share_of_a_voice, harmonic_weight, seems_sung }
 import ./peaks { Peak }
 import ./settings { Settings }
 import ./timing { Age, has_lasted, outlasts_music }
-import ./units { Hertz, hop_ms, hops_per_window }
+import ./units { Hertz, hop_ms, hops_per_short_window }
 
 // The room fixes a howl's pitch, while breath makes a voice or a whistle wander further than this.
 const max_drift_hz = 6
@@ -95,7 +95,7 @@ spec fn is_in_latest(spectra: [[Peak]], count: Int, hz: Int, tolerance: Int) -> 
 // Says that there has been a peak within 12 Hz of `hz` in every spectrum, from one whose window
 // ended at least `ms` before the latest one's began.
 pub spec fn has_persisted_as_peak(spectra: [[Peak]], hz: Int, ms: Int) -> Bool {
-  is_in_latest(spectra, ms.ceil_div(hop_ms) + hops_per_window + 1, hz, 12)
+  is_in_latest(spectra, ms.ceil_div(hop_ms) + hops_per_short_window + 1, hz, 12)
 }
 
 // `capacity` is the most peaks that a spectrum can have.

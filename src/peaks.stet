@@ -2,7 +2,7 @@
 
 import math { pi }
 import ./spectrum { decibels, is_in_range, silence_db, to_pitch }
-import ./units { Hertz, SampleRate, hop_ms, hops_per_window }
+import ./units { Hertz, SampleRate, hop_ms, hops_per_short_window }
 
 // A pure tone's skirt has died away at this distance, while the spectrum of a drum or a hiss goes
 // on. A peak is narrow if it has a deep valley there, on both sides.
@@ -19,10 +19,10 @@ pub data Peak {
   octave_db: F64 = silence_db,
 }
 
-// The window gives each tone faint ripples on both sides, which persist and grow along with it.
+// The short window gives each tone faint ripples on both sides, which persist and grow with it.
 // Returns true if this peak is no more than twice as high as the ripples of `source` are here.
 pub fn Peak.may_be_side_lobe_of(self, source: Peak) -> Bool {
-  cycles_apart = F64((@hz - source.hz).abs() * hops_per_window * hop_ms) / 1000.0
+  cycles_apart = F64((@hz - source.hz).abs() * hops_per_short_window * hop_ms) / 1000.0
   ripple = 1.0 / (pi * cycles_apart * (cycles_apart * cycles_apart - 1.0))
   cycles_apart >= 2.0 and @level_db <= source.level_db + decibels(4.0 * ripple * ripple)
 }

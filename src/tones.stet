@@ -1,11 +1,10 @@
 // Finds the loud tones in a window that's long enough to tell each from the sound beside it. In the
 // short window, howls that are close in pitch run together, and so do a low howl and a surdo.
 
-import math { tau }
-import ./clusters { tone_width_hz }
 import ./peaks { Peak, peak_at }
 import ./spectrum { decibels, greatest, is_in_range }
-import ./units { Hertz, SampleRate, hop_size, hops_per_long_window }
+import ./units { Hertz, SampleRate }
+import ./windows { tone_width_hz }
 
 pub data Tone {
   // As the long window has it.
@@ -26,16 +25,6 @@ const below_loud_db = 10.0
 
 // The window gives each tone ripples on both sides, which are at least 58 dB below it.
 const below_loudest_power_ratio = 100_000.0  // 50 dB
-
-// Returns a Blackman window, in which a tone's skirt has died away 18 Hz from it. It's scaled so
-// that a sine wave at full scale has a power of 1.
-pub fn long_window(rate: SampleRate) -> List<F64> {
-  size = hops_per_long_window * hop_size(rate)
-  List.filled_by(size, at => {
-    angle = tau * F64(at) / F64(size)
-    (0.42 - 0.5 * angle.cos() + 0.08 * (2.0 * angle).cos()) * 2.0 / (0.42 * F64(size))
-  })
-}
 
 // Writes the tones from low to high, and returns how many there are.
 pub fn find_tones(

@@ -6,14 +6,14 @@ pub const max_sample_rate = 768_000
 pub type SampleRate = Int where min_sample_rate <= it <= max_sample_rate
 pub type Hertz = Int where 0 <= it <= max_sample_rate / 2
 
-// Time passes in hops. At the end of each, a spectrum is examined, and the cuts may change.
+// Time passes in hops. At the end of each, the spectra are examined, and the cuts may change.
 pub const hop_ms = 10
 
-// Each spectrum covers this many hops, so it overlaps those before it. With fewer, a bass voice's
-// harmonics would run together.
-pub const hops_per_window = 6
+// The short spectrum covers this many hops, so it overlaps those before it. With fewer, a bass
+// voice's harmonics would run together.
+pub const hops_per_short_window = 6
 
-// A second spectrum covers this many, to tell apart tones that are close in pitch. It costs more,
+// The long spectrum covers this many, to tell apart tones that are close in pitch. It costs more,
 // so it's only measured once in a few hops.
 pub const hops_per_long_window = 17
 pub const hops_per_long_spectrum = 3
