@@ -13,7 +13,7 @@ import ./src/cuts {
 import ./src/drone_tracker { DroneTracker, has_persisted_as_tone }
 import ./src/loading { PresetLine, all_fit, is_cut_for, load_entries }
 import ./src/peak_tracker { PeakTracker, has_persisted_as_peak }
-import ./src/peaks { Peak }
+import ./src/peaks { Peak, unused_peak }
 import ./src/preset { BadPreset, Entry, fixed_by_pitch, parse, preset_of }
 import ./src/settings { BadSettings, Band, Settings, find_problem }
 import ./src/spectrum { is_in_range }
@@ -180,7 +180,7 @@ fn Catcher.starting_with(settings: Settings, protected_bands: [Band], entries: [
   tracker = PeakTracker.new(analyzer.max_peaks())
   beats = BeatTracker.new(analyzer.max_peaks())
   drones = DroneTracker.new(analyzer.max_tones())
-  howls = List.filled(most_howls(tracker, beats, drones), Peak { hz: 0, level_db: 0.0 })
+  howls = List.filled(most_howls(tracker, beats, drones), unused_peak)
   size = hop_size(settings.sample_rate)
   Catcher {
     analyzer,

@@ -1,10 +1,10 @@
 // Measures the short and the long spectrum of a stream, and keeps what's found in them each hop.
 
-import ./clusters { Cluster, find_clusters }
+import ./clusters { Cluster, find_clusters, unused_cluster }
 import ./meter { Meter }
-import ./peaks { Peak, find_peaks }
+import ./peaks { Peak, find_peaks, unused_peak }
 import ./spectrum { is_in_range }
-import ./tones { Tone, find_tones }
+import ./tones { Tone, find_tones, unused_tone }
 import ./units { SampleRate, hops_per_long_spectrum }
 import ./wild { is_audio }
 import ./windows { long_window, short_window }
@@ -45,14 +45,11 @@ pub fn Analyzer.new(rate: SampleRate, threshold_db: Int, loud_db: Int) -> Analyz
     short_meter,
     long_meter,
     hops_to_long_spectrum: 0,
-    found_peaks: List.filled(bins, Peak { hz: 0, level_db: 0.0 }),
+    found_peaks: List.filled(bins, unused_peak),
     peak_count: 0,
-    found_clusters: List.filled(bins, Cluster.lone(Peak { hz: 0, level_db: 0.0 })),
+    found_clusters: List.filled(bins, unused_cluster),
     cluster_count: 0,
-    found_tones: List.filled(long_bins, Tone {
-      peak: Peak { hz: 0, level_db: 0.0 },
-      nearby_db: 0.0,
-    }),
+    found_tones: List.filled(long_bins, unused_tone),
     tone_count: 0,
   }
 }

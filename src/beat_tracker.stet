@@ -2,7 +2,7 @@
 // beat. The peak tracker loses those, since each beat looks to it like a fall or a change of pitch.
 
 import ./average { update_average }
-import ./clusters { Cluster }
+import ./clusters { Cluster, unused_cluster }
 import ./growth { Growth, climb_db, has_sunk }
 import ./overtones { harmonic_share_of_a_voice, harmonic_weight, seems_sung }
 import ./peaks { Peak }
@@ -270,7 +270,7 @@ pub spec fn has_persisted_in_cluster(spectra: [[Cluster]], hz: Int, ms: Int) -> 
 pub fn BeatTracker.new(capacity: Size) -> BeatTracker {
   claim result.capacity == capacity and result.spectra.is_empty()
 
-  unused = List.filled(capacity, Track.new(Cluster.lone(Peak { hz: 0, level_db: 0.0 })))
+  unused = List.filled(capacity, Track.new(unused_cluster))
   BeatTracker { capacity, tracks: unused, spare: unused }
 }
 

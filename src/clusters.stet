@@ -3,8 +3,8 @@
 // Two such tones beat, and their peak swells, splits and shifts. But the middle of their power
 // hardly moves, and the way that it's spread about that middle shows where each of them is.
 
-import ./peaks { Peak }
-import ./spectrum { decibels, greatest, is_in_range, silence_db, to_pitch }
+import ./peaks { Peak, unused_peak }
+import ./spectrum { bin_width_hz, decibels, greatest, is_in_range, silence_db, to_pitch }
 import ./units { SampleRate, far_below_ratio }
 import ./windows { tone_variance, tone_width_hz }
 
@@ -18,6 +18,8 @@ pub data Cluster {
 }
 
 pub fn Cluster.lone(peak: Peak) -> Cluster { Cluster { middle: peak, low: peak, high: peak } }
+
+pub const unused_cluster = Cluster.lone(unused_peak)
 
 pub spec fn Cluster.is_in_range(self, rate: Int) -> Bool {
   is_in_range(@middle.hz, rate) and is_in_range(@low.hz, rate) and is_in_range(@high.hz, rate)
@@ -72,7 +74,7 @@ pub fn find_clusters(
 fn cluster_at(powers: [F64], top: Size, rate: SampleRate) -> Cluster? {
   require top < powers.size
 
-  bin_hz = F64(rate) / 2.0 / F64(powers.size)
+  bin_hz = bin_width_hz(powers, rate)
   reach = (reach_hz / bin_hz).to_int_clamped(0, powers.size)
   first = try edge(powers, top, -1, reach)
   last = try edge(powers, top, 1, reach)

@@ -7,7 +7,7 @@ import ./overtones { is_harmonic, overtone_range_db }
 import ./peaks { Peak }
 import ./settings { Settings }
 import ./timing { Age, has_lasted, hops_of_a_loud_dip, outlasts_music }
-import ./tones { Tone }
+import ./tones { Tone, unused_tone }
 import ./units {
   Hertz, hop_ms, hops_per_long_spectrum, hops_per_long_window, hops_per_short_window,
 }
@@ -213,8 +213,7 @@ pub spec fn has_persisted_as_tone(spectra: [[Tone]], hz: Int, ms: Int) -> Bool {
 pub fn DroneTracker.new(capacity: Size) -> DroneTracker {
   claim result.capacity == capacity and result.spectra.is_empty()
 
-  unused =
-    List.filled(capacity, Drone.new(Tone { peak: Peak { hz: 0, level_db: 0.0 }, nearby_db: 0.0 }))
+  unused = List.filled(capacity, Drone.new(unused_tone))
   DroneTracker { capacity, drones: unused, spare: unused }
 }
 

@@ -3,7 +3,7 @@
 import ./average { update_average }
 import ./growth { Growth, climb_db }
 import ./overtones { harmonic_share_of_a_voice, harmonic_weight, seems_sung }
-import ./peaks { Peak }
+import ./peaks { Peak, unused_peak }
 import ./settings { Settings }
 import ./timing { Age, has_lasted, outlasts_music }
 import ./units { Hertz, hop_ms, hops_per_short_window }
@@ -102,7 +102,7 @@ pub spec fn has_persisted_as_peak(spectra: [[Peak]], hz: Int, ms: Int) -> Bool {
 pub fn PeakTracker.new(capacity: Size) -> PeakTracker {
   claim result.capacity == capacity and result.spectra.is_empty()
 
-  unused = List.filled(capacity, Track.new(Peak { hz: 0, level_db: 0.0 }))
+  unused = List.filled(capacity, Track.new(unused_peak))
   PeakTracker { capacity, tracks: unused, spare: unused }
 }
 

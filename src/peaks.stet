@@ -1,7 +1,7 @@
 // Finds the narrow peaks in the short spectrum.
 
 import math { pi }
-import ./spectrum { decibels, is_in_range, silence_db, to_pitch }
+import ./spectrum { bin_width_hz, decibels, is_in_range, silence_db, to_pitch }
 import ./units { Hertz, SampleRate, hop_ms, hops_per_short_window }
 
 // A pure tone's skirt has died away at this distance, while the spectrum of a drum or a hiss goes
@@ -18,6 +18,9 @@ pub data Peak {
   // The level at twice the pitch, whether or not there's a peak there.
   octave_db: F64 = silence_db,
 }
+
+// This fills the part of a list that isn't in use.
+pub const unused_peak = Peak { hz: 0, level_db: 0.0 }
 
 // The short window gives each tone faint ripples on both sides, which persist and grow with it.
 // Returns true if this peak is no more than twice as high as the ripples of `source` are here.
@@ -52,8 +55,7 @@ pub fn peak_at(powers: [F64], bin: Size, rate: SampleRate) -> Peak? {
   require 1 <= bin < powers.size - 1
 
   (offset, level_db) = summit(powers[bin - 1], powers[bin], powers[bin + 1])
-  bin_hz = F64(rate) / F64(2 * powers.size)
-  hz = try to_pitch((F64(bin) + offset) * bin_hz, rate)
+  hz = try to_pitch((F64(bin) + offset) * bin_width_hz(powers, rate), rate)
   octave = 2 * bin + Int(offset > 0.25) - Int(offset < -0.25)
   octave_db = if octave < powers.size { decibels(powers[octave]) } else { silence_db }
   Peak { hz, level_db, octave_db }

@@ -12,6 +12,8 @@ const margin_hz = 20
 
 pub spec fn is_in_range(hz: Int, rate: Int) -> Bool { margin_hz <= hz <= rate / 2 - margin_hz }
 
+pub fn bin_width_hz(powers: [F64], rate: SampleRate) -> F64 { F64(rate) / F64(2 * powers.size) }
+
 // Returns the nearest whole pitch, unless howls aren't looked for there.
 pub fn to_pitch(hz: F64, rate: SampleRate) -> Hertz? {
   claim if result is some(pitch) { is_in_range(pitch, rate) }

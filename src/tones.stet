@@ -1,8 +1,8 @@
 // Finds the loud tones in a window that's long enough to tell each from the sound beside it. In the
 // short window, howls that are close in pitch run together, and so do a low howl and a surdo.
 
-import ./peaks { Peak, peak_at }
-import ./spectrum { decibels, greatest, is_in_range }
+import ./peaks { Peak, peak_at, unused_peak }
+import ./spectrum { bin_width_hz, decibels, greatest, is_in_range }
 import ./units { Hertz, SampleRate }
 import ./windows { tone_width_hz }
 
@@ -13,6 +13,8 @@ pub data Tone {
   // that the long one blurs.
   nearby_db: F64,
 }
+
+pub const unused_tone = Tone { peak: unused_peak, nearby_db: 0.0 }
 
 const nearby_hz = 35
 
@@ -57,7 +59,7 @@ pub fn find_tones(
 }
 
 fn level_near(hz: Hertz, powers: [F64], rate: SampleRate) -> F64 {
-  bin_hz = F64(rate) / 2.0 / F64(powers.size)
+  bin_hz = bin_width_hz(powers, rate)
   first = (F64(hz - nearby_hz) / bin_hz).ceil().to_int_clamped(0, powers.size)
   end = (F64(hz + nearby_hz) / bin_hz).ceil().to_int_clamped(first, powers.size)
   decibels(powers[first..end].sum() * bin_hz / tone_width_hz)
