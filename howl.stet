@@ -494,22 +494,22 @@ fn update_cuts(
 
   // No howl goes unanswered.
   claim every index in 0..tracker.peak_count() {
-    if tracker.howl(index, bank.settings) is some(peak) { Bank.suppress(_, peak.hz, _) called }
+    if tracker.howl(index, bank.settings) is some(peak) { Bank.answer_one(_, peak.hz, _) called }
   }
 
   claim every index in 0..beats.cluster_count() {
     every howl in beats.howls(index, bank.settings) {
-      if howl is some(peak) { Bank.suppress(_, peak.hz, _) called }
+      if howl is some(peak) { Bank.answer_one(_, peak.hz, _) called }
     }
   }
 
   claim every index in 0..drones.drone_count() {
-    if drones.howl(index, bank.settings) is some(peak) { Bank.suppress(_, peak.hz, _) called }
+    if drones.howl(index, bank.settings) is some(peak) { Bank.answer_one(_, peak.hz, _) called }
   }
 
   count = list_howls(tracker, beats, drones, bank.settings, edit howls)
   bank.age()
-  bank.answer(edit howls[..count])
+  bank.answer_all(edit howls[..count])
   bank.aim()
 }
 

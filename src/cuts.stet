@@ -257,8 +257,9 @@ fn Bank.can_move(self, index: Size, hz: Int) -> Bool {
   not @is_too_high(hz) and not @is_protected(hz) and not @is_crowded(hz, index)
 }
 
-// Answers all the howls that were heard in one hop, and leaves them in the order that it took them.
-pub fn Bank.answer(edit self, edit howls: [Peak]) {
+// Decides in which order one hop's howls get their turn, and gives each to `answer_one`. It leaves
+// them in that order.
+pub fn Bank.answer_all(edit self, edit howls: [Peak]) {
   proved require every howl in howls { can_tune_to(howl.hz, @settings.sample_rate) }
 
   claim every cut in @cuts() {
@@ -266,7 +267,7 @@ pub fn Bank.answer(edit self, edit howls: [Peak]) {
   }
 
   claim keeps_fixed(@cuts(), (old self).cuts())
-  claim every howl in old howls { Bank.suppress(_, howl.hz, _) called }
+  claim every howl in old howls { Bank.answer_one(_, howl.hz, _) called }
 
   // Those that have a cut go first, so that it isn't given up for another.
   var answered = 0
@@ -282,7 +283,7 @@ pub fn Bank.answer(edit self, edit howls: [Peak]) {
 
     if @cuts().any(cut => are_close(cut.hz, howls[index].hz)) {
       howls.swap(answered, index)
-      @suppress(howls[answered].hz, howls[answered].level_db)
+      @answer_one(howls[answered].hz, howls[answered].level_db)
       answered += 1
     }
   }
@@ -296,7 +297,7 @@ pub fn Bank.answer(edit self, edit howls: [Peak]) {
       any howl in howls { howl.hz == was.hz }
     }
 
-    invariant every i in 0..index { Bank.suppress(_, howls[i].hz, _) called }
+    invariant every i in 0..index { Bank.answer_one(_, howls[i].hz, _) called }
     invariant every cut in @cuts() {
       is_nothing_more(cut, (old self).cuts())
         or any howl in old howls { are_close(cut.hz, howl.hz) }
@@ -307,7 +308,7 @@ pub fn Bank.answer(edit self, edit howls: [Peak]) {
       howls.swap(index, index + offset)
     }
 
-    @suppress(howls[index].hz, howls[index].level_db)
+    @answer_one(howls[index].hz, howls[index].level_db)
   }
 }
 
@@ -317,8 +318,9 @@ fn find_first_in_line(howls: [Peak]) -> Size? {
   howls.find_min_by(howl => (howl.level_db < loudest.level_db - equally_loud_db, howl.hz))
 }
 
-// Answers a howl, by deepening the cut that's on it or else placing one.
-pub fn Bank.suppress(edit self, hz: Hertz, level_db: F64) {
+// Answers a howl whose turn has come. It renews the cut that's on it, or else places one, or else
+// gives up an idle one to make room. Failing those, the howl waits.
+fn Bank.answer_one(edit self, hz: Hertz, level_db: F64) {
   proved require can_tune_to(hz, @settings.sample_rate)
 
   claim every cut in @cuts() {
@@ -380,7 +382,7 @@ pub fn Bank.suppress(edit self, hz: Hertz, level_db: F64) {
   if @is_protected(hz) { return }
 
   if @find_cut_for(hz) is some(index) {
-    @deepen(index, hz, level_db)
+    @renew(index, hz, level_db)
   } else if @count < @slots.size {
     @place(hz, level_db)
   } else if @find_cut_to_give_up() is some(index) {
@@ -484,27 +486,39 @@ fn Bank.add(edit self, cut: Cut) {
   @count += 1
 }
 
-fn Bank.deepen(edit self, index: Size, hz: Hertz, level_db: F64) {
+// Answers a howl with a cut that's already there, which stops being idle, and may deepen and move.
+fn Bank.renew(edit self, index: Size, hz: Hertz, level_db: F64) {
   require index < @count
   proved require can_tune_to(hz, @settings.sample_rate)
   proved require not @is_protected(hz)
 
-  // A howl shifts as the singer moves. A live cut follows, unless it would land on another.
-  can_follow = not @slots[index].is_fixed() and not @is_crowded(hz, index)
+  is_first_in_hop = @slots[index].idle_ms > 0
+  @slots[index].idle_ms = 0
+  @slots[index].deepen(@settings.max_depth_db)
 
-  edit cut = @slots[index]
-  is_first_in_hop = cut.idle_ms > 0
-  cut.idle_ms = 0
-  if cut.unchanged_ms >= settling_ms {
-    cut.depth_db += min(deepening_db, @settings.max_depth_db - cut.depth_db)
-    cut.unchanged_ms = 0
-  }
-
-  // It only moves in a hop when its depth is set, and then it goes to the loudest of its howls.
+  // Of the howls that share the cut in this hop, it goes by the loudest.
   if is_first_in_hop or level_db >= @howl_levels_db[index] + louder_db {
     @howl_levels_db[index] = level_db
-    if can_follow and cut.unchanged_ms == 0 { cut.hz = hz }
+    if @can_follow(index, hz) { @slots[index].hz = hz }
   }
+}
+
+// Takes a cut one step deeper, if its last depth has had time to work.
+fn Cut.deepen(edit self, max_depth_db: Int) {
+  proved require 0 <= @depth_db <= max_depth_db
+
+  if @unchanged_ms < settling_ms { return }
+  @depth_db += min(deepening_db, max_depth_db - @depth_db)
+  @unchanged_ms = 0
+}
+
+// A howl drifts as the singer moves. A live cut follows it, but only in a hop when its depth is
+// set, and not onto another cut.
+fn Bank.can_follow(self, index: Size, hz: Hertz) -> Bool {
+  require index < @count
+
+  cut = @slots[index]
+  not cut.is_fixed() and cut.unchanged_ms == 0 and not @is_crowded(hz, index)
 }
 
 // Returns the index of the live cut that has been idle longest, if a howl may take it.

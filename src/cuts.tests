@@ -6,7 +6,7 @@ const usual = Settings { sample_rate: 48_000 }
 fn Bank.hear(edit self, heard: [(Hertz, F64)]) {
   var howls = heard.map(((hz, level_db)) => Peak { hz, level_db })
   @age()
-  @answer(edit howls)
+  @answer_all(edit howls)
 }
 
 // Lets some time pass, with the same, equally loud howls in every hop.
