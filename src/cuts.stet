@@ -3,7 +3,7 @@
 import ./notch { Notch, can_tune_to, width_hz }
 import ./peaks { Peak }
 import ./settings { Band, Settings, find_problem }
-import ./units { Hertz, SampleRate, hop_ms }
+import ./units { Hertz, SampleRate, hop_ms, max_hz }
 import ./wild { is_audio }
 
 const first_depth_db = 6
@@ -63,7 +63,8 @@ pub type Bank {
   // The first `count` slots are in use, and each has the notch at the same index.
   slots: List<Cut>,
   notches: List<Notch>,
-  // For each cut that has answered a howl in this hop, the level of the one that it goes by.
+  // For each cut that has answered a howl in this hop, the level of the one that it goes by. A
+  // cut's first howl in a hop overwrites this, so it means nothing from one hop to the next.
   howl_levels_db: List<F64>,
   count: Size = 0,
   pub readonly is_in_sound_check: Bool = false,
@@ -183,7 +184,8 @@ pub fn Bank.shift(edit self, thousandths: Int) -> Int {
       }
     }
 
-    decreases front + 384_000
+    // The front keeps going back, and no cut's lead is below -max_hz.
+    decreases front + max_hz
 
     front = @slots[index].lead(shift)
     hz = shifted_hz(@slots[index].hz, shift)
@@ -580,6 +582,7 @@ spec fn is_a_hop_older(cut: Cut, was: Cut, settings: Settings, is_in_sound_check
 fn Bank.remove(edit self, index: Size) {
   require index < @count
 
+  // Cuts are only removed before a hop's howls are answered, so `howl_levels_db` needn't follow.
   @count -= 1
   @slots.swap(index, @count)
   @notches.swap(index, @count)

@@ -3,8 +3,11 @@
 pub const min_sample_rate = 8000
 pub const max_sample_rate = 768_000
 
+// No sample rate can carry a higher pitch.
+pub const max_hz = max_sample_rate / 2
+
 pub type SampleRate = Int where min_sample_rate <= it <= max_sample_rate
-pub type Hertz = Int where 0 <= it <= max_sample_rate / 2
+pub type Hertz = Int where 0 <= it <= max_hz
 
 // Time passes in hops. At the end of each, the spectra are examined, and the cuts may change.
 pub const hop_ms = 10
