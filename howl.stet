@@ -8,10 +8,10 @@ import ./src/analyzer { Analyzer }
 import ./src/beat_tracker { BeatTracker, has_persisted_in_cluster }
 import ./src/clusters { Cluster }
 import ./src/cuts {
-  Bank, Cut, Outcome, are_close, count_moved, is_nothing_more, keeps_all_but_pitch, keeps_fixed,
+  Bank, Cut, are_close, count_moved, is_nothing_more, keeps_all_but_pitch, keeps_fixed,
 }
 import ./src/drone_tracker { DroneTracker, has_persisted_as_tone }
-import ./src/loading { PresetLine, all_fit, is_cut_for, load_entries }
+import ./src/loading { Outcome, PresetLine, all_fit, is_cut_for, load_entries }
 import ./src/peak_tracker { PeakTracker, has_persisted_as_peak }
 import ./src/peaks { Peak, unused_peak }
 import ./src/preset { BadPreset, Entry, fixed_by_pitch, parse, preset_of }

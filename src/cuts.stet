@@ -44,16 +44,6 @@ pub data Cut {
 // A fixed cut is only moved by a shift, is never given up, and is only released down to its floor.
 export fn Cut.is_fixed(self) -> Bool { @floor_db > 0 }
 
-// What can become of a preset's cut. It gets the first of these that applies.
-pub table Outcome | is_loaded: Bool | message: Str {
-  too_high        | false           | "left out, since its pitch isn't below half the sample rate"
-  protected       | false           | "left out, since it would reach a protected band"
-  too_close       | false           | "left out, since it's close enough to share a cut that's already loaded"
-  no_room         | false           | "left out, since there's no room for more cuts"
-  loaded_at_limit | true            | "loaded at the depth limit, since it was deeper"
-  loaded          | true            | "loaded as written"
-}
-
 // A howl that found no room, and no cut to take.
 type WaitingHowl { hz: Hertz, level_db: F64, age_ms: Int = 0 }
 
@@ -104,6 +94,8 @@ pub fn Bank.new(settings: Settings, protected_bands: [Band]) -> Bank {
 
 pub fn Bank.cuts(self) -> [Cut] { @slots[..@count] }
 
+pub fn Bank.has_room(self) -> Bool { @count < @slots.size }
+
 pub fn Bank.waiting_howl(self) -> Hertz? { @waiting?.hz }
 
 // Says that a cut is neither new, nor moved, nor deeper than it was among the `earlier` ones.
@@ -116,26 +108,6 @@ pub spec fn keeps_fixed(cuts: [Cut], earlier: [Cut]) -> Bool {
   every was in earlier {
     was.floor_db == 0 or any cut in cuts { cut.hz == was.hz and cut.floor_db == was.floor_db }
   }
-}
-
-// Adds a fixed cut from a preset, as far as the crew's limits allow.
-pub fn Bank.load(edit self, hz: Int, floor_db: Int) -> Outcome {
-  require hz >= 1 and floor_db >= 1
-
-  // A cut is only left out for a reason.
-  claim result.is_loaded
-    == ((old self).allows(hz)
-      and old @count < @settings.max_cuts
-      and every cut in (old self).cuts() { not are_close(cut.hz, hz) })
-
-  if @is_too_high(hz) { return :too_high }
-  if @is_protected(hz) { return :protected }
-  if @cuts().any(cut => are_close(cut.hz, hz)) { return :too_close }
-  if @count == @slots.size { return :no_room }
-
-  depth_db = min(floor_db, @settings.max_depth_db)
-  @add(Cut { hz, depth_db, floor_db: depth_db, idle_ms: 0, unchanged_ms: 0 })
-  if depth_db < floor_db { :loaded_at_limit } else { :loaded }
 }
 
 pub fn Bank.start_sound_check(edit self) { @is_in_sound_check = true }
@@ -306,7 +278,7 @@ pub fn Bank.answer_all(edit self, edit howls: [Peak]) {
     }
 
     // Once the list is full, their order makes no difference.
-    if @count < @slots.size and find_first_in_line(howls[index..]) is some(offset) {
+    if @has_room() and find_first_in_line(howls[index..]) is some(offset) {
       howls.swap(index, index + offset)
     }
 
@@ -385,7 +357,7 @@ fn Bank.answer_one(edit self, hz: Hertz, level_db: F64) {
 
   if @find_cut_for(hz) is some(index) {
     @renew(index, hz, level_db)
-  } else if @count < @slots.size {
+  } else if @has_room() {
     @place(hz, level_db)
   } else if @find_cut_to_give_up() is some(index) {
     // It fades out, so its slot is free a hop from now.
@@ -433,7 +405,7 @@ spec fn Bank.must_wait(self, hz: Hertz) -> Bool {
   @lacks_room_for(hz) and every cut in @cuts() { not @may_give_up(cut) }
 }
 
-fn Bank.is_too_high(self, hz: Int) -> Bool { hz >= @settings.sample_rate.ceil_div(2) }
+pub fn Bank.is_too_high(self, hz: Int) -> Bool { hz >= @settings.sample_rate.ceil_div(2) }
 
 // Returns true if the cut at `index` would land on another by moving to this pitch.
 fn Bank.is_crowded(self, hz: Hertz, index: Size) -> Bool {
@@ -442,7 +414,7 @@ fn Bank.is_crowded(self, hz: Hertz, index: Size) -> Bool {
   @cuts().any(other => other.hz != @slots[index].hz and are_close(other.hz, hz))
 }
 
-fn Bank.is_protected(self, hz: Hertz) -> Bool {
+pub fn Bank.is_protected(self, hz: Hertz) -> Bool {
   // A howl isn't left alone for a band that its cut wouldn't reach.
   claim if result {
     any band in @protected_bands {
@@ -466,7 +438,7 @@ pub fn are_close(a: Hertz, b: Hertz) -> Bool {
 }
 
 fn Bank.place(edit self, hz: Hertz, level_db: F64) {
-  require @count < @slots.size
+  require @has_room()
   proved require can_tune_to(hz, @settings.sample_rate)
   proved require not @is_protected(hz)
   proved require every i in 0..@count { not are_close(@slots[i].hz, hz) }
@@ -476,11 +448,11 @@ fn Bank.place(edit self, hz: Hertz, level_db: F64) {
   @add(Cut { hz, depth_db, idle_ms: 0, unchanged_ms: 0 })
 }
 
-fn Bank.add(edit self, cut: Cut) {
-  require @count < @slots.size
+pub fn Bank.add(edit self, cut: Cut) {
+  require @has_room()
   proved require can_tune_to(cut.hz, @settings.sample_rate)
   proved require not @is_protected(cut.hz)
-  proved require every i in 0..@count { not are_close(@slots[i].hz, cut.hz) }
+  proved require every other in @cuts() { not are_close(other.hz, cut.hz) }
   proved require 0 <= cut.floor_db <= cut.depth_db <= @settings.max_depth_db
 
   @slots[@count] = cut

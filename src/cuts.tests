@@ -1,3 +1,4 @@
+import ./loading { load_cut }
 import ./sounds { level_of, tone }
 
 const usual = Settings { sample_rate: 48_000 }
@@ -320,7 +321,7 @@ test "a howl that's back keeps its idle cut, even from a louder one in the same 
 // Fixes a cut at each pitch, and returns where each is after a shift.
 fn after_shift(pitches: [Int], thousandths: Int, bands: [Band] = []) -> List<Int> {
   var bank = Bank.new(usual, bands)
-  for hz in pitches { expect bank.load(hz, 6) == :loaded }
+  for hz in pitches { expect load_cut(edit bank, hz, 6) == :loaded }
   _ = bank.shift(thousandths)
   bank.cuts().map(cut => Int(cut.hz))
 }
@@ -346,7 +347,7 @@ test "of two cuts that a shift would bring too close, only the one in front move
 test "a cut is shifted right up to half the sample rate, even an odd one" {
   (sample_rate, hz) = each((48_000, 23_976), (48_001, 24_000))
   var bank = Bank.new(Settings { sample_rate }, [])
-  _ = bank.load(23_976, 6)
+  _ = load_cut(edit bank, 23_976, 6)
   _ = bank.shift(1)
   expect bank.floors() == [(hz, 6)]
 }
@@ -366,7 +367,11 @@ test "shifting agrees with a plain model" (
   band = Band { low_hz: protected_hz - drop, high_hz: protected_hz - drop }
   var bank = Bank.new(Settings { sample_rate: 8000, max_cuts: 100 }, [band])
   for (hz, is_fixed) in written {
-    if is_fixed { _ = bank.load(hz - drop, 1 + hz % 18) } else { bank.run(10, [hz - drop]) }
+    if is_fixed {
+      _ = load_cut(edit bank, hz - drop, 1 + hz % 18)
+    } else {
+      bank.run(10, [hz - drop])
+    }
   }
 
   for thousandths in shifts {

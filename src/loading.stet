@@ -1,8 +1,18 @@
 // Fits a preset's cuts to the crew's settings, which may have changed since it was saved.
 
-import ./cuts { Bank, Cut, Outcome, are_close }
+import ./cuts { Bank, Cut, are_close }
 import ./preset { Entry }
 import ./settings { Settings }
+
+// What can become of a preset's cut. It gets the first of these that applies.
+pub table Outcome | is_loaded: Bool | message: Str {
+  too_high        | false           | "left out, since its pitch isn't below half the sample rate"
+  protected       | false           | "left out, since it would reach a protected band"
+  too_close       | false           | "left out, since it's close enough to share a cut that's already loaded"
+  no_room         | false           | "left out, since there's no room for more cuts"
+  loaded_at_limit | true            | "loaded at the depth limit, since it was deeper"
+  loaded          | true            | "loaded as written"
+}
 
 // What became of one of a preset's cuts.
 pub data PresetLine { line_number: Int, hz: Int, outcome: Outcome }
@@ -58,10 +68,30 @@ pub fn load_entries(edit bank: Bank, entries: [Entry]) -> List<PresetLine> {
       every k in 0..done { lines[order[k]].outcome.is_loaded }
     }
 
-    lines[index].outcome = bank.load(entries[index].hz, entries[index].floor_db)
+    lines[index].outcome = load_cut(edit bank, entries[index].hz, entries[index].floor_db)
   }
 
   lines
+}
+
+// Adds one fixed cut, as far as the crew's limits allow.
+pub fn load_cut(edit bank: Bank, hz: Int, floor_db: Int) -> Outcome {
+  require hz >= 1 and floor_db >= 1
+
+  // A cut is only left out for a reason.
+  claim result.is_loaded
+    == ((old bank).allows(hz)
+      and (old bank).cuts().size < bank.settings.max_cuts
+      and every cut in (old bank).cuts() { not are_close(cut.hz, hz) })
+
+  if bank.is_too_high(hz) { return :too_high }
+  if bank.is_protected(hz) { return :protected }
+  if bank.cuts().any(cut => are_close(cut.hz, hz)) { return :too_close }
+  if not bank.has_room() { return :no_room }
+
+  depth_db = min(floor_db, bank.settings.max_depth_db)
+  bank.add(Cut { hz, depth_db, floor_db: depth_db, idle_ms: 0, unchanged_ms: 0 })
+  if depth_db < floor_db { :loaded_at_limit } else { :loaded }
 }
 
 pub spec fn all_fit(entries: [Entry], bank: Bank) -> Bool {

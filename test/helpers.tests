@@ -1,7 +1,8 @@
 // What the tests of a whole catcher share. The sounds that they play are in src/sounds.tests.
 
 import ../howl { Catcher }
-import ../src/cuts { Cut, Outcome }
+import ../src/cuts { Cut }
+import ../src/loading { Outcome }
 import ../src/settings { Band, Settings }
 import ../src/sounds { howling, level_of, silence }
 
