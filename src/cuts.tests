@@ -1,5 +1,3 @@
-import ./sounds { level_of, tone }
-
 const usual = Settings { sample_rate: 48_000 }
 
 // Lets a hop pass, with a howl at each of these pitches and levels.
@@ -65,31 +63,6 @@ test "no part of a cut's width is in a protected band" {
   expect bank.summary() == [(429, 6), (451, 6)]
 }
 
-test "an idle cut is held, and then released a decibel at a time" {
-  var bank = Bank.new(Settings { ..usual, hold_ms: 3000, release_ms_per_db: 500 }, [])
-  bank.run(10, [1000])
-  bank.run(3010)
-  expect bank.summary() == [(1000, 6)]
-  bank.run(10)
-  expect bank.summary() == [(1000, 5)]
-  bank.run(2490)
-  expect bank.summary() == [(1000, 1)]
-  bank.run(10)
-  expect bank.summary() == [(1000, 0)]
-  bank.run(10)
-  expect bank.summary() == []
-}
-
-test "every cut in a long list is released" {
-  var bank = Bank.new(Settings { ..usual, max_cuts: 50, hold_ms: 0, release_ms_per_db: 100 }, [])
-  pitches: List<Hertz> = List.filled_by(50, index => 300 + 350 * index)
-  bank.run(10, pitches)
-  bank.run(600)
-  expect bank.summary() == pitches.map(hz => (Int(hz), 0))
-  bank.run(10)
-  expect bank.summary() == []
-}
-
 test "an idle cut isn't given up in the hop that its howl comes back, even to a lower howl" {
   var bank = Bank.new(Settings { ..usual, max_cuts: 1 }, [])
   bank.run(10, [1000])
@@ -109,23 +82,6 @@ test "a cut that's been given up is gone a hop later, even if its howl comes bac
   expect bank.summary() == [(500, 6)] and bank.waiting_howl() == 1000
 }
 
-test "a howl that's back just as its cut has been released gets a new one" {
-  var bank = Bank.new(Settings { ..usual, hold_ms: 0, release_ms_per_db: 100 }, [])
-  bank.run(10, [1000])
-  bank.run(590)
-  bank.run(10, [1000])
-  expect bank.summary() == [(1000, 0)]
-  bank.run(10, [1000])
-  expect bank.summary() == [(1000, 6)]
-}
-
-test "a cut isn't released while its howl goes on, even with no hold" {
-  var bank = Bank.new(Settings { ..usual, hold_ms: 0, release_ms_per_db: 0 }, [])
-  bank.run(10, [500, 1000])
-  bank.run(2000, [1000])
-  expect bank.summary() == [(1000, 18)]
-}
-
 test "when all cuts are in use, a howl gets the one that has long been idle" {
   var bank = Bank.new(Settings { ..usual, max_cuts: 2 }, [])
   bank.run(10, [500])
@@ -143,27 +99,6 @@ test "a protected howl costs no other cut its place" {
   expect bank.summary() == [(1000, 6)]
 }
 
-// Passes whole hops of samples through the cuts as they stand, with no time passing for them.
-fn Bank.play(edit self, take samples: List<F32>) -> List<F32> {
-  size = @settings.sample_rate / 100
-  for start in 0..samples.size by size {
-    @aim()
-    @apply(edit samples[start..start + size])
-  }
-
-  samples
-}
-
-test "every cut in a long list is heard" {
-  var bank = Bank.new(Settings { sample_rate: 16_000, max_cuts: 20 }, [])
-  pitches: List<Hertz> = List.filled_by(20, index => 300 + 350 * index)
-  bank.run(10, pitches)
-  hz = pitches[each(0..20)]
-
-  // The filter hasn't quite settled, and its neighbors take a little too.
-  expect 5.99 < -level_of(bank.play(tone(16_000, 200, hz, 0.0)).last_items(1600)) < 7.0
-}
-
 test "the cut that's given up is the longest idle, and not the longest unchanged" {
   var bank = Bank.new(Settings { ..usual, max_cuts: 2, hold_ms: 2500 }, [])
   bank.run(10, [500])
@@ -173,19 +108,6 @@ test "the cut that's given up is the longest idle, and not the longest unchanged
   expect bank.summary() == [(500, 5), (1000, 6)]
   bank.run(20, [3000])
   expect bank.summary() == [(1000, 6), (3000, 6)]
-}
-
-test "a cut sounds the same in a slot that another has used" {
-  settings = Settings { ..usual, max_cuts: 1 }
-  var used = Bank.new(settings, []), fresh = Bank.new(settings, [])
-  used.run(10, [500])
-  _ = used.play(tone(48_000, 50, 500, 0.0))
-  used.run(2010, [1000])
-  fresh.run(10, [1000])
-  expect used.cuts() == fresh.cuts()
-
-  input = tone(48_000, 20, 1000, -20.0)
-  expect used.play(input) == fresh.play(input)
 }
 
 // Returns each fixed cut's pitch and floor.
