@@ -5,28 +5,21 @@
 must not panic
 
 import ./src/analyzer { Analyzer }
-import ./src/beat_tracker { BeatTracker, has_persisted_in_cluster }
-import ./src/clusters { Cluster }
 import ./src/cuts {
   Bank, Cut, are_close, count_moved, is_nothing_more, keeps_all_but_pitch, keeps_fixed,
 }
-import ./src/drone_tracker { DroneTracker, has_persisted_as_tone }
 import ./src/loading { Outcome, PresetLine, all_fit, is_cut_for, load_entries }
-import ./src/peak_tracker { PeakTracker, has_persisted_as_peak }
 import ./src/peaks { Peak, unused_peak }
 import ./src/preset { BadPreset, Entry, fixed_by_pitch, parse, preset_of }
 import ./src/settings { BadSettings, Band, Settings, find_problem }
-import ./src/spectrum { is_in_range }
-import ./src/tones { Tone }
+import ./src/trackers { Trackers }
 import ./src/units { Hertz, hop_size }
 import ./src/wild { copy_audio, is_audio, replace_audio, silenced }
 
 // Looks after one channel.
 pub type Catcher {
   analyzer: Analyzer,
-  tracker: PeakTracker,
-  beats: BeatTracker,
-  drones: DroneTracker,
+  trackers: Trackers,
   bank: Bank,
   hop_size: Size,
   left_in_hop: Size,
@@ -43,9 +36,8 @@ pub type Catcher {
   // Each of those lists, as any shifts before the next spectrum left it.
   shifted_history: ProofOnly<List<List<Cut>>>,
 } where 1 <= left_in_hop <= hop_size and audio.size == hop_size
-  claim @tracker.capacity == @analyzer.max_peaks() and @beats.capacity == @tracker.capacity
-  claim @drones.capacity == @analyzer.max_tones()
-  claim @howls.size == most_howls(@tracker, @beats, @drones)
+  claim @trackers.are_sized_for(@analyzer)
+  claim @howls.size == @trackers.most_howls()
   claim @analyzer.rate == @bank.settings.sample_rate
   // What's heard is what's listed.
   claim @bank.is_aimed()
@@ -54,10 +46,8 @@ pub type Catcher {
   // The crew's limits stay as they were given.
   claim @bank.settings == @given_settings and @bank.protected_bands == @given_bands
   claim find_problem(@bank.settings, @bank.protected_bands) is none
-  claim @beats.spectra.size == @tracker.spectra.size
-    and @drones.spectra.size == @tracker.spectra.size
   // Between spectra, a cut may be fixed, freed or shifted, but its depth stays as it is.
-  claim @history.size == @tracker.spectra.size + 1
+  claim @history.size == @trackers.hops() + 1
     and @shifted_history.size == @history.size
     and sound_the_same(@bank.cuts(), @shifted_history[@history.size - 1])
   claim every k in 0..@history.size { are_as_deep(@shifted_history[k], @history[k]) }
@@ -68,14 +58,7 @@ pub type Catcher {
   // Apart from shifts, a cut is only placed, moved or deepened for a peak that had lasted the
   // persistence time by then.
   claim every k in 1..@history.size {
-    are_earned(
-      @history[k],
-      @shifted_history[k - 1],
-      @tracker.spectra[..k],
-      @beats.spectra[..k],
-      @drones.spectra[..k],
-      @bank.settings.persistence_ms,
-    )
+    are_earned(@history[k], @shifted_history[k - 1], @trackers, k, @bank.settings.persistence_ms)
   }
 
 spec fn sound_the_same(cuts: [Cut], others: [Cut]) -> Bool {
@@ -88,33 +71,22 @@ spec fn are_as_deep(cuts: [Cut], others: [Cut]) -> Bool {
   cuts.size == others.size and every i, cut in cuts { cut.depth_db == others[i].depth_db }
 }
 
-// Says that each cut that's new, moved or deeper than in `earlier` is on a peak that has persisted,
-// by itself, in a cluster or as a tone.
+// Says that each cut that's new, moved or deeper than in `earlier` is on a peak that had persisted
+// by the end of the trackers' first `hops` hops.
 spec fn are_earned(
   cuts: [Cut],
   earlier: [Cut],
-  peaks: [[Peak]],
-  clusters: [[Cluster]],
-  tones: [[Tone]],
+  trackers: Trackers,
+  hops: Int,
   persistence_ms: Int,
 ) -> Bool {
+  require 0 <= hops <= trackers.hops()
+
   every cut in cuts {
     is_nothing_more(cut, earlier) or any hz: Hertz {
-      are_close(cut.hz, hz) and has_persisted_anywhere(peaks, clusters, tones, hz, persistence_ms)
+      are_close(cut.hz, hz) and trackers.had_persisted(hz, persistence_ms, hops)
     }
   }
-}
-
-spec fn has_persisted_anywhere(
-  peaks: [[Peak]],
-  clusters: [[Cluster]],
-  tones: [[Tone]],
-  hz: Hertz,
-  ms: Int,
-) -> Bool {
-  has_persisted_as_peak(peaks, hz, ms)
-    or has_persisted_in_cluster(clusters, hz, ms)
-    or has_persisted_as_tone(tones, hz, ms)
 }
 
 // Returns settings for the crew to start from.
@@ -177,16 +149,12 @@ fn Catcher.starting_with(settings: Settings, protected_bands: [Band], entries: [
   bank.aim()
 
   analyzer = Analyzer.new(settings.sample_rate, settings.threshold_db, settings.loud_db)
-  tracker = PeakTracker.new(analyzer.max_peaks())
-  beats = BeatTracker.new(analyzer.max_peaks())
-  drones = DroneTracker.new(analyzer.max_tones())
-  howls = List.filled(most_howls(tracker, beats, drones), unused_peak)
+  trackers = Trackers.new(analyzer)
+  howls = List.filled(trackers.most_howls(), unused_peak)
   size = hop_size(settings.sample_rate)
   Catcher {
     analyzer,
-    tracker,
-    beats,
-    drones,
+    trackers,
     bank,
     hop_size: size,
     left_in_hop: size,
@@ -366,7 +334,7 @@ export fn Catcher.process(edit self, edit samples: [F32]) {
   }
 
   // A spectrum is examined after each hop of samples, and at no other time.
-  claim (@tracker.spectra.size - old @tracker.spectra.size) * @hop_size
+  claim (@trackers.hops() - (old @trackers).hops()) * @hop_size
     == samples.size + @left_in_hop - old @left_in_hop
 
   // Whatever the audio, a fixed cut keeps its pitch and its floor, and a sound check stays on or
@@ -387,7 +355,7 @@ export fn Catcher.process(edit self, edit samples: [F32]) {
 
   var done = 0
   while done < samples.size {
-    invariant (@tracker.spectra.size - old @tracker.spectra.size) * @hop_size
+    invariant (@trackers.hops() - (old @trackers).hops()) * @hop_size
       == done + @left_in_hop - old @left_in_hop
     invariant @shifted_history == old @shifted_history + @history[old @history.size..]
 
@@ -436,9 +404,7 @@ fn Catcher.process_within_hop(edit self, edit samples: [F32]) {
 }
 
 fn Catcher.end_hop(edit self) {
-  claim identical(@tracker.spectra, old @tracker.spectra + [@analyzer.peaks()])
-  claim identical(@beats.spectra, old @beats.spectra + [@analyzer.clusters()])
-  claim identical(@drones.spectra, old @drones.spectra + [@analyzer.tones()])
+  claim @trackers.are_a_hop_on_from(old @trackers, @analyzer)
   claim @history == old @history + [@cuts()]
   claim @shifted_history == old @shifted_history + [@cuts()]
 
@@ -446,143 +412,34 @@ fn Catcher.end_hop(edit self) {
   claim update_cuts.calls.size == 1 and Bank.age.calls.size == 1
 
   @analyzer.analyze()
-  @tracker.follow(@analyzer.peaks(), @bank.settings)
-  @beats.follow(@analyzer.clusters(), @analyzer.peaks(), @bank.settings)
-  @drones.follow(@analyzer.tones(), @analyzer.peaks(), @bank.settings)
-  update_cuts(edit @bank, @tracker, @beats, @drones, edit @howls)
+  @trackers.follow(@analyzer, @bank.settings)
+  update_cuts(edit @bank, @trackers, edit @howls)
 
-  // These steps keep the proof quick.
-  prove every k in 1..@history.size {
-    identical(@tracker.spectra[..k], (old @tracker.spectra)[..k])
-      and identical(@beats.spectra[..k], (old @beats.spectra)[..k])
-      and identical(@drones.spectra[..k], (old @drones.spectra)[..k])
-  }
-
-  prove identical(@tracker.spectra[..@history.size], @tracker.spectra)
-  prove identical(@beats.spectra[..@history.size], @beats.spectra)
-  prove identical(@drones.spectra[..@history.size], @drones.spectra)
   @history = proof_only(@history + [@bank.cuts()])
   @shifted_history = proof_only(@shifted_history + [@bank.cuts()])
 }
 
-// Lets a hop's time pass for the cuts, and answers the howls in the latest spectrum.
-fn update_cuts(
-  edit bank: Bank,
-  tracker: PeakTracker,
-  beats: BeatTracker,
-  drones: DroneTracker,
-  edit howls: [Peak],
-) {
-  require howls.size == most_howls(tracker, beats, drones)
-  proved require tracker.spectra.last() is some(peaks)
-    and every peak in peaks { is_in_range(peak.hz, bank.settings.sample_rate) }
-  proved require beats.spectra.last() is some(clusters)
-    and every cluster in clusters { cluster.is_in_range(bank.settings.sample_rate) }
-  proved require drones.spectra.last() is some(tones)
-    and every tone in tones { is_in_range(tone.peak.hz, bank.settings.sample_rate) }
+// Lets a hop's time pass for the cuts, and answers that hop's howls.
+fn update_cuts(edit bank: Bank, trackers: Trackers, edit howls: [Peak]) {
+  require howls.size == trackers.most_howls()
+  proved require trackers.are_in_range(bank.settings.sample_rate)
 
   claim are_earned(
     bank.cuts(),
     (old bank).cuts(),
-    tracker.spectra,
-    beats.spectra,
-    drones.spectra,
+    trackers,
+    trackers.hops(),
     bank.settings.persistence_ms,
   )
-
   claim keeps_fixed(bank.cuts(), (old bank).cuts())
 
   // No howl goes unanswered.
-  claim every index in 0..tracker.peak_count() {
-    if tracker.howl(index, bank.settings) is some(peak) { Bank.answer_one(_, peak.hz, _) called }
+  claim every hz: Hertz {
+    if trackers.hear_howl_at(hz, bank.settings) { Bank.answer_one(_, hz, _) called }
   }
 
-  claim every index in 0..beats.cluster_count() {
-    every howl in beats.howls(index, bank.settings) {
-      if howl is some(peak) { Bank.answer_one(_, peak.hz, _) called }
-    }
-  }
-
-  claim every index in 0..drones.drone_count() {
-    if drones.howl(index, bank.settings) is some(peak) { Bank.answer_one(_, peak.hz, _) called }
-  }
-
-  count = list_howls(tracker, beats, drones, bank.settings, edit howls)
+  count = trackers.list_howls(bank.settings, edit howls)
   bank.age()
   bank.answer_all(edit howls[..count])
   bank.aim()
-}
-
-// A cluster may be two howls.
-fn most_howls(tracker: PeakTracker, beats: BeatTracker, drones: DroneTracker) -> Int {
-  tracker.capacity + 2 * beats.capacity + drones.capacity
-}
-
-// Writes the howls in the latest spectrum, and returns how many there are.
-fn list_howls(
-  tracker: PeakTracker,
-  beats: BeatTracker,
-  drones: DroneTracker,
-  settings: Settings,
-  edit found: [Peak],
-) -> Size {
-  require found.size == most_howls(tracker, beats, drones)
-
-  claim result <= found.size
-  claim every i in 0..result {
-    has_persisted_anywhere(
-      tracker.spectra,
-      beats.spectra,
-      drones.spectra,
-      found[i].hz,
-      settings.persistence_ms,
-    )
-  }
-
-  // None is left out.
-  claim every index in 0..tracker.peak_count() {
-    if tracker.howl(index, settings) is some(peak) {
-      any i in 0..result { found[i].hz == peak.hz }
-    }
-  }
-
-  claim every index in 0..beats.cluster_count() {
-    every howl in beats.howls(index, settings) {
-      if howl is some(peak) {
-        any i in 0..result { found[i].hz == peak.hz }
-      }
-    }
-  }
-
-  claim every index in 0..drones.drone_count() {
-    if drones.howl(index, settings) is some(peak) {
-      any i in 0..result { found[i].hz == peak.hz }
-    }
-  }
-
-  var count = 0
-  for index in 0..tracker.peak_count() {
-    if tracker.howl(index, settings) is some(peak) {
-      found[count] = peak
-      count += 1
-    }
-  }
-
-  for index in 0..beats.cluster_count() {
-    for howl in beats.howls(index, settings) {
-      if howl is some(peak) {
-        found[count] = peak
-        count += 1
-      }
-    }
-  }
-
-  for index in 0..drones.drone_count() {
-    if drones.howl(index, settings) is some(peak) {
-      found[count] = peak
-      count += 1
-    }
-  }
-
-  count
 }
