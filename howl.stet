@@ -4,6 +4,8 @@
 // A panic would take the whole mixer down.
 must not panic
 
+part src/proofs/howl
+
 import ./src/analyzer { Analyzer }
 import ./src/cuts {
   Bank, Cut, are_close, count_moved, is_nothing_more, keeps_all_but_pitch, keeps_fixed,
@@ -61,34 +63,6 @@ pub type Catcher {
     are_earned(@history[k], @shifted_history[k - 1], @trackers, k, @bank.settings.persistence_ms)
   }
 
-spec fn sound_the_same(cuts: [Cut], others: [Cut]) -> Bool {
-  cuts.size == others.size and every i, cut in cuts {
-    cut.hz == others[i].hz and cut.depth_db == others[i].depth_db
-  }
-}
-
-spec fn are_as_deep(cuts: [Cut], others: [Cut]) -> Bool {
-  cuts.size == others.size and every i, cut in cuts { cut.depth_db == others[i].depth_db }
-}
-
-// Says that each cut that's new, moved or deeper than in `earlier` is on a peak that had persisted
-// by the end of the trackers' first `hops` hops.
-spec fn are_earned(
-  cuts: [Cut],
-  earlier: [Cut],
-  trackers: Trackers,
-  hops: Int,
-  persistence_ms: Int,
-) -> Bool {
-  require 0 <= hops <= trackers.hops()
-
-  every cut in cuts {
-    is_nothing_more(cut, earlier) or any hz: Hertz {
-      are_close(cut.hz, hz) and trackers.had_persisted(hz, persistence_ms, hops)
-    }
-  }
-}
-
 // Returns settings for the crew to start from.
 export fn default_settings(sample_rate: Int) -> Settings { Settings { sample_rate } }
 
@@ -128,76 +102,57 @@ export fn Catcher.load(settings: Settings, protected_bands: [Band], text: [u8]) 
   Catcher.starting_with(settings, protected_bands, parse(text))
 }
 
-spec fn Catcher.has_loaded(self, entries: [Entry]) -> Bool {
-  every cut in @cuts() {
-    any entry in entries { is_cut_for(cut, entry, @bank.settings) }
-  }
-    and if all_fit(entries, @bank) {
-      every entry in entries {
-        any cut in @cuts() { is_cut_for(cut, entry, @bank.settings) }
-      }
-    }
-}
-
-fn Catcher.starting_with(settings: Settings, protected_bands: [Band], entries: [Entry]) -> Catcher {
-  require find_problem(settings, protected_bands) is none
-
-  claim result.has_loaded(entries)
-
-  var bank = Bank.new(settings, protected_bands)
-  preset_lines = load_entries(edit bank, entries)
-  bank.aim()
-
-  analyzer = Analyzer.new(settings.sample_rate, settings.threshold_db, settings.loud_db)
-  trackers = Trackers.new(analyzer)
-  howls = List.filled(trackers.most_howls(), unused_peak)
-  size = hop_size(settings.sample_rate)
-  Catcher {
-    analyzer,
-    trackers,
-    bank,
-    hop_size: size,
-    left_in_hop: size,
-    audio: List.filled(size, F32(0)),
-    howls,
-    preset_lines,
-    given_settings: proof_only(settings),
-    given_bands: proof_only(protected_bands),
-    history: proof_only([bank.cuts()]),
-    shifted_history: proof_only([bank.cuts()]),
-  }
-}
-
-// Saving, then loading with the same settings and bands, gives back the same fixed pitches and
-// floors, and no other cuts. Nothing calls this, since it's only here for its claim.
-pub fn survives_a_save(catcher: Catcher) -> ProofOnly<Bool> {
-  claim succeeds and result
-
-  saved = preset_of(catcher.cuts())
-
-  spec fixed = fixed_by_pitch(catcher.cuts())
-  prove catcher.cuts().all_distinct(cut => cut.hz)
-  prove every cut in fixed {
-    catcher.bank.allows(cut.hz) and 1 <= cut.floor_db <= catcher.bank.settings.max_depth_db
-  }
-
-  prove every i, cut in fixed {
-    every j, other in fixed { i == j or not are_close(cut.hz, other.hz) }
-  }
-
-  loaded = Catcher.load(catcher.bank.settings, catcher.bank.protected_bands, saved)
-  prove all_fit(parse(saved), loaded.bank)
-  prove keeps_fixed(loaded.cuts(), fixed)
-  prove keeps_fixed(fixed, loaded.cuts())
-  proof_only(
-    keeps_fixed(loaded.cuts(), catcher.cuts())
-      and keeps_fixed(catcher.cuts(), loaded.cuts())
-      and every cut in loaded.cuts() { cut.floor_db > 0 }
-  )
-}
-
 // Returns what became of each of the preset's cuts, in the text's order.
 export fn Catcher.preset_report(self) -> [PresetLine] { @preset_lines }
+
+// Filters the next samples of the stream in place, with no delay. Full scale is 1.0. A block can
+// have any size, and how the stream is divided into blocks makes no difference. A sample that isn't
+// from -16 to 16 is left as it is, and counts as silence.
+export fn Catcher.process(edit self, edit samples: [F32]) {
+  // If no cut was active at any time during the block, samples pass through exactly.
+  claim if every k in old @history.size - 1..@history.size { @history[k].is_empty() } {
+    identical(samples, old samples)
+  }
+
+  // So they always do if the crew allows no cuts.
+  claim if @bank.settings.max_cuts == 0 { identical(samples, old samples) }
+
+  // A sample that isn't from -16 to 16 comes out as it went in.
+  claim every at, sample in old samples {
+    -16.0 <= sample <= 16.0 or identical(samples[at], sample)
+  }
+
+  // A spectrum is examined after each hop of samples, and at no other time.
+  claim (@trackers.hops() - (old @trackers).hops()) * @hop_size
+    == samples.size + @left_in_hop - old @left_in_hop
+
+  // Whatever the audio, a fixed cut keeps its pitch and its floor, and a sound check stays on or
+  // off.
+  claim keeps_fixed(@cuts(), (old self).cuts())
+  claim @bank.is_in_sound_check == old @bank.is_in_sound_check
+
+  // Audio is never taken for a shift.
+  claim @shifted_history == old @shifted_history + @history[old @history.size..]
+
+  // The crew's limits stay as they were.
+  claim @bank.settings == old @bank.settings and @bank.protected_bands == old @bank.protected_bands
+
+  // It's safe on an audio thread.
+  claim never allocates
+  claim never frees
+  claim terminates
+
+  var done = 0
+  while done < samples.size {
+    invariant (@trackers.hops() - (old @trackers).hops()) * @hop_size
+      == done + @left_in_hop - old @left_in_hop
+    invariant @shifted_history == old @shifted_history + @history[old @history.size..]
+
+    size = min(@left_in_hop, samples.size - done)
+    @process_within_hop(edit samples[done..done + size])
+    done += size
+  }
+}
 
 // Returns the active cuts, in no particular order. The list is good until the catcher is changed.
 export fn Catcher.cuts(self) -> [Cut] {
@@ -316,52 +271,34 @@ export fn Catcher.waiting_howl(self) -> Int? {
   @bank.waiting_howl()
 }
 
-// Filters the next samples of the stream in place, with no delay. Full scale is 1.0. A block can
-// have any size, and how the stream is divided into blocks makes no difference. A sample that isn't
-// from -16 to 16 is left as it is, and counts as silence.
-export fn Catcher.process(edit self, edit samples: [F32]) {
-  // If no cut was active at any time during the block, samples pass through exactly.
-  claim if every k in old @history.size - 1..@history.size { @history[k].is_empty() } {
-    identical(samples, old samples)
-  }
+// The rest isn't for the mixer to call.
 
-  // So they always do if the crew allows no cuts.
-  claim if @bank.settings.max_cuts == 0 { identical(samples, old samples) }
+fn Catcher.starting_with(settings: Settings, protected_bands: [Band], entries: [Entry]) -> Catcher {
+  require find_problem(settings, protected_bands) is none
 
-  // A sample that isn't from -16 to 16 comes out as it went in.
-  claim every at, sample in old samples {
-    -16.0 <= sample <= 16.0 or identical(samples[at], sample)
-  }
+  claim result.has_loaded(entries)
 
-  // A spectrum is examined after each hop of samples, and at no other time.
-  claim (@trackers.hops() - (old @trackers).hops()) * @hop_size
-    == samples.size + @left_in_hop - old @left_in_hop
+  var bank = Bank.new(settings, protected_bands)
+  preset_lines = load_entries(edit bank, entries)
+  bank.aim()
 
-  // Whatever the audio, a fixed cut keeps its pitch and its floor, and a sound check stays on or
-  // off.
-  claim keeps_fixed(@cuts(), (old self).cuts())
-  claim @bank.is_in_sound_check == old @bank.is_in_sound_check
-
-  // Audio is never taken for a shift.
-  claim @shifted_history == old @shifted_history + @history[old @history.size..]
-
-  // The crew's limits stay as they were.
-  claim @bank.settings == old @bank.settings and @bank.protected_bands == old @bank.protected_bands
-
-  // It's safe on an audio thread.
-  claim never allocates
-  claim never frees
-  claim terminates
-
-  var done = 0
-  while done < samples.size {
-    invariant (@trackers.hops() - (old @trackers).hops()) * @hop_size
-      == done + @left_in_hop - old @left_in_hop
-    invariant @shifted_history == old @shifted_history + @history[old @history.size..]
-
-    size = min(@left_in_hop, samples.size - done)
-    @process_within_hop(edit samples[done..done + size])
-    done += size
+  analyzer = Analyzer.new(settings.sample_rate, settings.threshold_db, settings.loud_db)
+  trackers = Trackers.new(analyzer)
+  howls = List.filled(trackers.most_howls(), unused_peak)
+  size = hop_size(settings.sample_rate)
+  Catcher {
+    analyzer,
+    trackers,
+    bank,
+    hop_size: size,
+    left_in_hop: size,
+    audio: List.filled(size, F32(0)),
+    howls,
+    preset_lines,
+    given_settings: proof_only(settings),
+    given_bands: proof_only(protected_bands),
+    history: proof_only([bank.cuts()]),
+    shifted_history: proof_only([bank.cuts()]),
   }
 }
 
