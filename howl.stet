@@ -33,9 +33,9 @@ pub type Catcher {
   // What `new` or `load` was given. These aren't really stored, and nothing else may set them.
   given_settings: ProofOnly<Settings>,
   given_bands: ProofOnly<List<Band>>,
-  // The cuts at the start, and after each spectrum since. It isn't really stored either.
+  // The cuts at the start, and after each hop since. It isn't really stored either.
   history: ProofOnly<List<List<Cut>>>,
-  // Each of those lists, as any shifts before the next spectrum left it.
+  // Each of those lists, as any shifts before the next hop's end left it.
   shifted_history: ProofOnly<List<List<Cut>>>,
 } where 1 <= left_in_hop <= hop_size and audio.size == hop_size
   claim @trackers.are_sized_for(@analyzer)
@@ -48,7 +48,7 @@ pub type Catcher {
   // The crew's limits stay as they were given.
   claim @bank.settings == @given_settings and @bank.protected_bands == @given_bands
   claim find_problem(@bank.settings, @bank.protected_bands) is none
-  // Between spectra, a cut may be fixed, freed or shifted, but its depth stays as it is.
+  // Within a hop, a cut may be fixed, freed or shifted, but its depth stays as it is.
   claim @history.size == @trackers.hops() + 1
     and @shifted_history.size == @history.size
     and sound_the_same(@bank.cuts(), @shifted_history[@history.size - 1])
@@ -122,7 +122,7 @@ export fn Catcher.process(edit self, edit samples: [F32]) {
     -16.0 <= sample <= 16.0 or identical(samples[at], sample)
   }
 
-  // A spectrum is examined after each hop of samples, and at no other time.
+  // The spectra are examined after each hop of samples, and at no other time.
   claim (@trackers.hops() - (old @trackers).hops()) * @hop_size
     == samples.size + @left_in_hop - old @left_in_hop
 

@@ -21,7 +21,7 @@ pub fn to_pitch(hz: F64, rate: SampleRate) -> Hertz? {
   try hz.round().to_int(margin_hz, min(highest_audible_hz, rate / 2 - margin_hz))
 }
 
-// An empty bin is given a very low level, since the parabola can't pass through an infinite one.
+// An empty bin is given a very low level, since no parabola can be fitted to an infinite one.
 pub fn decibels(power: F64) -> F64 { 10.0 * (power + 1e-20).log10() }
 
 pub fn greatest(powers: [F64]) -> F64 {
