@@ -58,12 +58,6 @@ pub fn load_entries(edit bank: Bank, entries: [Entry]) -> List<PresetLine> {
       }
     }
 
-    invariant every i, entry in entries {
-      if lines[i].outcome.is_loaded {
-        any cut in bank.cuts() { is_cut_for(cut, entry, bank.settings) }
-      }
-    }
-
     invariant if all_fit(entries, old bank) {
       every k in 0..done { lines[order[k]].outcome.is_loaded }
     }

@@ -33,10 +33,12 @@ pub fn Bank.answer_all(edit self, edit howls: [Peak]) {
   // Those that have a cut go first, so that it isn't given up for another.
   var answered = 0
   for index in 0..howls.size {
+    // Swapping brings in no new howl.
     invariant every howl in howls {
       can_tune_to(howl.hz, @settings.sample_rate) and any was in old howls { was.hz == howl.hz }
     }
 
+    // Any cut that has gained so far is on one of the howls.
     invariant every cut in @cuts() {
       is_nothing_more(cut, (old self).cuts())
         or any howl in old howls { are_close(cut.hz, howl.hz) }
@@ -50,6 +52,7 @@ pub fn Bank.answer_all(edit self, edit howls: [Peak]) {
   }
 
   for index in answered..howls.size {
+    // Swapping brings in no new howl.
     invariant every howl in howls {
       can_tune_to(howl.hz, @settings.sample_rate) and any was in old howls { was.hz == howl.hz }
     }
@@ -59,6 +62,8 @@ pub fn Bank.answer_all(edit self, edit howls: [Peak]) {
     }
 
     invariant every i in 0..index { Bank.answer_one(_, howls[i].hz, _) called }
+
+    // Any cut that has gained so far is on one of the howls.
     invariant every cut in @cuts() {
       is_nothing_more(cut, (old self).cuts())
         or any howl in old howls { are_close(cut.hz, howl.hz) }
