@@ -39,7 +39,7 @@ pub fn is_harmonic(peak: Peak, peaks: [Peak], range_db: F64) -> Bool {
 
   for number in 2..=peak.hz / lowest_voice_hz {
     // The overtones of a stronger peak go away with it, even if it's a howl.
-    if find_peak(peaks, peak.hz / number, peak.level_db) is some(source)
+    if peak_near(peaks, peak.hz / number, peak.level_db) is some(source)
         and (not is_far_below(source.hz, peak.hz) or has_neighbor(peak, number, peaks)) {
       return true
     }
@@ -67,10 +67,10 @@ fn has_neighbor(peak: Peak, number: Int, peaks: [Peak]) -> Bool {
 fn has_peak(peaks: [Peak], hz: Int, floor_db: F64) -> Bool {
   require 0 <= hz <= 1_000_000
 
-  find_peak(peaks, hz, floor_db) is not none
+  peak_near(peaks, hz, floor_db) is not none
 }
 
-fn find_peak(peaks: [Peak], hz: Int, floor_db: F64) -> Peak? {
+fn peak_near(peaks: [Peak], hz: Int, floor_db: F64) -> Peak? {
   require 0 <= hz <= 1_000_000
 
   tolerance = 4 + hz / 400
